@@ -1,0 +1,43 @@
+// The slug catcher, and the rule for whether a slug fits in it.
+import json { Json }
+import ./liquid { Liters }
+
+pub type FreeVolume = Int where 0 <= it <= 1_000_000_000
+pub type DrainRate = Int where 0 <= it <= 1_000_000_000
+
+// The liters per minute at which a slug comes in.
+pub type Inflow = Int where it >= 1
+
+pub data Catcher { free_volume_l: FreeVolume, drain_l_per_min: DrainRate }
+
+pub Catcher is Json
+
+// Returns the whole liters of a slug that drain away while it arrives, which takes `slug / inflow`
+// minutes. A drain that outruns the inflow is credited with the slug and no more, or a larger slug
+// would seem to leave more room.
+pub fn Catcher.drained(self, slug: Liters, inflow: Inflow) -> Liters {
+  claim result == min(slug, slug * @drain_l_per_min / inflow)
+
+  slug.mul_div(min(@drain_l_per_min, inflow), inflow, :floor) else never
+}
+
+// Returns the free liters that are left once the whole slug is in. If the slug doesn't fit, this is
+// negative, and says by how much.
+pub fn Catcher.spare(self, slug: Liters, inflow: Inflow) -> Int {
+  claim result == @free_volume_l + @drained(slug, inflow) - slug
+  claim (result >= 0) == fits(self, slug, inflow)
+
+  // If there's room at the end, the catcher hasn't overflowed at any point on the way.
+  claim if result >= 0 {
+    every arrived in 0..=slug {
+      (arrived - @free_volume_l) * inflow <= arrived * @drain_l_per_min
+    }
+  }
+
+  @free_volume_l - (slug - @drained(slug, inflow))
+}
+
+// The slug is no more than the free volume plus what drains while it arrives.
+pub spec fn fits(catcher: Catcher, slug: Liters, inflow: Inflow) -> Bool {
+  slug <= catcher.free_volume_l + slug * catcher.drain_l_per_min / inflow
+}
