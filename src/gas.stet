@@ -1,0 +1,56 @@
+// The gas, taken to have one temperature and compressibility along the whole line. Pressures are
+// absolute, and in pascals unless their type is Bar.
+import json { Json }
+import ./line { Segment }
+
+pub const gravity = 9.80665
+pub const pascals_per_bar = 100_000.0
+
+// Standard conditions are one atmosphere and 15 °C.
+const atmosphere = 101_325.0
+const standard_kelvin = 288.15
+
+// In joules per kilogram and kelvin.
+const air_gas_constant = 287.05
+
+pub type Bar = Decimal(3)
+
+// Standard cubic meters per hour.
+pub type Rate = Int where 1 <= it <= 100_000_000
+
+pub type SpecificGravity = F64 where 0.05 <= it <= 3.0, "must be 0.05 to 3"
+pub type Celsius = F64 where -100.0 <= it <= 250.0, "must be -100 to 250"
+pub type Compressibility = F64 where 0.2 <= it <= 2.0, "must be 0.2 to 2"
+pub type DarcyFactor = F64 where 0.0 <= it <= 0.2, "must be 0 to 0.2"
+
+pub data Gas {
+  specific_gravity: SpecificGravity,
+  temperature_c: Celsius,
+  compressibility: Compressibility,
+  darcy_friction_factor: DarcyFactor,
+}
+
+pub Gas is Json
+
+// Returns the cubic meters per second that the gas really takes up at this pressure.
+pub fn Gas.flow(self, rate: Rate, pressure: F64) -> F64 {
+  F64(rate) / 3600.0 * (atmosphere / pressure) * (@kelvin() / standard_kelvin) * @compressibility
+}
+
+// Returns the pressure at the end of a segment that holds only gas, as one behind the pig does, or
+// none if friction and the climb would leave less than one atmosphere. This is the general flow
+// equation, with its usual correction for elevation.
+pub fn Gas.outlet_pressure(self, segment: Segment, rate: Rate, inlet: F64) -> F64? {
+  gas_constant = air_gas_constant / @specific_gravity
+  pressure_per_density = @compressibility * gas_constant * @kelvin()
+  standard_density = atmosphere / (gas_constant * standard_kelvin)
+  mass_flux = F64(rate) / 3600.0 * standard_density / segment.area_m2()
+
+  climb = 2.0 * gravity * segment.rise_m() / pressure_per_density
+  equivalent_length = F64(segment.length_m) * if climb == 0.0 { 1.0 } else { climb.expm1() / climb }
+  friction = @darcy_friction_factor * equivalent_length / segment.diameter_m()
+  squared = (inlet * inlet - friction * mass_flux * mass_flux * pressure_per_density) / climb.exp()
+  if squared < atmosphere * atmosphere { none } else { squared.sqrt() }
+}
+
+fn Gas.kelvin(self) -> F64 { @temperature_c + 273.15 }
