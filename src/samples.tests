@@ -1,5 +1,6 @@
 // Inputs that the tests of several modules share.
 import ./gas { Gas }
+import ./holdup { Liquid, Liquids }
 import ./line { Diameter, Elevation, Length, Segment }
 
 // At 15 °C and with no friction, its flow can be worked out by hand.
@@ -19,4 +20,11 @@ pub fn pipe(
   end: Elevation = 0,
 ) -> Segment {
   Segment { name: "pipe", length_m, diameter_mm, start_elevation_m: start, end_elevation_m: end }
+}
+
+pub const wet = Liquids {
+  oil: Liquid { m3_per_million_sm3: 10, density_kg_m3: 850.0 },
+  water: Liquid { m3_per_million_sm3: 20, density_kg_m3: 1000.0 },
+  condensate: Liquid { m3_per_million_sm3: 70, density_kg_m3: 700.0 },
+  surface_tension_mn_m: 15.0,
 }
