@@ -1,0 +1,80 @@
+// The pig's trip down the line. It's taken to seal the pipe and move with the gas behind it. That
+// part of the line has been swept, so the trip can be checked before any holdup is worked out.
+import ./catcher { Inflow }
+import ./gas { Bar, Gas, Rate }
+import ./line { Line, Segment, Speed }
+
+// The pig's way through one segment. Its speeds are rounded outward, so that rounding can't bring
+// one within the bounds.
+pub data Leg { inlet_pressure: Bar, slowest: Speed, fastest: Speed }
+
+// `legs` has one for each segment. The slug arrives as fast as the pig displaces it, and `inflow`
+// is the highest such rate on the trip, which leaves the catcher the least time to drain.
+pub data Trip { legs: List<Leg>, duration: Duration, inflow: Inflow }
+
+// Why a trip can't be made: the first segment that has a problem, when the line's inlet is at
+// `line_pressure`.
+pub data Obstacle { segment: Size, line_pressure: Bar, problem: Problem }
+pub type Problem = too_slow(Speed) | too_fast(Speed) | no_pressure
+
+pub spec fn keeps_to_bounds(trip: Trip, pipeline: Line) -> Bool {
+  trip.legs.size == pipeline.segments.size and every leg in trip.legs {
+    pipeline.min_pig_speed_m_s <= leg.slowest and leg.fastest <= pipeline.max_pig_speed_m_s
+  }
+}
+
+pub fn travel(pipeline: Line, carrier: Gas, rate: Rate, line_pressure: Bar) -> Trip {
+  claim if succeeds { keeps_to_bounds(result, pipeline) }
+
+  var legs = List<Leg>(), seconds = 0.0
+  var inlet = F64(line_pressure) * gas.pascals_per_bar
+  var lowest = inlet
+  for index, segment in pipeline.segments {
+    outlet = carrier.outlet_pressure(segment, rate, inlet)
+      else fail Obstacle { segment: index, line_pressure, problem: :no_pressure }
+
+    // Pressure moves only one way along a segment, so the pig's extremes are at its ends.
+    leg = Leg {
+      inlet_pressure: Bar.from_float(inlet / gas.pascals_per_bar, :half_even)
+        else panic("a pressure is finite"),
+      slowest: round_speed(speed_in(segment, carrier, rate, max(inlet, outlet)), :floor),
+      fastest: round_speed(speed_in(segment, carrier, rate, min(inlet, outlet)), :ceiling),
+    }
+
+    if speed_problem(leg, pipeline) is some(problem) {
+      fail Obstacle { segment: index, line_pressure, problem }
+    }
+
+    legs.push(leg)
+    seconds += F64(segment.length_m)
+      / speed_in(segment, carrier, rate, mean_pressure(inlet, outlet))
+    lowest = min(lowest, outlet)
+    inlet = outlet
+  }
+
+  liters_per_minute = carrier.flow(rate, lowest) * 60_000.0
+  Trip {
+    legs,
+    duration: Duration.from_seconds(seconds.ceil().to_int() else panic("the pig keeps moving")),
+    inflow: liters_per_minute.ceil().to_int(low: 1) else panic("the pig keeps moving"),
+  }
+}
+
+fn speed_problem(leg: Leg, pipeline: Line) -> Problem? {
+  if leg.fastest > pipeline.max_pig_speed_m_s { return :too_fast(leg.fastest) }
+  if leg.slowest < pipeline.min_pig_speed_m_s { return :too_slow(leg.slowest) }
+  none
+}
+
+fn speed_in(segment: Segment, carrier: Gas, rate: Rate, pressure: F64) -> F64 {
+  carrier.flow(rate, pressure) / segment.area_m2()
+}
+
+fn round_speed(speed: F64, rounding: Round) -> Speed {
+  Speed.from_float(speed, rounding) else panic("a speed at one atmosphere or more is finite")
+}
+
+// The average along a segment in which it's the square of the pressure that falls evenly.
+fn mean_pressure(inlet: F64, outlet: F64) -> F64 {
+  2.0 / 3.0 * (inlet + outlet - inlet * outlet / (inlet + outlet))
+}
