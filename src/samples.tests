@@ -2,6 +2,7 @@
 import ./gas { Gas }
 import ./holdup { Liquid, Liquids }
 import ./line { Diameter, Elevation, Length, Segment }
+import ./window { Time }
 
 // At 15 °C and with no friction, its flow can be worked out by hand.
 pub const ideal_gas = Gas {
@@ -27,4 +28,9 @@ pub const wet = Liquids {
   water: Liquid { m3_per_million_sm3: 20, density_kg_m3: 1000.0 },
   condensate: Liquid { m3_per_million_sm3: 70, density_kg_m3: 700.0 },
   surface_tension_mn_m: 15.0,
+}
+
+// A time in UTC on 11 January 2027.
+pub fn at(hour: Int, minute: Int = 0) -> Time {
+  Time { moment: Moment.from_seconds(1_799_625_600 + hour * 3600 + minute * 60), offset: 0 }
 }

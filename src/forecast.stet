@@ -1,0 +1,35 @@
+// The pressure at the line's inlet as time goes by, which is what sets one launch apart from
+// another.
+import json { Json }
+import ./gas { Bar }
+import ./window { Time }
+
+pub type Pressure = Bar where 1.1 <= it <= 1000
+pub type PressureStep = Bar where 0.001 <= it <= 100
+
+// A period lasts until the next one begins, and the last one has no end.
+pub data Period { from: Time, bar: Pressure }
+
+pub type Periods = List<Period>
+  where it.size > 0, "needs at least one pressure",
+    every i in 1..it.size { it[i - 1].from.moment < it[i].from.moment },
+    "each time must be later than the one before"
+
+pub data Forecast { step_bar: PressureStep, forecast: Periods }
+
+pub Forecast is Json
+
+pub fn Forecast.covers(self, moment: Moment) -> Bool { @forecast[0].from.moment <= moment }
+
+// Returns the period that `moment` is in, and all those after it.
+pub fn Forecast.periods_from(self, moment: Moment) -> [Period] {
+  require @covers(moment)
+
+  @forecast[@forecast.partition_point(period => period.from.moment <= moment) - 1..]
+}
+
+// Returns the lowest step that's at or above this pressure. Denser gas moves more slowly and tends
+// to leave more liquid behind, so up is the cautious way to round.
+pub fn Forecast.step_for(self, pressure: Bar) -> Bar {
+  Bar.units(pressure.units.round_up(@step_bar.units))
+}

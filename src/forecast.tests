@@ -1,0 +1,25 @@
+import ./samples { at }
+
+fn falling() -> Forecast {
+  Forecast {
+    step_bar: 0.5,
+    forecast: [Period { from: at(6), bar: 70 }, Period { from: at(9), bar: 60 }],
+  }
+}
+
+fn pressures_from(when: Time) -> List<Pressure> {
+  falling().periods_from(when.moment).map(period => period.bar)
+}
+
+test "a period starts at its own time, and the last goes on" {
+  expect not falling().covers(at(5, 59).moment)
+  expect pressures_from(at(6)) == [70, 60]
+  expect pressures_from(at(8, 59)) == [70, 60]
+  expect pressures_from(at(9)) == [60]
+  expect pressures_from(at(900_000)) == [60]
+}
+
+test "a pressure goes up to its step" {
+  expect falling().step_for(69.5) == 69.5
+  expect falling().step_for(69.501) == 70
+}
