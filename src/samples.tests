@@ -34,3 +34,12 @@ pub const wet = Liquids {
 pub fn at(hour: Int, minute: Int = 0) -> Time {
   Time { moment: Moment.from_seconds(1_799_625_600 + hour * 3600 + minute * 60), offset: 0 }
 }
+
+pub const offshore_json: [u8] = embed "../examples/offshore.json"
+
+// Returns the example's text, with one part of it changed.
+pub fn offshore_with(part: Str, replacement: Str) -> Text {
+  text = offshore_json.utf8() else panic("the example is UTF-8")
+  if not text.contains(part) { panic("the example has that part") }
+  text.replace(part, replacement)
+}

@@ -1,0 +1,38 @@
+// All that the engineer gives the tool, and reading it from JSON.
+import json { Json }
+import ./catcher { Catcher }
+import ./forecast { Forecast }
+import ./gas { Gas }
+import ./holdup { Liquids }
+import ./line { Line }
+import ./window { Window }
+
+pub data Study {
+  line: Line,
+  gas: Gas,
+  liquids: Liquids,
+  catcher: Catcher,
+  inlet_pressure: Forecast,
+  window: Window,
+}
+  where inlet_pressure.covers(window.launch.first.moment),
+    "the pressure forecast starts after the first launch"
+
+Study is Json
+
+pub data Invalid { message: Text }
+
+// An unknown name is refused, or a misspelled liquid would silently be left out of the slug.
+pub fn read(source: [u8]) -> Study {
+  given = json.decode_strict<Study>(source, accepts_non_finite: false) catch e {
+    fail Invalid { message: "{e}" }
+  }
+
+  if given.line.find_gap() is some(index) {
+    fail Invalid {
+      message: "\"line.segments[{index}].start_elevation_m\": must be where the segment before it ends",
+    }
+  }
+
+  given
+}

@@ -1,0 +1,48 @@
+import ./samples { offshore_json, offshore_with }
+
+fn complaint(part: Str, replacement: Str) -> Text {
+  _ = read(offshore_with(part, replacement)) catch e { return e.message }
+  "accepted"
+}
+
+test "the example is read" {
+  given = read(offshore_json)
+  expect given.line.segments.map(segment => segment.name)
+    == ["riser", "seabed", "shelf", "landfall"]
+  expect given.catcher == Catcher { free_volume_l: 150_000, drain_l_per_min: 2500 }
+}
+
+test "a misspelled liquid isn't left out" {
+  expect complaint(`"water"`, `"watr"`).contains("watr isn't allowed here")
+}
+
+test "a segment that can't exist is refused" {
+  expect complaint(`"length_m": 110`, `"length_m": 109`)
+    == `"line.segments[0]": can't rise or fall by more than its length`
+  expect complaint(`"length_m": 110`, `"length_m": 0`)
+    == `"line.segments[0].length_m": must be 0.001 to 2000000`
+  expect complaint(`: 380`, `: 0.38`) == `"line.segments[3].diameter_mm": must be 10 to 5000`
+  expect complaint(`: 380`, `: "NaN"`) == `"line.segments[3].diameter_mm": must be a finite number`
+  expect complaint(`"start_elevation_m": -20`, `"start_elevation_m": -21`)
+    == `"line.segments[3].start_elevation_m": must be where the segment before it ends`
+}
+
+test "bounds that are the wrong way round are refused" {
+  expect complaint(`_m_s": 2`, `_m_s": 6`) == `"line": min_pig_speed_m_s is above max_pig_speed_m_s`
+  expect complaint("T12:00", "T05:00") == `"window.launch": first is after last`
+  expect complaint(`"min": 70000`, `"min": 170000`) == `"window.gas_rate_sm3_h": min is above max`
+}
+
+test "the forecast has to give one pressure for each launch" {
+  expect complaint("T00:00", "T06:00") == "accepted"
+  expect complaint("T00:00", "T06:01") == "the pressure forecast starts after the first launch"
+  expect complaint("T00:00", "T10:00")
+    == `"inlet_pressure.forecast": each time must be later than the one before`
+}
+
+test "other mistakes say where they are" {
+  expect complaint("30000", "0") == `"window.gas_rate_sm3_h.step": must be 1 to 100000000`
+  expect complaint("T12:00:00+01:00", "T12:00")
+    == `"window.launch.last": must be a time such as 2027-01-11T06:00:00+01:00`
+  expect complaint(`"gas":`, `"gas"`) == "must be JSON, but has a syntax error at line 12, column 9"
+}
