@@ -25,6 +25,9 @@ pub fn Forecast.covers(self, moment: Moment) -> Bool { @forecast[0].from.moment 
 pub fn Forecast.periods_from(self, moment: Moment) -> [Period] {
   require @covers(moment)
 
+  claim result.size > 0 and result[0].from.moment <= moment
+  claim every i in 1..result.size { moment < result[i].from.moment }
+
   @forecast[@forecast.partition_point(period => period.from.moment <= moment) - 1..]
 }
 

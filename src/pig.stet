@@ -10,7 +10,7 @@ pub data Leg { inlet_pressure: Bar, slowest: Speed, fastest: Speed }
 
 // `legs` has one for each segment. The slug arrives as fast as the pig displaces it, and `inflow`
 // is the highest such rate on the trip, which leaves the catcher the least time to drain.
-pub data Trip { legs: List<Leg>, duration: Duration, inflow: Inflow }
+pub data Trip { rate: Rate, legs: List<Leg>, duration: Duration, inflow: Inflow }
 
 // Why a trip can't be made: the first segment that has a problem, when the line's inlet is at
 // `line_pressure`.
@@ -24,7 +24,7 @@ pub spec fn keeps_to_bounds(trip: Trip, pipeline: Line) -> Bool {
 }
 
 pub fn travel(pipeline: Line, carrier: Gas, rate: Rate, line_pressure: Bar) -> Trip {
-  claim if succeeds { keeps_to_bounds(result, pipeline) }
+  claim if succeeds { result.rate == rate and keeps_to_bounds(result, pipeline) }
 
   var legs = List<Leg>(), seconds = 0.0
   var inlet = F64(line_pressure) * gas.pascals_per_bar
@@ -54,6 +54,7 @@ pub fn travel(pipeline: Line, carrier: Gas, rate: Rate, line_pressure: Bar) -> T
 
   liters_per_minute = carrier.flow(rate, lowest) * 60_000.0
   Trip {
+    rate,
     legs,
     duration: Duration.from_seconds(seconds.ceil().to_int() else panic("the pig keeps moving")),
     inflow: liters_per_minute.ceil().to_int(low: 1) else panic("the pig keeps moving"),

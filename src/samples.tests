@@ -1,7 +1,10 @@
 // Inputs that the tests of several modules share.
+import ./catcher
+import ./forecast
 import ./gas { Gas }
 import ./holdup { Liquid, Liquids }
 import ./line { Diameter, Elevation, Length, Segment }
+import ./study { Study }
 import ./window { Time }
 
 // At 15 °C and with no friction, its flow can be worked out by hand.
@@ -42,4 +45,30 @@ pub fn offshore_with(part: Str, replacement: Str) -> Text {
   text = offshore_json.utf8() else panic("the example is UTF-8")
   if not text.contains(part) { panic("the example has that part") }
   text.replace(part, replacement)
+}
+
+// Two level segments with no friction, at 70 bar until 09:00 and at 50 bar after that. At 100,000
+// Sm³/h the pig runs at 2.72 m/s and then at 3.81 m/s, so an early trip takes 1,471 seconds.
+pub fn level_study() -> Study {
+  Study {
+    line: line.Line {
+      min_pig_speed_m_s: 2,
+      max_pig_speed_m_s: 5,
+      segments: [pipe(1000, 400.0), pipe(3000, 400.0)],
+    },
+    gas: Gas { ..real_gas, darcy_friction_factor: 0.0 },
+    liquids: wet,
+    catcher: catcher.Catcher { free_volume_l: 40_000, drain_l_per_min: 2000 },
+    inlet_pressure: forecast.Forecast {
+      step_bar: 1,
+      forecast: [
+        forecast.Period { from: at(0), bar: 70 },
+        forecast.Period { from: at(9), bar: 50 },
+      ],
+    },
+    window: window.Window {
+      launch: window.Launches { first: at(8), last: at(10), step_min: 60 },
+      gas_rate_sm3_h: window.Rates { min: 60_000, max: 140_000, step: 40_000 },
+    },
+  }
 }

@@ -1,0 +1,99 @@
+// Tries one launch time and gas rate, and works out the slug that reaches the catcher.
+import ./catcher { Inflow }
+import ./gas { Rate }
+import ./holdup_cache { Conditions, HoldupCache }
+import ./line { Speed }
+import ./liquid { Liters, Slug }
+import ./pig { Trip }
+import ./study { Study }
+import ./window { Time }
+
+pub data Plan { launch: Time, rate: Rate }
+
+// A plan that was tried. If the inlet pressure changes before the pig is in, each figure is the
+// worst that any of those pressures gives. So liquid that gathered at a high pressure is taken to
+// arrive at the speed of a low one.
+pub data Trial {
+  plan: Plan,
+  slowest: Speed,
+  fastest: Speed,
+  duration: Duration,
+  slug: Slug,
+  inflow: Inflow,
+  drained: Liters,
+  spare: Int,
+}
+
+// Fails with a pig.Obstacle, before any holdup is worked out, if the pig can't keep to its bounds.
+pub fn run(given: Study, edit cache: HoldupCache, plan: Plan) -> Trial {
+  require given.inlet_pressure.covers(plan.launch.moment)
+
+  claim if succeeds { result.plan == plan }
+  claim if succeeds {
+    result.spare == given.catcher.spare(result.slug.total, result.inflow)
+  }
+
+  claim if succeeds {
+    given.line.min_pig_speed_m_s <= result.slowest
+      and result.fastest <= given.line.max_pig_speed_m_s
+  }
+
+  trips = trips_during(given, plan)
+  var slug = Slug.of(liquid.no_liquid), inflow: Inflow = 1, duration = 0s
+  var slowest: Speed = given.line.max_pig_speed_m_s, fastest: Speed = given.line.min_pig_speed_m_s
+  for trip in trips {
+    swept = sweep(given, edit cache, trip)
+    if swept.total > slug.total { slug = swept }
+    inflow = max(inflow, trip.inflow)
+    duration = max(duration, trip.duration)
+    for leg in trip.legs {
+      slowest = min(slowest, leg.slowest)
+      fastest = max(fastest, leg.fastest)
+    }
+  }
+
+  drained = given.catcher.drained(slug.total, inflow)
+  spare = given.catcher.spare(slug.total, inflow)
+  Trial { plan, slowest, fastest, duration, slug, inflow, drained, spare }
+}
+
+// Returns a whole trip for each forecast pressure that the pig may meet before it's in.
+fn trips_during(given: Study, plan: Plan) -> List<Trip> {
+  // With no trips there would be no slug, and the plan would pass untested.
+  claim if succeeds { result.size > 0 }
+  claim if succeeds {
+    every trip in result {
+      trip.rate == plan.rate and pig.keeps_to_bounds(trip, given.line)
+    }
+  }
+
+  var trips = List<Trip>(), latest_arrival = plan.launch.moment
+  for period in given.inlet_pressure.periods_from(plan.launch.moment) {
+    if period.from.moment > latest_arrival { break }
+    trip = pig.travel(given.line, given.gas, plan.rate, period.bar)
+    latest_arrival = max(latest_arrival, plan.launch.moment + trip.duration)
+    trips.push(trip)
+  }
+
+  trips
+}
+
+// The pig is taken to push all the liquid in each segment ahead of it, and to let none past.
+fn sweep(given: Study, edit cache: HoldupCache, trip: Trip) -> Slug {
+  proved require pig.keeps_to_bounds(trip, given.line)
+
+  var swept = liquid.no_liquid
+  for segment, leg in trip.legs {
+    inlet_pressure = given.inlet_pressure.step_for(leg.inlet_pressure)
+    swept += cache.holdup(Conditions { segment, rate: trip.rate, inlet_pressure })
+  }
+
+  Slug.of(swept)
+}
+
+pub fn new_cache(given: Study, capacity: Size) -> HoldupCache {
+  HoldupCache(
+    holdup_cache.Model { segments: given.line.segments, gas: given.gas, liquids: given.liquids },
+    capacity,
+  )
+}

@@ -1,0 +1,59 @@
+import ./pig { Obstacle }
+import ./samples { at, level_study }
+
+fn tried(launch: Time, rate: Rate) -> Trial {
+  var cache = new_cache(level_study(), 10)
+  run(level_study(), edit cache, Plan { launch, rate })
+}
+
+test "a plan worked by hand" {
+  // Each of the 4 km holds 11,255.87 liters. The gas flows at 20,506.25 liters a minute, so the
+  // slug takes 2.1956 minutes to arrive.
+  expect tried(at(6), 100_000) == Trial {
+    plan: Plan { launch: at(6), rate: 100_000 },
+    slowest: 2.71,
+    fastest: 2.72,
+    duration: 1471s,
+    slug: Slug.of(liquid.Volumes { oil: 4503.0, water: 9005.0, condensate: 31_517.0 }),
+    inflow: 20_507,
+    drained: 4391,
+    spare: -634,
+  }
+}
+
+test "a pig that's in before the pressure changes isn't affected by it" {
+  expect tried(at(8, 35), 100_000).spare == tried(at(6), 100_000).spare
+}
+
+test "a pig that's still out gets the worst of both pressures" {
+  high = tried(at(6), 100_000)
+  low = tried(at(9), 100_000)
+  both = tried(at(8, 36), 100_000)
+  expect low.slug.total < high.slug.total and high.inflow < low.inflow
+  expect (both.slug, both.slowest, both.duration) == (high.slug, high.slowest, high.duration)
+  expect (both.inflow, both.fastest) == (low.inflow, low.fastest)
+  expect both.spare < min(high.spare, low.spare)
+}
+
+test "a rate isn't tried if the pig would run too fast after the pressure falls" {
+  expect tried(at(6), 140_000).fastest == 3.81
+
+  var cache = new_cache(level_study(), 10)
+  expect run(level_study(), edit cache, Plan { launch: at(8, 55), rate: 140_000 }) fails Obstacle {
+    line_pressure: 50,
+    problem: :too_fast(_),
+    ..,
+  }
+
+  expect cache.computed == 0
+}
+
+test "pressures on the same step share a holdup, which is the step's own" {
+  var given = level_study(), cache = new_cache(given, 10)
+  given.inlet_pressure.forecast[1].bar = 69.2
+  early = run(given, edit cache, Plan { launch: at(6), rate: 100_000 })
+  late = run(given, edit cache, Plan { launch: at(10), rate: 100_000 })
+  expect (cache.computed, cache.reused) == (2, 2)
+  expect late.slug == early.slug
+  expect late.fastest == 2.76
+}
