@@ -1,14 +1,11 @@
 // Tries one launch time and gas rate, and works out the slug that reaches the catcher.
 import ./catcher { Inflow }
-import ./gas { Rate }
 import ./holdup_cache { Conditions, HoldupCache }
 import ./line { Speed }
 import ./liquid { Liters, Slug }
 import ./pig { Trip }
 import ./study { Study }
-import ./window { Time }
-
-pub data Plan { launch: Time, rate: Rate }
+import ./window { Plan }
 
 // A plan that was tried. If the inlet pressure changes before the pig is in, each figure is the
 // worst that any of those pressures gives. So liquid that gathered at a high pressure is taken to

@@ -1,5 +1,7 @@
+import ./gas { Rate }
 import ./pig { Obstacle }
 import ./samples { at, level_study }
+import ./window { Time }
 
 fn tried(launch: Time, rate: Rate) -> Trial {
   var cache = new_cache(level_study(), 10)

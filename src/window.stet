@@ -30,6 +30,15 @@ pub data Window { launch: Launches, gas_rate_sm3_h: Rates }
 
 pub Window is Json
 
+pub data Plan { launch: Time, rate: Rate }
+
+// Returns each launch at each rate. A rate's plans come together, since only they can share
+// holdups.
+pub fn Window.plans(self) -> List<Plan> {
+  launches = @launch.all()
+  @gas_rate_sm3_h.all().flat_map(rate => launches.map(launch => Plan { launch, rate }))
+}
+
 // Returns `first` and each step after it, as far as `last`, all in the offset of `first`.
 pub fn Launches.all(self) -> List<Time> {
   step = 1m * @step_min

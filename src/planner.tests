@@ -1,0 +1,75 @@
+import ./gas { Rate }
+import ./samples { at, level_study, offshore_json }
+import ./line
+import ./holdup
+import ./forecast
+
+fn plan(hour: Int, rate: Rate) -> Plan { Plan { launch: at(hour), rate } }
+
+fn ranking(given: Study) -> List<Plan> { search(given).ranked.map(tried => tried.plan) }
+
+test "plans are ranked by the room they leave, and then by launch" {
+  // By hand, the three rates leave about 6,400, 5,100 and 490 liters.
+  expect ranking(level_study())
+    == [plan(9, 100_000), plan(10, 100_000), plan(9, 60_000), plan(10, 60_000), plan(8, 140_000)]
+}
+
+test "the other plans are rejected, in order, each for its reason" {
+  reasons = search(level_study()).rejected.map(
+    rejection => (
+      rejection.plan(),
+      match rejection {
+        :floods(_) => "floods"
+        :not_tried(_, obstacle) => if obstacle.problem is :too_slow(_) { "slow" } else { "fast" }
+      },
+    )
+  )
+  expect reasons == [
+    (plan(8, 60_000), "slow"),
+    (plan(8, 100_000), "floods"),
+    (plan(9, 140_000), "fast"),
+    (plan(10, 140_000), "fast"),
+  ]
+}
+
+test "one liter of free volume decides a plan" {
+  var given = level_study()
+  given.catcher.free_volume_l = 40_633
+  expect not ranking(given).has(plan(8, 100_000))
+  given.catcher.free_volume_l = 40_634
+  expect ranking(given).last() == plan(8, 100_000)
+}
+
+test "of plans that leave the same room, the smaller slug comes first" {
+  var given = level_study()
+  given.catcher.drain_l_per_min = 1_000_000
+  ranked = search(given).ranked
+  expect ranked.size == 6 and ranked.all(tried => tried.spare == 40_000)
+  expect ranked.map(tried => tried.slug.total).is_sorted()
+}
+
+test "the cache changes how much is computed, and nothing else" {
+  given = study.read(offshore_json)
+  cached = search(given)
+  uncached = search(given, cache_capacity: 1)
+  expect cached.holdups_reused > 0 and uncached.holdups_reused == 0
+  expect (cached.ranked, cached.rejected) == (uncached.ranked, uncached.rejected)
+}
+
+test "any line and fluid within the ranges gets a verdict" (
+  segment: line.Segment,
+  carrier: gas.Gas,
+  liquids: holdup.Liquids,
+  receiver: catcher.Catcher,
+  bar: forecast.Pressure,
+  step_bar: forecast.PressureStep,
+  rate: Rate,
+) {
+  var given = Study { ..level_study(), gas: carrier, liquids, catcher: receiver }
+  given.line = line.Line { min_pig_speed_m_s: 0.01, max_pig_speed_m_s: 100, segments: [segment] }
+  given.inlet_pressure.step_bar = step_bar
+  given.inlet_pressure.forecast[1].bar = bar
+  given.window.gas_rate_sm3_h = window.Rates { min: rate, max: rate, step: 1 }
+  outcome = search(given)
+  expect outcome.ranked.size + outcome.rejected.size == 3
+}
