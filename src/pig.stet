@@ -34,11 +34,14 @@ pub fn travel(pipeline: Line, carrier: Gas, rate: Rate, line_pressure: Bar) -> T
       else fail Obstacle { segment: index, line_pressure, problem: :no_pressure }
 
     // Pressure moves only one way along a segment, so the pig's extremes are at its ends.
+    slowest = speed_in(segment, carrier, rate, max(inlet, outlet))
+    fastest = speed_in(segment, carrier, rate, min(inlet, outlet))
+
+    // Converting these with `from_float` would double the time that a long search takes.
     leg = Leg {
-      inlet_pressure: Bar.from_float(inlet / gas.pascals_per_bar, :half_even)
-        else panic("a pressure is finite"),
-      slowest: round_speed(speed_in(segment, carrier, rate, max(inlet, outlet)), :floor),
-      fastest: round_speed(speed_in(segment, carrier, rate, min(inlet, outlet)), :ceiling),
+      inlet_pressure: Bar.units(whole((inlet / gas.pascals_per_bar * 1000.0).round())),
+      slowest: Speed.units(whole((slowest * 100.0).floor())),
+      fastest: Speed.units(whole((fastest * 100.0).ceil())),
     }
 
     if speed_problem(leg, pipeline) is some(problem) {
@@ -56,8 +59,8 @@ pub fn travel(pipeline: Line, carrier: Gas, rate: Rate, line_pressure: Bar) -> T
   Trip {
     rate,
     legs,
-    duration: Duration.from_seconds(seconds.ceil().to_int() else panic("the pig keeps moving")),
-    inflow: liters_per_minute.ceil().to_int(low: 1) else panic("the pig keeps moving"),
+    duration: Duration.from_seconds(whole(seconds.ceil())),
+    inflow: Inflow(whole(liters_per_minute.ceil())),
   }
 }
 
@@ -71,8 +74,8 @@ fn speed_in(segment: Segment, carrier: Gas, rate: Rate, pressure: F64) -> F64 {
   carrier.flow(rate, pressure) / segment.area_m2()
 }
 
-fn round_speed(speed: F64, rounding: Round) -> Speed {
-  Speed.from_float(speed, rounding) else panic("a speed at one atmosphere or more is finite")
+fn whole(rounded: F64) -> Int {
+  rounded.to_int() else panic("the input's ranges and the speed bounds keep every figure small")
 }
 
 // The average along a segment in which it's the square of the pressure that falls evenly.
