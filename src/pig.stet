@@ -25,6 +25,8 @@ pub spec fn keeps_to_bounds(trip: Trip, pipeline: Line) -> Bool {
 
 pub fn travel(pipeline: Line, carrier: Gas, rate: Rate, line_pressure: Bar) -> Trip {
   claim if succeeds { result.rate == rate and keeps_to_bounds(result, pipeline) }
+  claim if fails Obstacle { problem: :too_slow(speed), .. } { speed < pipeline.min_pig_speed_m_s }
+  claim if fails Obstacle { problem: :too_fast(speed), .. } { speed > pipeline.max_pig_speed_m_s }
 
   var legs = List<Leg>(), seconds = 0.0
   var inlet = F64(line_pressure) * gas.pascals_per_bar

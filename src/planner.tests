@@ -73,3 +73,12 @@ test "any line and fluid within the ranges gets a verdict" (
   outcome = search(given)
   expect outcome.ranked.size + outcome.rejected.size == 3
 }
+
+// The expected figures come from a separate calculation that goes down the line a meter at a time.
+test "the example's hills and friction" {
+  best = search(study.read(offshore_json)).ranked[0]
+  expect best.plan.rate == 130_000
+  expect 155_925.9 <= F64(best.slug.total) < 155_928.9  // Each of three liquids is rounded up.
+  expect (best.slowest, best.fastest, best.drained) == (3.81, 4.31, 13_304)
+  expect 104m < best.duration < 104m + 10s
+}

@@ -24,7 +24,9 @@ pub data Trial {
 // Fails with a pig.Obstacle, before any holdup is worked out, if the pig can't keep to its bounds.
 pub fn run(given: Study, edit cache: HoldupCache, plan: Plan) -> Trial {
   require given.inlet_pressure.covers(plan.launch.moment)
+  proved require is_cache_for(cache, given)
 
+  claim is_cache_for(cache, given)
   claim if succeeds { result.plan == plan }
   claim if succeeds {
     result.spare == given.catcher.spare(result.slug.total, result.inflow)
@@ -78,6 +80,7 @@ fn trips_during(given: Study, plan: Plan) -> List<Trip> {
 // The pig is taken to push all the liquid in each segment ahead of it, and to let none past.
 fn sweep(given: Study, edit cache: HoldupCache, trip: Trip) -> Slug {
   proved require pig.keeps_to_bounds(trip, given.line)
+  proved require is_cache_for(cache, given)
 
   var swept = liquid.no_liquid
   for segment, leg in trip.legs {
@@ -89,8 +92,16 @@ fn sweep(given: Study, edit cache: HoldupCache, trip: Trip) -> Slug {
 }
 
 pub fn new_cache(given: Study, capacity: Size) -> HoldupCache {
+  claim is_cache_for(result, given)
+
   HoldupCache(
     holdup_cache.Model { segments: given.line.segments, gas: given.gas, liquids: given.liquids },
     capacity,
   )
+}
+
+spec fn is_cache_for(cache: HoldupCache, given: Study) -> Bool {
+  identical(cache.model.segments, given.line.segments)
+    and identical(cache.model.gas, given.gas)
+    and identical(cache.model.liquids, given.liquids)
 }
