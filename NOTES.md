@@ -23,3 +23,24 @@
 5. Every launch time and gas rate in the window is accounted for: it's ranked, or rejected with a
    reason.
 6. No plan is ranked above one that leaves more room in the catcher.
+
+## Other rules that a user would notice
+- Plans with the same spare room are ranked by the smaller slug, then the earlier launch, then the
+  lower rate. Rejected plans are listed by rate and then by launch.
+- Each liquid is rounded up to a whole liter and the total is their sum, so it can be up to 3 liters
+  high. The arrival rate is rounded up to a whole liter a minute, and what drains is rounded down.
+- What drains is never counted as more than the slug, so the spare room is at most the free volume.
+  That doesn't change which plans are accepted.
+- A speed exactly on a bound is allowed. Speeds are rounded outward to 0.01 m/s, and a rejection
+  names the first segment that breaks a bound, which may not be the worst.
+- A plan is also rejected, untried, if the pressure would fall below one atmosphere.
+- The window's last launch and highest rate are tried only if a step lands on them.
+- Launch times are printed in the offset of the window's first launch, even across a clock change.
+- The forecast has to be in time order, and to start no later than the first launch.
+- Each segment has to start at the elevation where the one before it ends, and can't rise or fall by
+  more than its length.
+- A name that the study doesn't have is refused, and so is a number outside its generous physical
+  range, which the message gives. Lengths, elevations, pressures and liquid loadings take up to three
+  decimal places, and speed bounds two.
+- The numbers of segments and plans have no limit. Time grows with their product, and memory with
+  the number of plans.
