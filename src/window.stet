@@ -32,21 +32,94 @@ pub Window is Json
 
 pub data Plan { launch: Time, rate: Rate }
 
+// The window allows its first launch, and each whole number of steps after it up to the last.
+pub spec fn Launches.allows(self, launch: Time) -> Bool {
+  launch.offset == @first.offset
+    and @first.moment <= launch.moment <= @last.moment
+    and (launch.moment.micros() - @first.moment.micros()) % (@step_min * 60_000_000) == 0
+}
+
+pub spec fn Rates.allows(self, rate: Int) -> Bool {
+  @min <= rate <= @max and (rate - @min) % @step == 0
+}
+
+pub spec fn Window.allows(self, plan: Plan) -> Bool {
+  @launch.allows(plan.launch) and @gas_rate_sm3_h.allows(plan.rate)
+}
+
+// Plans are listed by rate, and then by launch.
+pub spec fn Plan.is_listed_before(self, other: Plan) -> Bool {
+  @rate < other.rate or (@rate == other.rate and @launch.moment < other.launch.moment)
+}
+
+pub spec fn is_in_order(plans: [Plan]) -> Bool {
+  every j in 0..plans.size {
+    every i in 0..j { plans[i].is_listed_before(plans[j]) }
+  }
+}
+
 // Returns each launch at each rate. A rate's plans come together, since only they can share
 // holdups.
 pub fn Window.plans(self) -> List<Plan> {
+  claim every plan: Plan {
+    result.count_of(plan) == if @allows(plan) { 1 } else { 0 }
+  }
+
+  claim is_in_order(result)
+
   launches = @launch.all()
-  @gas_rate_sm3_h.all().flat_map(rate => launches.map(launch => Plan { launch, rate }))
+  rates = @gas_rate_sm3_h.all()
+  proof pairs_once(launches, rates)
+  rates.flat_map(rate => launches.map(launch => Plan { launch, rate }))
+}
+
+// Pairing two rising lists gives every pair, in order, and so none twice.
+proof fn pairs_once(launches: [Time], rates: [Rate]) {
+  require every j in 0..launches.size {
+    every i in 0..j { launches[i].moment < launches[j].moment }
+  }
+
+  require every j in 0..rates.size {
+    every i in 0..j { rates[i] < rates[j] }
+  }
+
+  spec plans = rates.flat_map(rate => launches.map(launch => Plan { launch, rate }))
+  claim is_in_order(plans)
+  claim every plan: Plan {
+    plans.has(plan) == (launches.has(plan.launch) and rates.has(plan.rate))
+  }
+
+  if rates.size > 0 { pairs_once(launches, rates[..rates.size - 1]) }
 }
 
 // Returns `first` and each step after it, as far as `last`, all in the offset of `first`.
 pub fn Launches.all(self) -> List<Time> {
+  claim every launch: Time { result.has(launch) == @allows(launch) }
+  claim every j in 0..result.size {
+    every i in 0..j { result[i].moment < result[j].moment }
+  }
+
   step = 1m * @step_min
   count = (@last.moment - @first.moment) / step + 1
-  List.filled_by(count, index => Time { ..@first, moment: @first.moment + step * index })
+  launches = List.filled_by(count, index => Time { ..@first, moment: @first.moment + step * index })
+  prove every launch: Time {
+    if @allows(launch) { launches[(launch.moment - @first.moment) / step] == launch }
+  }
+
+  launches
 }
 
 // Returns `min` and each step above it, as far as `max`.
 pub fn Rates.all(self) -> List<Rate> {
-  List.filled_by((@max - @min) / @step + 1, index => Rate(@min + index * @step))
+  claim every rate: Rate { result.has(rate) == @allows(rate) }
+  claim every j in 0..result.size {
+    every i in 0..j { result[i] < result[j] }
+  }
+
+  rates = List.filled_by((@max - @min) / @step + 1, index => Rate(@min + index * @step))
+  prove every rate: Rate {
+    if @allows(rate) { rates[(rate - @min) / @step] == rate }
+  }
+
+  rates
 }

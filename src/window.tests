@@ -18,3 +18,15 @@ test "a time keeps its offset, and needs one" {
   expect "{at(6)}" == "2027-01-11T06:00:00Z"
   expect Time.read("2027-01-11T07:00:00") is none
 }
+
+test "a window's plans are each launch at each rate, in the first launch's offset" {
+  first = Time { ..at(6), offset: 60 }
+  second = Time { ..at(7), offset: 60 }
+  allowed = Window {
+    launch: Launches { first, last: Time { ..at(7, 59), offset: 120 }, step_min: 60 },
+    gas_rate_sm3_h: Rates { min: 15, max: 34, step: 10 },
+  }
+
+  expect allowed.plans().map(plan => (plan.rate, plan.launch))
+    == [(15, first), (15, second), (25, first), (25, second)]
+}
