@@ -25,6 +25,7 @@ pub fn Forecast.covers(self, moment: Moment) -> Bool { @forecast[0].from.moment 
 pub fn Forecast.periods_from(self, moment: Moment) -> [Period] {
   require @covers(moment)
 
+  claim result.size <= @forecast.size and result == @forecast[@forecast.size - result.size..]
   claim result.size > 0 and result[0].from.moment <= moment
   claim every i in 1..result.size { moment < result[i].from.moment }
 
@@ -34,5 +35,10 @@ pub fn Forecast.periods_from(self, moment: Moment) -> [Period] {
 // Returns the lowest step that's at or above this pressure. Denser gas moves more slowly and tends
 // to leave more liquid behind, so up is the cautious way to round.
 pub fn Forecast.step_for(self, pressure: Bar) -> Bar {
+  claim result >= pressure and result.units % @step_bar.units == 0
+  claim every other: Bar {
+    if other >= pressure and other.units % @step_bar.units == 0 { result <= other }
+  }
+
   Bar.units(pressure.units.round_up(@step_bar.units))
 }

@@ -23,3 +23,8 @@ test "a pressure goes up to its step" {
   expect falling().step_for(69.5) == 69.5
   expect falling().step_for(69.501) == 70
 }
+
+test "a step that doesn't divide the pressure, or that's larger than it" {
+  expect Forecast { ..falling(), step_bar: 0.3 }.step_for(70) == 70.2
+  expect Forecast { ..falling(), step_bar: 100 }.step_for(1.1) == 100
+}

@@ -22,6 +22,10 @@ pub type Slug {
 
 // The total is the sum of the rounded parts, since rounding it separately could make them disagree.
 pub fn Slug.of(volumes: Volumes) -> Slug {
+  claim is_rounded_up(volumes.oil, result.oil)
+  claim is_rounded_up(volumes.water, result.water)
+  claim is_rounded_up(volumes.condensate, result.condensate)
+
   oil = round_up(volumes.oil)
   water = round_up(volumes.water)
   condensate = round_up(volumes.condensate)
@@ -31,4 +35,9 @@ pub fn Slug.of(volumes: Volumes) -> Slug {
 // Rounding goes up, so that it never makes a slug look smaller than it is.
 fn round_up(liters: F64) -> Liters {
   liters.ceil().to_int(low: 0) else panic("a volume is a finite number and isn't negative")
+}
+
+// `whole` is the next whole number at or above `liters`, so no liquid is lost by rounding.
+spec fn is_rounded_up(liters: F64, whole: Liters) -> Bool {
+  F64(whole) == liters.ceil() and liters <= F64(whole)
 }
