@@ -26,7 +26,8 @@ pub type HoldupCache {
   claim lru.is_well_formed(@known)
   claim every conditions: Conditions {
     if lru.value_of(@known, conditions) is some(saved) {
-      identical(saved, @model.fresh_holdup(conditions))
+      @model.fresh_holdup(conditions) returns _
+        and identical(saved, @model.fresh_holdup(conditions))
     }
   }
 
@@ -39,6 +40,7 @@ pub fn HoldupCache.new(take model: Model, capacity: Size) -> HoldupCache {
 pub fn HoldupCache.holdup(edit self, conditions: Conditions) -> Volumes {
   require conditions.segment < @model.segments.size
 
+  claim @model.fresh_holdup(conditions) returns _
   claim identical(result, @model.fresh_holdup(conditions))
   claim identical(@model, old @model)
 

@@ -5,6 +5,7 @@ import ./line { Speed }
 import ./liquid { Liters, Slug }
 import ./pig { Trip }
 import ./study { Study }
+import ./trial_spec
 import ./window { Plan }
 
 // A plan that was tried. If the inlet pressure changes before the pig is in, each figure is the
@@ -82,8 +83,12 @@ fn sweep(given: Study, edit cache: HoldupCache, trip: Trip) -> Slug {
   proved require pig.keeps_to_bounds(trip, given.line)
   proved require is_cache_for(cache, given)
 
+  claim trial_spec.slug_of(given, trip) == result
+
   var swept = liquid.no_liquid
   for segment, leg in trip.legs {
+    invariant identical(trial_spec.held_in_first(segment, given, trip), some(swept))
+
     inlet_pressure = given.inlet_pressure.step_for(leg.inlet_pressure)
     swept += cache.holdup(Conditions { segment, rate: trip.rate, inlet_pressure })
   }
