@@ -21,6 +21,13 @@ pub Forecast is Json
 
 pub fn Forecast.covers(self, moment: Moment) -> Bool { @forecast[0].from.moment <= moment }
 
+// The period at `index` is in force at some time from `start` to `end`.
+pub spec fn Forecast.holds_during(self, index: Int, start: Moment, end: Moment) -> Bool {
+  0 <= index < @forecast.size
+    and @forecast[index].from.moment <= end
+    and (index + 1 == @forecast.size or start < @forecast[index + 1].from.moment)
+}
+
 // Returns the period that `moment` is in, and all those after it.
 pub fn Forecast.periods_from(self, moment: Moment) -> [Period] {
   require @covers(moment)

@@ -67,12 +67,33 @@ fn trips_during(given: Study, plan: Plan) -> List<Trip> {
     }
   }
 
+  claim if succeeds { trial_spec.are_trips_of(given, plan, result) }
+  claim if fails obstacle { trial_spec.is_stopped_by(given, plan, obstacle) }
+
+  periods = given.inlet_pressure.periods_from(plan.launch.moment)
+  spec first = given.inlet_pressure.forecast.size - periods.size
   var trips = List<Trip>(), latest_arrival = plan.launch.moment
-  for period in given.inlet_pressure.periods_from(plan.launch.moment) {
+  for at, period in periods {
+    invariant trips.size == at
+    invariant every i in 0..at {
+      trial_spec.may_meet(given, plan, first + i)
+        and trial_spec.trip_at(given, plan, first + i) == trips[i]
+        and plan.launch.moment + trips[i].duration <= latest_arrival
+    }
+
+    invariant plan.launch.moment <= latest_arrival
+    invariant latest_arrival == plan.launch.moment
+      or any i in 0..at { latest_arrival == plan.launch.moment + trips[i].duration }
+
     if period.from.moment > latest_arrival { break }
+    prove trial_spec.may_meet(given, plan, first + at)
     trip = pig.travel(given.line, given.gas, plan.rate, period.bar)
     latest_arrival = max(latest_arrival, plan.launch.moment + trip.duration)
     trips.push(trip)
+  }
+
+  prove every index in 0..given.inlet_pressure.forecast.size {
+    if trial_spec.may_meet(given, plan, index) { first <= index < first + trips.size }
   }
 
   trips

@@ -1,3 +1,4 @@
+import ./forecast
 import ./gas { Rate }
 import ./pig { Obstacle }
 import ./samples { at, level_study }
@@ -35,6 +36,29 @@ test "a pig that's still out gets the worst of both pressures" {
   expect (both.slug, both.slowest, both.duration) == (high.slug, high.slowest, high.duration)
   expect (both.inflow, both.fastest) == (low.inflow, low.fastest)
   expect both.spare < min(high.spare, low.spare)
+}
+
+// Launches at 06:00 and 100,000 Sm³/h. Each change is a time after that, and the pressure from
+// then.
+fn durations_with(changes: [(Duration, forecast.Pressure)]) -> List<Duration> {
+  var given = level_study()
+  given.inlet_pressure.forecast = changes.map(((after, bar)) => forecast.Period {
+    from: Time { ..at(6), moment: at(6).moment + after },
+    bar,
+  })
+
+  trips_during(given, Plan { launch: at(6), rate: 100_000 }).map(trip => trip.duration)
+}
+
+test "a change counts if it comes just as the pig gets in, but not if it ends at the launch" {
+  expect durations_with([(0s, 70), (1471s, 50)]) == [1471s, 1051s]
+  expect durations_with([(0s, 70), (1472s, 50)]) == [1471s]
+  expect durations_with([(-1h, 70), (0s, 50)]) == [1051s]
+}
+
+test "a pressure that slows the pig brings later changes into its trip" {
+  expect durations_with([(0s, 50), (1000s, 70), (1400s, 60), (1450s, 50), (1500s, 70)])
+    == [1051s, 1471s, 1261s, 1051s]
 }
 
 test "a rate isn't tried if the pig would run too fast after the pressure falls" {

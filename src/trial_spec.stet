@@ -3,8 +3,56 @@
 // can hold of a figure that couldn't be worked out.
 import ./holdup
 import ./liquid { Slug, Volumes }
-import ./pig { Trip }
+import ./pig { Obstacle, Trip }
 import ./study { Study }
+import ./window { Plan }
+
+// The whole trip at the plan's rate and the pressure of one of the forecast's periods.
+pub spec fn trip_at(given: Study, plan: Plan, index: Int) -> Trip? {
+  period = try given.inlet_pressure.forecast.get(index)
+  if pig.travel(given.line, given.gas, plan.rate, period.bar) returns trip { return trip }
+  none
+}
+
+// The pig meets the period that it's launched in. It may meet a later one if the trip at a pressure
+// that it may meet wouldn't be over before then.
+pub spec fn may_meet(given: Study, plan: Plan, index: Int) -> Bool {
+  decreases max(index, 0)
+
+  launch = plan.launch.moment
+  given.inlet_pressure.holds_during(index, launch, launch) or any earlier in 0..index {
+    may_meet(given, plan, earlier)
+      and trip_at(given, plan, earlier) is some(trip)
+      and given.inlet_pressure.holds_during(index, launch, launch + trip.duration)
+  }
+}
+
+// The pig really runs into this obstacle, at a pressure that it may meet.
+pub spec fn is_stopped_by(given: Study, plan: Plan, obstacle: Obstacle) -> Bool {
+  any index in 0..given.inlet_pressure.forecast.size {
+    may_meet(given, plan, index) and obstacle_at(given, plan, index) == obstacle
+  }
+}
+
+pub spec fn obstacle_at(given: Study, plan: Plan, index: Int) -> Obstacle? {
+  period = try given.inlet_pressure.forecast.get(index)
+  if pig.travel(given.line, given.gas, plan.rate, period.bar) fails obstacle { return obstacle }
+  none
+}
+
+// These are the trips at all the pressures that the pig may meet, and at no others.
+pub spec fn are_trips_of(given: Study, plan: Plan, trips: [Trip]) -> Bool {
+  every index in 0..given.inlet_pressure.forecast.size {
+    if may_meet(given, plan, index) {
+      any trip in trips { trip_at(given, plan, index) == trip }
+    }
+  }
+    and every trip in trips {
+      any index in 0..given.inlet_pressure.forecast.size {
+        may_meet(given, plan, index) and trip_at(given, plan, index) == trip
+      }
+    }
+}
 
 // A trip's slug is the holdup of every segment in the line, each at its own inlet pressure's step.
 pub spec fn slug_of(given: Study, trip: Trip) -> Slug? {
