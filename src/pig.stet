@@ -11,6 +11,7 @@ pub data Leg { inlet_pressure: Bar, slowest: Speed, fastest: Speed }
 // `legs` has one for each segment. The slug arrives as fast as the pig displaces it, and `inflow`
 // is the highest such rate on the trip, which leaves the catcher the least time to drain.
 pub data Trip { rate: Rate, legs: List<Leg>, duration: Duration, inflow: Inflow }
+  where duration >= 0s
 
 // Why a trip can't be made: the first segment that has a problem, when the line's inlet is at
 // `line_pressure`.

@@ -28,7 +28,9 @@ pub fn run(given: Study, edit cache: HoldupCache, plan: Plan) -> Trial {
   proved require is_cache_for(cache, given)
 
   claim is_cache_for(cache, given)
-  claim if succeeds { result.plan == plan }
+  claim if succeeds { result.plan == plan and trial_spec.is_right(given, result) }
+  claim if fails obstacle { trial_spec.is_stopped_by(given, plan, obstacle) }
+  claim if fails { identical(cache, old cache) }
   claim if succeeds {
     result.spare == given.catcher.spare(result.slug.total, result.inflow)
   }
@@ -41,7 +43,21 @@ pub fn run(given: Study, edit cache: HoldupCache, plan: Plan) -> Trial {
   trips = trips_during(given, plan)
   var slug = Slug.of(liquid.no_liquid), inflow: Inflow = 1, duration = 0s
   var slowest: Speed = given.line.max_pig_speed_m_s, fastest: Speed = given.line.min_pig_speed_m_s
-  for trip in trips {
+  for at, trip in trips {
+    invariant every done in trips[..at] {
+      trial_spec.slug_of(given, done) is some(its) and its.total <= slug.total
+    }
+
+    invariant every done in trips[..at] { done.inflow <= inflow and done.duration <= duration }
+    invariant every done in trips[..at] {
+      every leg in done.legs { slowest <= leg.slowest and leg.fastest <= fastest }
+    }
+
+    invariant (at == 0 and slug.total == 0)
+      or any done in trips[..at] { trial_spec.slug_of(given, done) == slug }
+    invariant (at == 0 and inflow == 1) or any done in trips[..at] { done.inflow == inflow }
+    invariant (at == 0 and duration == 0s) or any done in trips[..at] { done.duration == duration }
+
     swept = sweep(given, edit cache, trip)
     if swept.total > slug.total { slug = swept }
     inflow = max(inflow, trip.inflow)

@@ -5,7 +5,53 @@ import ./holdup
 import ./liquid { Slug, Volumes }
 import ./pig { Obstacle, Trip }
 import ./study { Study }
+import ./trial { Trial }
 import ./window { Plan }
+
+pub spec fn is_right(given: Study, tried: Trial) -> Bool {
+  slug = tried.slug.total
+  is_worst_case(given, tried)
+    and tried.drained == min(slug, slug * given.catcher.drain_l_per_min / tried.inflow)
+    and tried.spare == given.catcher.free_volume_l + tried.drained - slug
+}
+
+// The trial allows for the trip at each pressure that its pig may meet. Its slug, inflow and
+// duration each come from one of those trips, so they're the largest, and aren't overstated either.
+pub spec fn is_worst_case(given: Study, tried: Trial) -> Bool {
+  periods = given.inlet_pressure.forecast.size
+  every index in 0..periods {
+    if may_meet(given, tried.plan, index) {
+      trip_at(given, tried.plan, index) is some(trip) and allows_for(given, tried, trip)
+    }
+  }
+    and any index in 0..periods {
+      may_meet(given, tried.plan, index)
+        and trip_at(given, tried.plan, index) is some(trip)
+        and slug_of(given, trip) == tried.slug
+    }
+    and any index in 0..periods {
+      may_meet(given, tried.plan, index)
+        and trip_at(given, tried.plan, index) is some(trip)
+        and trip.inflow == tried.inflow
+    }
+    and any index in 0..periods {
+      may_meet(given, tried.plan, index)
+        and trip_at(given, tried.plan, index) is some(trip)
+        and trip.duration == tried.duration
+    }
+}
+
+// The trip keeps to the speed bounds, and none of its figures is worse than the trial's.
+pub spec fn allows_for(given: Study, tried: Trial, trip: Trip) -> Bool {
+  pig.keeps_to_bounds(trip, given.line)
+    and slug_of(given, trip) is some(slug)
+    and slug.total <= tried.slug.total
+    and trip.inflow <= tried.inflow
+    and trip.duration <= tried.duration
+    and every leg in trip.legs {
+      tried.slowest <= leg.slowest and leg.fastest <= tried.fastest
+    }
+}
 
 // The whole trip at the plan's rate and the pressure of one of the forecast's periods.
 pub spec fn trip_at(given: Study, plan: Plan, index: Int) -> Trip? {
