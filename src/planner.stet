@@ -3,6 +3,7 @@ import ./catcher
 import ./pig { Obstacle }
 import ./study { Study }
 import ./trial { Trial }
+import ./trial_spec
 import ./window { Plan }
 
 // About 16 MB when it's full.
@@ -29,11 +30,36 @@ spec fn fits(tried: Trial, given: Study) -> Bool {
   catcher.fits(given.catcher, tried.slug.total, tried.inflow)
 }
 
+// More room comes first, then the smaller slug, then the earlier launch, then the lower rate.
+spec fn may_precede(a: Trial, b: Trial) -> Bool {
+  if a.spare != b.spare { return a.spare > b.spare }
+  if a.slug.total != b.slug.total { return a.slug.total < b.slug.total }
+  if a.plan.launch.moment != b.plan.launch.moment {
+    return a.plan.launch.moment < b.plan.launch.moment
+  }
+
+  a.plan.rate <= b.plan.rate
+}
+
 pub fn search(given: Study, cache_capacity: Size = usual_cache_capacity) -> Outcome {
   // A plan is ranked only if its slug fits, and is said to flood only if it doesn't.
   claim every tried in result.ranked { fits(tried, given) }
   claim every rejection in result.rejected {
     if rejection is :floods(tried) { not fits(tried, given) }
+  }
+
+  // Each plan's figures are its own worst case, and one is left untried only for a real obstacle.
+  claim every tried in result.ranked { trial_spec.is_right(given, tried) }
+  claim every rejection in result.rejected {
+    match rejection {
+      :floods(tried) => trial_spec.is_right(given, tried)
+      :not_tried(plan, obstacle) => trial_spec.is_stopped_by(given, plan, obstacle)
+    }
+  }
+
+  // The speeds that are shown for a ranked plan are within the bounds.
+  claim every tried in result.ranked {
+    given.line.min_pig_speed_m_s <= tried.slowest and tried.fastest <= given.line.max_pig_speed_m_s
   }
 
   // Plans are ranked by the room that they leave.
@@ -43,7 +69,16 @@ pub fn search(given: Study, cache_capacity: Size = usual_cache_capacity) -> Outc
 
   claim every i in 1..result.ranked.size { result.ranked[i - 1].spare >= result.ranked[i].spare }
 
+  claim every i in 1..result.ranked.size { may_precede(result.ranked[i - 1], result.ranked[i]) }
+  claim window.is_in_order(result.rejected.map(rejection => rejection.plan()))
+
   // No plan is lost or counted twice.
+  claim every plan: Plan {
+    result.ranked.map(tried => tried.plan).count_of(plan)
+        + result.rejected.map(rejection => rejection.plan()).count_of(plan)
+      == if given.window.allows(plan) { 1 } else { 0 }
+  }
+
   claim is_permutation(
     result.ranked.map(tried => tried.plan) + result.rejected.map(rejection => rejection.plan()),
     given.window.plans(),
@@ -57,6 +92,11 @@ pub fn search(given: Study, cache_capacity: Size = usual_cache_capacity) -> Outc
       ranked.map(done => done.plan) + rejected.map(rejection => rejection.plan()),
       plans[..at],
     )
+
+    invariant window.is_in_order(rejected.map(rejection => rejection.plan()))
+    invariant every rejection in rejected {
+      every later in at..plans.size { rejection.plan().is_listed_before(plans[later]) }
+    }
 
     tried = trial.run(given, edit cache, plan) catch obstacle {
       rejected.push(:not_tried(plan, obstacle))
