@@ -41,3 +41,18 @@ pub fn Catcher.spare(self, slug: Liters, inflow: Inflow) -> Int {
 pub spec fn fits(catcher: Catcher, slug: Liters, inflow: Inflow) -> Bool {
   slug <= catcher.free_volume_l + slug * catcher.drain_l_per_min / inflow
 }
+
+// If a slug fits, then no part of it overflows the catcher at any inflow that's no faster.
+pub proof fn smaller_and_slower_fits(
+  catcher: Catcher,
+  slug: Liters,
+  inflow: Inflow,
+  smaller: Liters,
+  slower: Inflow,
+) {
+  require fits(catcher, slug, inflow), smaller <= slug, slower <= inflow
+
+  claim every arrived in 0..=smaller {
+    (arrived - catcher.free_volume_l) * slower <= arrived * catcher.drain_l_per_min
+  }
+}

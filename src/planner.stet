@@ -111,3 +111,35 @@ pub fn search(given: Study, cache_capacity: Size = usual_cache_capacity) -> Outc
   )
   Outcome { ranked, rejected, holdups_computed: cache.computed, holdups_reused: cache.reused }
 }
+
+// The harm that the tool is there to prevent. Take any ranked plan, and any two forecast periods
+// that touch its trip, which may be the same one. The pig keeps to its bounds at each pressure, and
+// the liquid that gathers at one doesn't overflow the catcher at any point if it arrives as fast as
+// the other would push it.
+pub proof fn ranked_plans_are_safe(given: Study, tried: Trial, gathering: Int, arriving: Int) {
+  spec launch = tried.plan.launch.moment
+
+  require search(given).ranked.has(tried)
+  require given.inlet_pressure.holds_during(gathering, launch, launch + tried.duration)
+  require given.inlet_pressure.holds_during(arriving, launch, launch + tried.duration)
+
+  claim trial_spec.trip_at(given, tried.plan, gathering) is some(trip)
+    and trial_spec.trip_at(given, tried.plan, arriving) is some(push)
+    and pig.keeps_to_bounds(trip, given.line)
+    and trial_spec.slug_of(given, trip) is some(slug)
+    and every arrived in 0..=slug.total {
+      (arrived - given.catcher.free_volume_l) * push.inflow
+        <= arrived * given.catcher.drain_l_per_min
+    }
+
+  prove trial_spec.is_right(given, tried) and fits(tried, given)
+  trial_spec.allows_for_period(given, tried, gathering)
+  trial_spec.allows_for_period(given, tried, arriving)
+  if trial_spec.trip_at(given, tried.plan, gathering) is some(trip)
+      and trial_spec.trip_at(given, tried.plan, arriving) is some(push)
+      and trial_spec.slug_of(given, trip) is some(slug) {
+    catcher.smaller_and_slower_fits(
+      given.catcher, tried.slug.total, tried.inflow, slug.total, push.inflow,
+    )
+  }
+}

@@ -119,3 +119,38 @@ pub spec fn held_in_first(count: Int, given: Study, trip: Trip) -> Volumes? {
 
   none
 }
+
+// A trial allows for every period that's in force between its launch and its arrival.
+pub proof fn allows_for_period(given: Study, tried: Trial, index: Int) {
+  spec launch = tried.plan.launch.moment
+
+  require is_worst_case(given, tried)
+  require given.inlet_pressure.holds_during(index, launch, launch + tried.duration)
+
+  claim trip_at(given, tried.plan, index) is some(trip) and allows_for(given, tried, trip)
+
+  prove every longest in 0..given.inlet_pressure.forecast.size {
+    if may_meet(given, tried.plan, longest)
+        and trip_at(given, tried.plan, longest) is some(trip)
+        and trip.duration == tried.duration {
+      may_meet(given, tried.plan, index)
+    }
+  } by {
+    if index < longest { skips_no_period(given, tried.plan, index, longest) }
+  }
+}
+
+proof fn skips_no_period(given: Study, plan: Plan, index: Int, later: Int) {
+  require 0 <= index < later and may_meet(given, plan, later)
+  require index + 1 < given.inlet_pressure.forecast.size
+  require plan.launch.moment < given.inlet_pressure.forecast[index + 1].from.moment
+  decreases later
+
+  claim may_meet(given, plan, index)
+
+  prove every earlier in 0..later {
+    if index < earlier and may_meet(given, plan, earlier) { may_meet(given, plan, index) }
+  } by {
+    skips_no_period(given, plan, index, earlier)
+  }
+}
