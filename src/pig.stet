@@ -3,6 +3,7 @@
 import ./catcher { Inflow }
 import ./gas { Bar, Gas, Rate }
 import ./line { Line, Segment, Speed }
+import ./pig_spec { Course }
 
 // The pig's way through one segment. Its speeds are rounded outward, so that rounding can't bring
 // one within the bounds.
@@ -29,10 +30,21 @@ pub fn travel(pipeline: Line, carrier: Gas, rate: Rate, line_pressure: Bar) -> T
   claim if fails Obstacle { problem: :too_slow(speed), .. } { speed < pipeline.min_pig_speed_m_s }
   claim if fails Obstacle { problem: :too_fast(speed), .. } { speed > pipeline.max_pig_speed_m_s }
 
+  // Each leg is its own segment's, and a trip is refused only where one of them has a problem.
+  spec course = Course { pipeline, carrier, rate, line_pressure }
+  claim if succeeds {
+    every index, leg in result.legs { course.leg(index) == leg }
+  }
+
+  claim if fails obstacle { course.is_blocked_by(obstacle) }
+
   var legs = List<Leg>(), seconds = 0.0
   var inlet = F64(line_pressure) * gas.pascals_per_bar
   var lowest = inlet
   for index, segment in pipeline.segments {
+    invariant legs.size == index and identical(course.pressure_after(index), some(inlet))
+    invariant every done in 0..index { course.leg(done) == legs[done] and course.is_clear(done) }
+
     outlet = carrier.outlet_pressure(segment, rate, inlet)
       else fail Obstacle { segment: index, line_pressure, problem: :no_pressure }
 

@@ -1,0 +1,52 @@
+// What the pig's trip has to be, given the gas equations. Only claims use this.
+import ./gas { Bar, Gas, Rate }
+import ./line { Line, Speed }
+import ./pig { Leg, Obstacle }
+
+// All that a trip depends on.
+pub data Course { pipeline: Line, carrier: Gas, rate: Rate, line_pressure: Bar }
+
+// The pascals after the first `count` segments, or none if the pressure has given out by then.
+pub spec fn Course.pressure_after(self, count: Int) -> F64? {
+  if count <= 0 { return F64(@line_pressure) * 100_000.0 }
+  inlet = try @pressure_after(count - 1)
+  segment = try @pipeline.segments.get(count - 1)
+  if @carrier.outlet_pressure(segment, @rate, inlet) returns outlet { return outlet }
+  none
+}
+
+// The pig is slowest at a segment's high-pressure end and fastest at the other. The first speed is
+// rounded down to a hundredth, and the second up.
+pub spec fn Course.leg(self, index: Int) -> Leg? {
+  segment = try @pipeline.segments.get(index)
+  inlet = try @pressure_after(index)
+  outlet = try @pressure_after(index + 1)
+  slowest = @carrier.flow(@rate, max(inlet, outlet)) / segment.area_m2()
+  fastest = @carrier.flow(@rate, min(inlet, outlet)) / segment.area_m2()
+  Leg {
+    inlet_pressure: Bar.units(try (inlet / 100_000.0 * 1000.0).round().to_int()),
+    slowest: Speed.units(try (slowest * 100.0).floor().to_int()),
+    fastest: Speed.units(try (fastest * 100.0).ceil().to_int()),
+  }
+}
+
+// The pig gets through this segment within its bounds.
+pub spec fn Course.is_clear(self, index: Int) -> Bool {
+  @leg(index) is some(leg)
+    and @pipeline.min_pig_speed_m_s <= leg.slowest
+    and leg.fastest <= @pipeline.max_pig_speed_m_s
+}
+
+// The obstacle names the first segment that isn't clear, and what's wrong there.
+pub spec fn Course.is_blocked_by(self, obstacle: Obstacle) -> Bool {
+  at = obstacle.segment
+  obstacle.line_pressure == @line_pressure
+    and at < @pipeline.segments.size
+    and every earlier in 0..at { @is_clear(earlier) }
+    and not @is_clear(at)
+    and match obstacle.problem {
+      :too_slow(speed) => @leg(at) is some(leg) and leg.slowest == speed
+      :too_fast(speed) => @leg(at) is some(leg) and leg.fastest == speed
+      :no_pressure => @pressure_after(at + 1) is none
+    }
+}
