@@ -41,16 +41,35 @@ pub fn Gas.flow(self, rate: Rate, pressure: F64) -> F64 {
 // none if friction and the climb would leave less than one atmosphere. This is the general flow
 // equation, with its usual correction for elevation.
 pub fn Gas.outlet_pressure(self, segment: Segment, rate: Rate, inlet: F64) -> F64? {
-  gas_constant = air_gas_constant / @specific_gravity
-  pressure_per_density = @compressibility * gas_constant * @kelvin()
-  standard_density = atmosphere / (gas_constant * standard_kelvin)
+  pressure_per_density = @pressure_per_density()
+  standard_density = atmosphere / (@gas_constant() * standard_kelvin)
   mass_flux = F64(rate) / 3600.0 * standard_density / segment.area_m2()
 
-  climb = 2.0 * gravity * segment.rise_m() / pressure_per_density
+  climb = @climb(segment)
   equivalent_length = F64(segment.length_m) * if climb == 0.0 { 1.0 } else { climb.expm1() / climb }
   friction = @darcy_friction_factor * equivalent_length / segment.diameter_m()
   squared = (inlet * inlet - friction * mass_flux * mass_flux * pressure_per_density) / climb.exp()
   if squared < atmosphere * atmosphere { none } else { squared.sqrt() }
 }
+
+// Returns the average pressure along a segment. On the level, it's the square of the pressure that
+// falls evenly. A slope bends that line, and `bend` allows for it to first order in the climb. That
+// overshoots for a climb far beyond any real line's, where the average is close to one end's.
+pub fn Gas.mean_pressure(self, segment: Segment, inlet: F64, outlet: F64) -> F64 {
+  sum = inlet + outlet
+  evenness = inlet * outlet / (sum * sum)
+  level = 2.0 / 3.0 * sum * (1.0 - evenness)
+  bend = (outlet - inlet) * @climb(segment) * (1.0 + evenness) / 15.0
+  (level + bend).clamp(min(inlet, outlet), max(inlet, outlet))
+}
+
+// The general flow equation's elevation parameter, which is negative downhill.
+fn Gas.climb(self, segment: Segment) -> F64 {
+  2.0 * gravity * segment.rise_m() / @pressure_per_density()
+}
+
+fn Gas.pressure_per_density(self) -> F64 { @compressibility * @gas_constant() * @kelvin() }
+
+fn Gas.gas_constant(self) -> F64 { air_gas_constant / @specific_gravity }
 
 fn Gas.kelvin(self) -> F64 { @temperature_c + 273.15 }

@@ -65,7 +65,7 @@ pub fn travel(pipeline: Line, carrier: Gas, rate: Rate, line_pressure: Bar) -> T
 
     legs.push(leg)
     seconds += F64(segment.length_m)
-      / speed_in(segment, carrier, rate, mean_pressure(inlet, outlet))
+      / speed_in(segment, carrier, rate, carrier.mean_pressure(segment, inlet, outlet))
     lowest = min(lowest, outlet)
     inlet = outlet
   }
@@ -91,9 +91,4 @@ fn speed_in(segment: Segment, carrier: Gas, rate: Rate, pressure: F64) -> F64 {
 
 fn whole(rounded: F64) -> Int {
   rounded.to_int() else panic("the input's ranges and the speed bounds keep every figure small")
-}
-
-// The average along a segment in which it's the square of the pressure that falls evenly.
-fn mean_pressure(inlet: F64, outlet: F64) -> F64 {
-  2.0 / 3.0 * (inlet + outlet - inlet * outlet / (inlet + outlet))
 }

@@ -1,4 +1,5 @@
-import ./line { Segments, SpeedBound }
+import ./line { Elevation, Segments, SpeedBound }
+import ./plain_model { Digit, Terrain }
 import ./samples { ideal_gas, pipe, real_gas }
 
 fn line_of(segments: Segments, low: SpeedBound = 1, high: SpeedBound = 5) -> Line {
@@ -52,4 +53,56 @@ test "a rate that the line can't carry" {
     problem: :no_pressure,
     ..,
   }
+}
+
+// Each figure may be off by its own rounding, which is only ever to the safe side, and by `slack`
+// for the model's pieces.
+test "a trip over any hills agrees with the plain model" (
+  terrain: Terrain,
+  heavy: Digit,
+  warm: Digit,
+  rough: Digit,
+  fast: Digit,
+  high: Digit,
+) {
+  pipeline = plain_model.line_over(terrain)
+  carrier = plain_model.gas_like(heavy, warm, rough)
+  (rate, bar) = (40_000 + 12_000 * fast, 55 + 8 * high)
+  trip = travel(pipeline, carrier, rate, Bar(bar))
+  marched = plain_model.march(pipeline, carrier, rate, F64(bar))
+  slack = 1e-4
+
+  var seconds = 0.0, liters_per_minute = 0.0
+  for index, pieces in marched {
+    leg = trip.legs[index]
+    var slowest = F64.infinity(), fastest = 0.0
+    for piece in pieces {
+      seconds += piece.seconds
+      for point in [piece.start, piece.end] {
+        slowest = min(slowest, point.speed)
+        fastest = max(fastest, point.speed)
+        liters_per_minute = max(liters_per_minute, point.cubic_meters_per_second * 60_000.0)
+      }
+    }
+
+    expect F64(leg.inlet_pressure).is_near(pieces[0].start.pascals / 1e5, 0.0005 + slack)
+    expect -slack <= slowest - F64(leg.slowest) <= 0.01 + slack
+    expect -slack <= F64(leg.fastest) - fastest <= 0.01 + slack
+  }
+
+  expect -slack * seconds <= F64(trip.duration.seconds()) - seconds <= 1.0 + slack * seconds
+  expect -0.1 <= F64(trip.inflow) - liters_per_minute <= 1.1
+}
+
+// A trip that comes out too short would miss a change in pressure just before the pig is in.
+test "a long slope takes as long in one segment as in a hundred" {
+  end = each(-1500, 1500)
+  whole = [pipe(100_000, 400.0, 0, Elevation(end))]
+  cut = List.filled_by(
+    100,
+    at => pipe(1000, 400.0, Elevation(end / 100 * at), Elevation(end / 100 * (at + 1))),
+  )
+  in_one = travel(line_of(copy whole, 1, 20), real_gas, 250_000, 100).duration
+  in_many = travel(line_of(cut, 1, 20), real_gas, 250_000, 100).duration
+  expect -2s <= in_one - in_many <= 2s
 }

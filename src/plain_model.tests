@@ -1,0 +1,83 @@
+// A slow, plain model of the gas in a line, and lifelike lines to try it on. It adds up friction
+// and weight over short pieces of pipe, and calls none of the program's own physics.
+import math { pi }
+import ./gas { Gas }
+import ./line { Elevation, Length, Line, Segment }
+import ./samples { pipe }
+
+// The ranges keep most trips possible, which few would be over the whole range of a Segment.
+pub type Digit = Int where 0 <= it <= 9
+pub data Stretch { length: Digit, width: Digit, slope: Digit }
+pub type Terrain = List<Stretch> where 1 <= it.size <= 4
+
+// Each segment is 0.5 to 5 km long and 350 to 440 mm wide, with a slope from -8% to 10%.
+pub fn line_over(terrain: Terrain) -> Line {
+  var segments = List<Segment>(), height = 0
+  for stretch in terrain {
+    meters = 500 * (stretch.length + 1)
+    end = height + meters * (stretch.slope - 4) / 50
+    diameter_mm = F64(350 + 10 * stretch.width)
+    segments.push(pipe(Length(meters), diameter_mm, Elevation(height), Elevation(end)))
+    height = end
+  }
+
+  Line { min_pig_speed_m_s: 0.1, max_pig_speed_m_s: 50, segments }
+}
+
+pub fn gas_like(heavy: Digit, warm: Digit, rough: Digit) -> Gas {
+  Gas {
+    specific_gravity: 0.55 + 0.04 * F64(heavy),
+    temperature_c: -5.0 + 6.0 * F64(warm),
+    compressibility: 0.97 - 0.02 * F64(heavy),
+    darcy_friction_factor: 0.002 * F64(rough),
+  }
+}
+
+pub data Point { pascals: F64, speed: F64, cubic_meters_per_second: F64 }
+
+// A short piece of pipe, and the gas at each end of it.
+pub data Piece { start: Point, end: Point, seconds: F64 }
+
+const pieces_per_segment = 50
+
+// Returns each segment's pieces.
+pub fn march(pipeline: Line, carrier: Gas, sm3_per_hour: Int, bar: F64) -> List<List<Piece>> {
+  // These are air's molar mass and the gas constant.
+  kg_kelvin_per_joule = carrier.specific_gravity * 0.0289652 / 8.314463
+  kg_per_second = F64(sm3_per_hour) / 3600.0 * 101_325.0 * kg_kelvin_per_joule / 288.15
+  density_per_pascal =
+    kg_kelvin_per_joule / (carrier.compressibility * (carrier.temperature_c + 273.15))
+  var pascals = bar * 1e5, marched = List<List<Piece>>()
+  for segment in pipeline.segments {
+    meters = F64(segment.length_m) / F64(pieces_per_segment)
+    rise = (F64(segment.end_elevation_m) - F64(segment.start_elevation_m)) / F64(pieces_per_segment)
+    radius = segment.diameter_mm / 2000.0
+    stream = Stream { kg_per_second, density_per_pascal, area: pi * radius * radius }
+    drag = carrier.darcy_friction_factor * meters / (2.0 * radius)
+    var pieces = List<Piece>()
+    for _ in 0..pieces_per_segment {
+      middle = pascals - stream.loss(pascals, drag, rise) / 2.0
+      end = pascals - stream.loss(middle, drag, rise)
+      seconds = meters / stream.at(middle).speed
+      pieces.push(Piece { start: stream.at(pascals), end: stream.at(end), seconds })
+      pascals = end
+    }
+
+    marched.push(pieces)
+  }
+
+  marched
+}
+
+data Stream { kg_per_second: F64, density_per_pascal: F64, area: F64 }
+
+fn Stream.at(self, pascals: F64) -> Point {
+  cubic_meters_per_second = @kg_per_second / (pascals * @density_per_pascal)
+  Point { pascals, speed: cubic_meters_per_second / @area, cubic_meters_per_second }
+}
+
+// The pascals that friction and weight take over one piece.
+fn Stream.loss(self, pascals: F64, drag: F64, rise: F64) -> F64 {
+  speed = @at(pascals).speed
+  pascals * @density_per_pascal * (drag * speed * speed / 2.0 + 9.80665 * rise)
+}
