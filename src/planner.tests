@@ -1,6 +1,7 @@
 import ./gas { Rate }
 import ./samples { at, level_study, offshore_json }
 import ./line
+import ./plain_model { Digit, Terrain }
 import ./holdup
 import ./forecast
 
@@ -81,4 +82,80 @@ test "the example's hills and friction" {
   expect 155_925.9 <= F64(best.slug.total) < 155_928.9  // Each of three liquids is rounded up.
   expect (best.slowest, best.fastest, best.drained) == (3.81, 4.31, 13_304)
   expect 104m < best.duration < 104m + 10s
+}
+
+// Each is a later period's wait after the one before, and its pressure.
+type Changes = List<(Digit, Digit)> where it.size <= 4
+
+// One launch at 06:00, with bounds and a catcher that let it be ranked. It's at 55 to 127 bar,
+// which changes every 1 to 28 minutes.
+fn study_of(terrain: Terrain, rate: Rate, start: Digit, changes: Changes) -> Study {
+  var periods: List<forecast.Period> = [forecast.Period { from: at(6), bar: pressure(start) }]
+  var minute = 0
+  for (wait, level) in changes {
+    minute += 1 + 3 * wait
+    periods.push(forecast.Period { from: at(6, minute), bar: pressure(level) })
+  }
+
+  Study {
+    ..level_study(),
+    line: plain_model.line_over(terrain),
+    gas: samples.real_gas,
+    catcher: catcher.Catcher { free_volume_l: 10_000_000, drain_l_per_min: 2000 },
+    inlet_pressure: forecast.Forecast { step_bar: 0.5, forecast: periods },
+    window: window.Window {
+      launch: window.Launches { first: at(6), last: at(6), step_min: 1 },
+      gas_rate_sm3_h: window.Rates { min: rate, max: rate, step: 1 },
+    },
+  }
+}
+
+fn pressure(level: Digit) -> forecast.Pressure { forecast.Pressure(55 + 8 * level) }
+
+// The planner judges a plan by whole trips at steady pressures. This follows one pig through the
+// changes instead, to check that those trips really do bound it.
+test "a pig that runs through changes in pressure stays within its plan's figures" (
+  terrain: Terrain,
+  fast: Digit,
+  start: Digit,
+  changes: Changes,
+) {
+  rate = Rate(40_000 + 12_000 * fast)
+  given = study_of(terrain, rate, start, changes)
+  tried = search(given).ranked[0]
+  periods = given.inlet_pressure.forecast
+  marches = periods.map(period => plain_model.march(given.line, given.gas, rate, F64(period.bar)))
+
+  var seconds = 0.0
+  for segment, pieces in marches[0] {
+    for index in 0..pieces.size {
+      begun =
+        periods.count(period => (period.from.moment - at(6).moment).float_seconds() <= seconds)
+      piece = marches[begun - 1][segment][index]
+      expect F64(tried.slowest) - 1e-4 <= piece.end.speed <= F64(tried.fastest) + 1e-4
+      expect piece.end.cubic_meters_per_second * 60_000.0 <= F64(tried.inflow) + 0.1
+      seconds += piece.seconds
+    }
+  }
+
+  expect seconds <= tried.duration.float_seconds() + 0.1
+}
+
+test "of plans with the same room and slug, the earlier launch comes first, and then the lower rate" {
+  var given = level_study()
+  given.liquids = holdup.Liquids { ..given.liquids, oil: none, water: none, condensate: none }
+  expect ranking(given) == [
+    plan(8, 100_000),
+    plan(8, 140_000),
+    plan(9, 60_000),
+    plan(9, 100_000),
+    plan(10, 60_000),
+    plan(10, 100_000),
+  ]
+}
+
+test "a forecast that changes far in the future changes nothing" {
+  var given = level_study()
+  given.inlet_pressure.forecast.push(forecast.Period { from: at(60_000_000), bar: 1.1 })
+  expect search(given) == search(level_study())
 }
