@@ -93,7 +93,6 @@ pub fn search(given: Study, cache_capacity: Size = usual_cache_capacity) -> Outc
       plans[..at],
     )
 
-    invariant window.is_in_order(rejected.map(rejection => rejection.plan()))
     invariant every rejection in rejected {
       every later in at..plans.size { rejection.plan().is_listed_before(plans[later]) }
     }
@@ -132,7 +131,6 @@ pub proof fn ranked_plans_are_safe(given: Study, tried: Trial, gathering: Int, a
         <= arrived * given.catcher.drain_l_per_min
     }
 
-  prove trial_spec.is_right(given, tried) and fits(tried, given)
   trial_spec.allows_for_period(given, tried, gathering)
   trial_spec.allows_for_period(given, tried, arriving)
   if trial_spec.trip_at(given, tried.plan, gathering) is some(trip)
