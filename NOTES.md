@@ -9,6 +9,9 @@
   a lower rate holds more liquid than that.
 - **Whose inlet pressure is in the cache's key?** Here it's the segment's own, since pressure falls
   along the line.
+- **Which way is a pressure rounded to its step?** Here it's up, which usually gives more holdup. It
+  doesn't always: on a steep fall at 30 bar, one more bar gave a segment 13% less. So keep the step
+  small.
 - **What of a rate in the window that breaks the pig's speed bounds?** Here it isn't tried for that
   launch: no slug is worked out, and it's listed among the rejected plans with the reason.
 - **What makes one plan better than another?** Here it's the room left in the catcher.
@@ -23,6 +26,9 @@
 5. Every launch time and gas rate in the window is accounted for: it's ranked, or rejected with a
    reason.
 6. No plan is ranked above one that leaves more room in the catcher.
+7. A slug leaves out no segment's liquid, and a plan leaves out no pressure that's forecast before
+   its pig is in.
+8. A plan is left untried only if its pig would break a speed bound or run out of pressure.
 
 ## Other rules that a user would notice
 - Plans with the same spare room are ranked by the smaller slug, then the earlier launch, then the
@@ -34,6 +40,7 @@
 - A speed exactly on a bound is allowed. Speeds are rounded outward to 0.01 m/s, and a rejection
   names the first segment that breaks a bound, which may not be the worst.
 - A plan is also rejected, untried, if the pressure would fall below one atmosphere.
+- A forecast pressure that begins at the very second that the pig is in counts toward its plan.
 - The window's last launch and highest rate are tried only if a step lands on them.
 - Launch times are printed in the offset of the window's first launch, even across a clock change.
 - The forecast has to be in time order, and to start no later than the first launch.

@@ -48,18 +48,38 @@ This is a steady-state estimate with no safety margin added, and it hasn't been 
 data. A line that has just been turned up from a lower rate holds more liquid than it says.
 
 ## What's proved, and what's only tested
-Proved for every input, in any run that finishes:
-- A plan is ranked only if its slug is no more than the free volume plus what drains while it
-  arrives, and is said to flood only if it's more. A slug that fits and arrives at a steady rate
-  doesn't overflow the catcher partway through, either.
-- A holdup from the cache is identical to a fresh calculation for the same segment, rate and
-  pressure.
-- A slug is worked out only for a trip whose computed speeds are within the bounds in every segment.
-- A slug's oil, water and condensate add up to its total.
-- Each plan listed for the window is either ranked or rejected, exactly once, and no plan is ranked
-  above one with more spare room.
+These are proved of the search's outcome for every input, in any run that finishes. They take the
+physics as given, so a pressure, speed, holdup, trip time or arrival rate is the one that the model
+computes.
+- **The window.** Each launch time at each gas rate is either ranked or rejected, exactly once, and
+  no other plan is.
+- **The pressures.** A plan is judged at the forecast pressure at its launch, and at each later one
+  that begins by the time that the longest of its trips so far would end. It's judged at no others.
+- **The speeds.** No slug is worked out for a plan unless, at each of those pressures, the pig's
+  speed is within the bounds at both ends of every segment. A plan is left untried only if one of
+  those pressures breaks a bound or gives out, and the reason names the first segment where it does.
+- **The slug.** It's the sum of every segment's holdup, each at the lowest pressure step that's at or
+  above its inlet pressure, taken to 0.001 bar. Its oil, water and condensate are each that sum's,
+  rounded up to a liter, and they add up to its total.
+- **The cache.** A reused holdup is identical to a fresh calculation for the same segment, rate and
+  pressure step.
+- **The worst case.** A plan's slug, arrival rate and trip time are each the largest among those
+  pressures, and its range of speeds covers them all. Drained and Spare follow from that slug and
+  arrival rate.
+- **The catcher.** A plan is ranked only if its slug is no more than the free volume plus what drains
+  while it arrives, and is said to flood only if it's more. For any two pressures that are forecast
+  during a ranked plan's trip, the slug at one, arriving at the steady rate of the other, doesn't
+  overflow the catcher at any point.
+- **The order.** Plans are ranked by spare room, then the smaller slug, the earlier launch and the
+  lower rate. Rejected plans are in order of rate and then of launch.
 
-Only tested: the physics that gives the pressures, speeds, holdups and arrival rate; adding the
-holdups up into a slug; picking the pressure step and the forecast pressures that a pig meets;
-listing the window's plans; breaking ties; reading the study; and printing the report. The input's
-ranges are checked as it's read.
+Only tested:
+- The gas physics. Pressures, speeds, trip times and arrival rates are compared with a separate
+  model that goes down generated lines in short pieces. That model also checks that a pig which
+  runs through changing pressures stays within its plan's speeds, time and arrival rate.
+- The holdup in one segment, against worked values and the limits between flow patterns.
+- Reading the study, printing the report and the exit codes.
+- That the program doesn't panic, and that holdups do get reused.
+
+Checked as it runs: the input's ranges and order, as it's read, and that no slug or trip time comes
+out negative or infinite.

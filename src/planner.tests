@@ -141,7 +141,7 @@ test "a pig that runs through changes in pressure stays within its plan's figure
   expect seconds <= tried.duration.float_seconds() + 0.1
 }
 
-test "of plans with the same room and slug, the earlier launch comes first, and then the lower rate" {
+test "a tie in room and slug goes to the earlier launch, and then to the lower rate" {
   var given = level_study()
   given.liquids = holdup.Liquids { ..given.liquids, oil: none, water: none, condensate: none }
   expect ranking(given) == [

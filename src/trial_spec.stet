@@ -8,6 +8,7 @@ import ./study { Study }
 import ./trial { Trial }
 import ./window { Plan }
 
+// The trial is its plan's worst case, and what drains and what's left follow from that.
 pub spec fn is_right(given: Study, tried: Trial) -> Bool {
   slug = tried.slug.total
   is_worst_case(given, tried)
