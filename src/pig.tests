@@ -1,5 +1,5 @@
 import ./line { Elevation, Segments, SpeedBound }
-import ./plain_model { Digit, Terrain }
+import ./plain_model { Digit, Stretch, Terrain }
 import ./samples { ideal_gas, pipe, real_gas }
 
 fn line_of(segments: Segments, low: SpeedBound = 1, high: SpeedBound = 5) -> Line {
@@ -57,7 +57,7 @@ test "a rate that the line can't carry" {
 
 // Each figure may be off by its own rounding, which is only ever to the safe side, and by `slack`
 // for the model's pieces.
-test "a trip over any hills agrees with the plain model" (
+fn expect_plain_trip(
   terrain: Terrain,
   heavy: Digit,
   warm: Digit,
@@ -92,6 +92,24 @@ test "a trip over any hills agrees with the plain model" (
 
   expect -slack * seconds <= F64(trip.duration.seconds()) - seconds <= 1.0 + slack * seconds
   expect -0.1 <= F64(trip.inflow) - liters_per_minute <= 1.1
+}
+
+test "a trip over any hills agrees with the plain model" (
+  terrain: Terrain,
+  heavy: Digit,
+  warm: Digit,
+  rough: Digit,
+  fast: Digit,
+  high: Digit,
+) {
+  expect_plain_trip(terrain, heavy, warm, rough, fast, high)
+}
+
+// These lines lose about half their pressure, which is where the model's pieces matter most.
+test "so does a trip up the longest and narrowest climbs" {
+  (first, rest) = (each(3, 9), each(7, 9))
+  terrain = [first, rest, rest, rest].map(slope => Stretch { length: 9, width: 0, slope })
+  expect_plain_trip(terrain, heavy: 9, warm: each(0, 9), rough: 9, fast: 9, high: 0)
 }
 
 // A trip that comes out too short would miss a change in pressure just before the pig is in.

@@ -38,7 +38,7 @@ pub data Point { pascals: F64, speed: F64, cubic_meters_per_second: F64 }
 // A short piece of pipe, and the gas at each end of it.
 pub data Piece { start: Point, end: Point, seconds: F64 }
 
-const pieces_per_segment = 50
+const pieces_per_segment = 250
 
 // Returns each segment's pieces.
 pub fn march(pipeline: Line, carrier: Gas, sm3_per_hour: Int, bar: F64) -> List<List<Piece>> {
