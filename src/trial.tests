@@ -83,3 +83,27 @@ test "pressures on the same step share a holdup, which is the step's own" {
   expect late.slug == early.slug
   expect late.fastest == 2.76
 }
+
+// Added up 75 m at a time, apart from this code, the trip at 100 bar takes 68,477.1 seconds.
+test "a change counts if it comes just before the pig is in from a long, deep fall" {
+  var given = level_study()
+  given.line.min_pig_speed_m_s = 1
+  given.line.segments = [samples.pipe(150_000, 400.0, 0, -3000)]
+  given.gas = gas.Gas {
+    ..samples.real_gas,
+    specific_gravity: 0.9,
+    temperature_c: 4.0,
+    compressibility: 0.6,
+  }
+
+  given.inlet_pressure.forecast = [
+    forecast.Period { from: at(0), bar: 100 },
+    forecast.Period { from: Time { ..at(0), moment: at(0).moment + 68_470s }, bar: 30 },
+  ]
+
+  var cache = new_cache(given, 10)
+  expect run(given, edit cache, Plan { launch: at(0), rate: 200_000 }) fails Obstacle {
+    line_pressure: 30,
+    ..,
+  }
+}
