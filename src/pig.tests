@@ -124,3 +124,23 @@ test "a long slope takes as long in one segment as in a hundred" {
   in_many = travel(line_of(cut, 1, 20), real_gas, 250_000, 100).duration
   expect -2s <= in_one - in_many <= 2s
 }
+
+// The gas is any that a study may have, and the segment rises or falls by up to 2,700 m. The pig
+// sets off at about 2 m/s, and the few trips that can't be made have no time to compare.
+test "a trip takes as long as in the plain model, for any gas on any slope" (
+  carrier: Gas,
+  slope: Digit,
+) {
+  rise = 30 * slope - 135
+  cut = List.filled_by(
+    20,
+    at => pipe(1500, 1000.0, Elevation(rise * at), Elevation(rise * (at + 1))),
+  )
+  uncut = line_of([pipe(30_000, 1000.0, 0, Elevation(rise * 20))], 0.01, 100)
+  rate = Rate(whole((1.6 / carrier.flow(1, 100e5)).round()))
+  trip = travel(uncut, carrier, rate, 100) catch _ { return }
+  marched = plain_model.march(line_of(cut), carrier, rate, 100.0)
+  seconds = marched.sum(pieces => pieces.sum(piece => piece.seconds))
+  slack = 1e-5 * seconds
+  expect -slack <= trip.duration.float_seconds() - seconds <= 1.0 + slack
+}
