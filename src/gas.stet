@@ -52,15 +52,28 @@ pub fn Gas.outlet_pressure(self, segment: Segment, rate: Rate, inlet: F64) -> F6
   if squared < atmosphere * atmosphere { none } else { squared.sqrt() }
 }
 
-// Returns the average pressure along a segment. On the level, it's the square of the pressure that
-// falls evenly. A slope bends that line, and `bend` allows for it to first order in the climb. That
-// overshoots for a climb far beyond any real line's, where the average is close to one end's.
+// Returns the average pressure along a segment.
 pub fn Gas.mean_pressure(self, segment: Segment, inlet: F64, outlet: F64) -> F64 {
+  mean_over(@climb(segment), inlet, outlet)
+}
+
+// A climb this small, which is some 50 m in natural gas, needs only a first-order correction.
+const gentle_climb = 0.01
+
+// On the level, it's the square of the pressure that falls evenly. A slope bends that line, and
+// `bend` allows for it to first order, so a climb that isn't gentle is taken half at a time.
+fn mean_over(climb: F64, inlet: F64, outlet: F64) -> F64 {
+  if climb.abs() > gentle_climb {
+    half = climb / 2.0
+    middle = ((inlet * inlet + outlet * outlet * half.exp()) / (1.0 + half.exp())).sqrt()
+    return (mean_over(half, inlet, middle) + mean_over(half, middle, outlet)) / 2.0
+  }
+
   sum = inlet + outlet
   evenness = inlet * outlet / (sum * sum)
   level = 2.0 / 3.0 * sum * (1.0 - evenness)
-  bend = (outlet - inlet) * @climb(segment) * (1.0 + evenness) / 15.0
-  (level + bend).clamp(min(inlet, outlet), max(inlet, outlet))
+  bend = (outlet - inlet) * climb * (1.0 + evenness) / 15.0
+  level + bend
 }
 
 // The general flow equation's elevation parameter, which is negative downhill.
