@@ -57,6 +57,27 @@ test "the cache changes how much is computed, and nothing else" {
   expect (cached.ranked, cached.rejected) == (uncached.ranked, uncached.rejected)
 }
 
+// The pig is out for more than four hours, so each launch meets all 101 pressures.
+test "a second launch reuses the holdups of the first, on a long line with a detailed forecast" {
+  var given = level_study()
+  given.line.segments = List.filled(1000, samples.pipe(50, 400.0))
+  given.inlet_pressure = forecast.Forecast {
+    step_bar: 0.1,
+    forecast: List.filled_by(101, index => forecast.Period {
+      from: at(6, 2 * index),
+      bar: forecast.Pressure(gas.Bar.units(60_000 + 100 * index)),
+    }),
+  }
+
+  given.window = window.Window {
+    launch: window.Launches { first: at(6), last: at(6, 1), step_min: 1 },
+    gas_rate_sm3_h: window.Rates { min: 100_000, max: 100_000, step: 1 },
+  }
+
+  outcome = search(given)
+  expect (outcome.holdups_computed, outcome.holdups_reused) == (101_000, 101_000)
+}
+
 test "any line and fluid within the ranges gets a verdict" (
   segment: line.Segment,
   carrier: gas.Gas,
