@@ -162,6 +162,23 @@ test "a pig that runs through changes in pressure stays within its plan's figure
   expect seconds <= tried.duration.float_seconds() + 0.1
 }
 
+test "however small the cache starts, a holdup is computed at most once for a rate and a period" (
+  terrain: Terrain,
+  start: Digit,
+  changes: Changes,
+  capacity: Digit,
+) {
+  var given = study_of(terrain, 100_000, start, changes)
+  given.window = window.Window {
+    launch: window.Launches { first: at(6), last: at(8), step_min: 5 },
+    gas_rate_sm3_h: window.Rates { min: 60_000, max: 100_000, step: 40_000 },
+  }
+
+  outcome = search(given, cache_capacity: capacity)
+  expect outcome.ranked.size == 50
+  expect outcome.holdups_computed <= 2 * terrain.size * given.inlet_pressure.forecast.size
+}
+
 test "a tie in room and slug goes to the earlier launch, and then to the lower rate" {
   var given = level_study()
   given.liquids = holdup.Liquids { ..given.liquids, oil: none, water: none, condensate: none }
