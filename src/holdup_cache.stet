@@ -37,6 +37,13 @@ pub fn HoldupCache.new(take model: Model, capacity: Size) -> HoldupCache {
   HoldupCache { model, known: lru.Lru.new(max_entries: capacity, max_weight: 0) }
 }
 
+// Raises the capacity to `count` holdups, unless it's that high already.
+pub fn HoldupCache.make_room_for(edit self, count: Int) {
+  claim identical(@model, old @model)
+
+  @known.raise_max_entries(count)
+}
+
 pub fn HoldupCache.holdup(edit self, conditions: Conditions) -> Volumes {
   require conditions.segment < @model.segments.size
 

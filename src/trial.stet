@@ -41,6 +41,11 @@ pub fn run(given: Study, edit cache: HoldupCache, plan: Plan) -> Trial {
   }
 
   trips = trips_during(given, plan)
+
+  // The next launch asks for these holdups in the same order. If they didn't all fit, each would be
+  // evicted just before it's needed.
+  cache.make_room_for(trips.size * given.line.segments.size)
+
   var slug = Slug.of(liquid.no_liquid), inflow: Inflow = 1, duration = 0s
   var slowest: Speed = given.line.max_pig_speed_m_s, fastest: Speed = given.line.min_pig_speed_m_s
   for at, trip in trips {
