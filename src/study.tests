@@ -40,6 +40,12 @@ test "the forecast has to give one pressure for each launch" {
     == `"inlet_pressure.forecast": each time must be later than the one before`
 }
 
+test "a window that would use up the memory is refused" {
+  // A slip in the year makes this 95 million plans.
+  text = offshore_with("2027-01-11T12", "2072-01-11T12").replace(": 180", ": 1")
+  expect read(text) fails Invalid { .. }
+}
+
 test "other mistakes say where they are" {
   expect complaint("30000", "0") == `"window.gas_rate_sm3_h.step": must be 1 to 100000000`
   expect complaint("T12:00:00+01:00", "T12:00")
