@@ -26,6 +26,10 @@ pub data Launches { first: Time, last: Time, step_min: Minutes }
 
 pub data Rates { min: Rate, max: Rate, step: Rate } where min <= max, "min is above max"
 
+// Every plan is kept in memory to be ranked and printed, and this many take about 700 MB. That's
+// enough for a launch every 15 minutes for a year, at 57 rates.
+const max_plans = 2_000_000
+
 pub data Window { launch: Launches, gas_rate_sm3_h: Rates }
 
 pub Window is Json
@@ -66,6 +70,7 @@ pub fn Window.plans(self) -> List<Plan> {
   }
 
   claim is_in_order(result)
+  claim result.size <= max_plans
 
   launches = @launch.all()
   rates = @gas_rate_sm3_h.all()
