@@ -1,8 +1,12 @@
 import ./samples { offshore_json, offshore_with }
 
-fn complaint(part: Str, replacement: Str) -> Text {
-  _ = read(offshore_with(part, replacement)) catch e { return e.message }
+fn complaint_about(text: Str) -> Text {
+  _ = read(text) catch e { return e.message }
   "accepted"
+}
+
+fn complaint(part: Str, replacement: Str) -> Text {
+  complaint_about(offshore_with(part, replacement))
 }
 
 test "the example is read" {
@@ -44,6 +48,20 @@ test "a window that would use up the memory is refused" {
   // A slip in the year makes this 95 million plans.
   text = offshore_with("2027-01-11T12", "2072-01-11T12").replace(": 180", ": 1")
   expect read(text) fails Invalid { .. }
+}
+
+test "a window may have 2,000,000 plans and no more" {
+  too_many = `"window": can't have more than 2,000,000 plans (launches times gas rates)`
+  one_launch = offshore_with("T12:00", "T06:00").replace("30000", "1")
+  expect complaint_about(one_launch.replace("160000", "2069999")) == "accepted"
+  expect complaint_about(one_launch.replace("160000", "2070000")) == too_many
+
+  widest = offshore_with("2027-01-11T06", "0001-01-11T06")
+    .replace("2027-01-11T12", "9999-01-11T12")
+    .replace(": 180", ": 1")
+    .replace("160000", "100000000")
+    .replace("30000", "1")
+  expect complaint_about(widest) == too_many
 }
 
 test "other mistakes say where they are" {

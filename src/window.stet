@@ -26,11 +26,13 @@ pub data Launches { first: Time, last: Time, step_min: Minutes }
 
 pub data Rates { min: Rate, max: Rate, step: Rate } where min <= max, "min is above max"
 
-// Every plan is kept in memory to be ranked and printed, and this many take about 700 MB. That's
-// enough for a launch every 15 minutes for a year, at 57 rates.
+// Every plan is kept in memory to be ranked and printed, and this many take up to about 1.5 GB.
+// That's enough for a launch every 15 minutes for a year, at 57 rates.
 const max_plans = 2_000_000
 
 pub data Window { launch: Launches, gas_rate_sm3_h: Rates }
+  where launch.count() * gas_rate_sm3_h.count() <= max_plans,
+    "can't have more than 2,000,000 plans (launches times gas rates)"
 
 pub Window is Json
 
@@ -89,6 +91,7 @@ proof fn pairs_once(launches: [Time], rates: [Rate]) {
   }
 
   spec plans = rates.flat_map(rate => launches.map(launch => Plan { launch, rate }))
+  claim plans.size == launches.size * rates.size
   claim is_in_order(plans)
   claim every plan: Plan {
     plans.has(plan) == (launches.has(plan.launch) and rates.has(plan.rate))
@@ -96,6 +99,8 @@ proof fn pairs_once(launches: [Time], rates: [Rate]) {
 
   if rates.size > 0 { pairs_once(launches, rates[..rates.size - 1]) }
 }
+
+fn Launches.count(self) -> Int { (@last.moment - @first.moment) / (1m * @step_min) + 1 }
 
 // Returns `first` and each step after it, as far as `last`, all in the offset of `first`.
 pub fn Launches.all(self) -> List<Time> {
@@ -105,14 +110,16 @@ pub fn Launches.all(self) -> List<Time> {
   }
 
   step = 1m * @step_min
-  count = (@last.moment - @first.moment) / step + 1
-  launches = List.filled_by(count, index => Time { ..@first, moment: @first.moment + step * index })
+  launches =
+    List.filled_by(@count(), index => Time { ..@first, moment: @first.moment + step * index })
   prove every launch: Time {
     if @allows(launch) { launches[(launch.moment - @first.moment) / step] == launch }
   }
 
   launches
 }
+
+fn Rates.count(self) -> Int { (@max - @min) / @step + 1 }
 
 // Returns `min` and each step above it, as far as `max`.
 pub fn Rates.all(self) -> List<Rate> {
@@ -121,7 +128,7 @@ pub fn Rates.all(self) -> List<Rate> {
     every i in 0..j { result[i] < result[j] }
   }
 
-  rates = List.filled_by((@max - @min) / @step + 1, index => Rate(@min + index * @step))
+  rates = List.filled_by(@count(), index => Rate(@min + index * @step))
   prove every rate: Rate {
     if @allows(rate) { rates[(rate - @min) / @step] == rate }
   }

@@ -56,6 +56,12 @@ expect_text out 'pig too fast'
 sed 's/"free_volume_l": 460000/"free_volume_l": 0/' large.json | expect_exit 1 "$PROGRAM"
 expect_text out 'Accepted 0 of'
 
+# The largest window has 2,000 launches at 1,000 rates. Here it's tried on the first segment alone.
+sed -e '/"name": "s[1-9]/d' -e 's/17T23:45:00Z", "step_min": 15/12T09:19:00Z", "step_min": 1/' \
+  -e 's/"max": 300000, "step": 5000/"max": 299800, "step": 200/' large.json > widest.json
+expect_exit 0 "$PROGRAM" widest.json
+expect_text out 'of 2,000,000 plans, best first'
+
 expect_exit 2 "$PROGRAM" missing
 expect_text err 'no such file or folder'
 
