@@ -1,6 +1,24 @@
 # Notes
 
 ## Open questions about the spec
+The first four can each let through a plan that a finer model would reject.
+- **How soon after a fall in pressure may a pig be launched?** Here it's at once: the line is taken
+  to shed its extra liquid in no time. In the example, at 130,000 Sm³/h, a launch at 09:59 floods
+  the catcher by 9,307 L, and one at 10:00, as the pressure falls, is ranked first with 7,377 L
+  spare. Ties go to the earlier launch, so that's the one that comes top. The alternative is a
+  settling time in the study, for which an earlier pressure's liquid still counts. The example's
+  line holds some 37 hours of its liquid, and any settling time over 2 hours leaves it no plan.
+- **May a long segment be judged by its inlet alone?** Here it is, but pressure rises on the way
+  down a fall. The example's fluids at 78 bar and 110,000 Sm³/h, on 30 km of 400 mm pipe that fall
+  1,500 m, give 161,091 L as one segment and 166,613 L as a hundred. The alternative is for the tool
+  to cut long segments up.
+- **Which way is a pressure rounded to its step?** Here it's up, which usually gives more holdup. It
+  doesn't on a steep fall: at 10.01 bar and 16,000 Sm³/h, 10 km that fall 1,630 m give 593 L with a
+  step of 0.5 bar and 804 L with 0.001. The alternative is the larger holdup of a step's two ends,
+  at twice the work.
+- **Does the liquid behind the pig push it too?** Here only the gas does. Counting the liquid would
+  raise the pig's speed and the slug's arrival rate by 0.3% in the example, and by about 5% at
+  500 m³ per million Sm³.
 - **What does the launch time change?** The spec doesn't say. Here the engineer forecasts the line's
   inlet pressure, and the launch time decides which pressures the pig meets. The catcher's free
   volume is the same for every launch, and the time since the last pig plays no part.
@@ -9,12 +27,11 @@
   a lower rate holds more liquid than that.
 - **Whose inlet pressure is in the cache's key?** Here it's the segment's own, since pressure falls
   along the line.
-- **Which way is a pressure rounded to its step?** Here it's up, which usually gives more holdup. It
-  doesn't always: on a steep fall at 30 bar, one more bar gave a segment 13% less. So keep the step
-  small.
 - **What of a rate in the window that breaks the pig's speed bounds?** Here it isn't tried for that
   launch: no slug is worked out, and it's listed among the rejected plans with the reason.
 - **What makes one plan better than another?** Here it's the room left in the catcher.
+- **How large may a window be?** Here it's 2,000,000 plans, which take up to about 1.5 GB. More is
+  refused, so that a slip in a date or a step can't use up the machine's memory.
 
 ## Rules that must always hold
 1. An accepted plan never floods the catcher: its slug, in whole liters, is no more than the free
@@ -49,5 +66,8 @@
 - A name that the study doesn't have is refused, and so is a number outside its generous physical
   range, which the message gives. Lengths, elevations, pressures and liquid loadings take up to three
   decimal places, and speed bounds two.
-- The numbers of segments and plans have no limit. Time grows with their product, and memory with
-  the number of plans.
+- The numbers of segments and forecast pressures have no limit. Time grows with the plans, times the
+  segments, times the pressures that one trip meets. So 27,552 plans on 1,000 segments take about 4
+  seconds if the forecast changes every 6 hours, and about 90 if it changes every 5 minutes.
+- A segment's holdup is computed at most once for each rate and forecast period. The cache keeps the
+  latest 100,000, or all of one plan's if that's more.

@@ -18,7 +18,7 @@ Spare is the catcher's free volume, plus what drains while the slug arrives, les
 accepted if that's 0 or more, and the plan with the most comes first.
 
 The exit code is 0 if a plan was accepted, 1 if none was, 2 for input that can't be used, and 3 if
-the output couldn't be written.
+the output couldn't be written. A closed pipe, as with `| head`, ends it quietly with 141.
 
 ## The study
 Start from a copy of [examples/offshore.json](examples/offshore.json). Each name ends in its unit.
@@ -32,7 +32,7 @@ Pressures are absolute, a standard cubic meter (SmÂ³) is at 1.01325 bar and 15 Â
 | `liquids` | For `oil`, `water` and `condensate`, how much comes with the gas and its density. Leave out any that isn't there. Also the surface tension of the mix. |
 | `catcher` | The free volume and the drain rate, in whole liters. |
 | `inlet_pressure` | A forecast of the pressure at the launcher, each entry of which holds until the next. `step_bar` is the size of the pressure steps at which holdup is worked out. |
-| `window` | The first and last launch and the minutes between launches, and the lowest and highest gas rate and the step between rates. |
+| `window` | The first and last launch and the minutes between launches, and the lowest and highest gas rate and the step between rates. It can have up to 2,000,000 plans. |
 
 ## The model
 - The pig seals the pipe and moves with the gas behind it, whose pressure changes with friction and
@@ -45,7 +45,12 @@ Pressures are absolute, a standard cubic meter (SmÂ³) is at 1.01325 bar and 15 Â
   and the largest slug is paired with the fastest arrival.
 
 This is a steady-state estimate with no safety margin added, and it hasn't been compared with field
-data. A line that has just been turned up from a lower rate holds more liquid than it says.
+data. It's known to come out low in these cases, for which NOTES.md has more:
+- A line that has just been turned up from a lower rate, or whose pressure has just fallen, holds
+  more liquid than it says. Pressures from before the launch play no part, so start the window only
+  once the line has settled.
+- So can a long or steep fall. Give it as several segments, and keep `step_bar` small.
+- With a great deal of liquid, the pig runs and the slug arrives faster than it says.
 
 ## What's proved, and what's only tested
 These are proved of the search's outcome for every input, in any run that finishes. They take the
@@ -79,7 +84,7 @@ Only tested:
   runs through changing pressures stays within its plan's speeds, time and arrival rate.
 - The holdup in one segment, against worked values and the limits between flow patterns.
 - Reading the study, printing the report and the exit codes.
-- That the program doesn't panic, and that holdups do get reused.
+- That the program doesn't panic, and that holdups do get reused from one launch to the next.
 
-Checked as it runs: the input's ranges and order, as it's read, and that no slug or trip time comes
-out negative or infinite.
+Checked as it runs: the input's ranges and order and the window's size, as they're read, and that no
+slug or trip time comes out negative or infinite.

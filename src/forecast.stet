@@ -40,7 +40,8 @@ pub fn Forecast.periods_from(self, moment: Moment) -> [Period] {
 }
 
 // Returns the lowest step that's at or above this pressure. Denser gas moves more slowly and tends
-// to leave more liquid behind, so up is the cautious way to round.
+// to leave more liquid behind, so up is usually the cautious way to round. On a steep fall it
+// isn't.
 pub fn Forecast.step_for(self, pressure: Bar) -> Bar {
   claim result >= pressure and result.units % @step_bar.units == 0
   claim every other: Bar {
