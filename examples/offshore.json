@@ -19,6 +19,7 @@
   "catcher": { "free_volume_l": 150000, "drain_l_per_min": 2500 },
   "inlet_pressure": {
     "step_bar": 0.5,
+    "settle_min": 0,
     "forecast": [
       { "from": "2027-01-11T00:00:00+01:00", "bar": 78 },
       { "from": "2027-01-11T10:00:00+01:00", "bar": 66 }

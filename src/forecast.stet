@@ -15,7 +15,12 @@ pub type Periods = List<Period>
     every i in 1..it.size { it[i - 1].from.moment < it[i].from.moment },
     "each time must be later than the one before"
 
-pub data Forecast { step_bar: PressureStep, forecast: Periods }
+pub type SettlingMinutes = Int where 0 <= it <= 1_000_000
+
+// `settle_min` is how long the line keeps the liquid of a pressure that has ended.
+pub data Forecast { step_bar: PressureStep, forecast: Periods, settle_min: SettlingMinutes? }
+  where settle_min is not none or forecast.size == 1,
+    "needs settle_min, since the forecast has more than one pressure"
 
 pub Forecast is Json
 

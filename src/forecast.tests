@@ -4,6 +4,7 @@ fn falling() -> Forecast {
   Forecast {
     step_bar: 0.5,
     forecast: [Period { from: at(6), bar: 70 }, Period { from: at(9), bar: 60 }],
+    settle_min: 0,
   }
 }
 

@@ -77,6 +77,7 @@ test "a second launch reuses the holdups of the first, on a long line with a det
       from: at(6, 2 * index),
       bar: forecast.Pressure(gas.Bar.units(60_000 + 100 * index)),
     }),
+    settle_min: 0,
   }
 
   given.window = window.Window {
@@ -133,7 +134,7 @@ fn study_of(terrain: Terrain, rate: Rate, start: Digit, changes: Changes) -> Stu
     line: plain_model.line_over(terrain),
     gas: samples.real_gas,
     catcher: catcher.Catcher { free_volume_l: 10_000_000, drain_l_per_min: 2000 },
-    inlet_pressure: forecast.Forecast { step_bar: 0.5, forecast: periods },
+    inlet_pressure: forecast.Forecast { step_bar: 0.5, forecast: periods, settle_min: 0 },
     window: window.Window {
       launch: window.Launches { first: at(6), last: at(6), step_min: 1 },
       gas_rate_sm3_h: window.Rates { min: rate, max: rate, step: 1 },

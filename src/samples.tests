@@ -65,6 +65,7 @@ pub fn level_study() -> Study {
         forecast.Period { from: at(0), bar: 70 },
         forecast.Period { from: at(9), bar: 50 },
       ],
+      settle_min: 0,
     },
     window: window.Window {
       launch: window.Launches { first: at(8), last: at(10), step_min: 60 },

@@ -44,6 +44,26 @@ test "the forecast has to give one pressure for each launch" {
     == `"inlet_pressure.forecast": each time must be later than the one before`
 }
 
+fn settling_in(minutes: Str) -> Text { complaint(`"settle_min": 0`, `"settle_min": ` + minutes) }
+
+test settling_in {
+  "0"       => "accepted"
+  "1000000" => "accepted"
+  "-1"      => `"inlet_pressure.settle_min": must be 0 to 1000000`
+  "1000001" => `"inlet_pressure.settle_min": must be 0 to 1000000`
+  "1.5"     => `"inlet_pressure.settle_min": must be a whole number`
+}
+
+test "the settling time may be left out only if there's one pressure" {
+  unsettled = offshore_with(`"settle_min": 0,`, each("", `"settle_min": null,`))
+  expect complaint_about(unsettled)
+    == `"inlet_pressure": needs settle_min, since the forecast has more than one pressure`
+
+  first_pressure = `{ "from": "2027-01-11T00:00:00+01:00", "bar": 78 },`
+  steady = unsettled.replace(first_pressure, "").replace("T10:00", "T00:00")
+  expect complaint_about(steady) == "accepted"
+}
+
 test "a window that would use up the memory is refused" {
   // A slip in the year makes this 95 million plans.
   text = offshore_with("2027-01-11T12", "2072-01-11T12").replace(": 180", ": 1")

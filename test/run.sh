@@ -27,7 +27,7 @@ large_study() {
       printf "%s{\"name\": \"s%d\", \"length_m\": 50, \"diameter_mm\": 500,", i ? "," : "", i
       printf " \"start_elevation_m\": %d, \"end_elevation_m\": %d}\n", i % 2, (i + 1) % 2
     }
-    print "]}, \"inlet_pressure\": {\"step_bar\": 0.5, \"forecast\": ["
+    print "]}, \"inlet_pressure\": {\"step_bar\": 0.5, \"settle_min\": 0, \"forecast\": ["
     for (i = 0; i < 28; i++) {
       printf "%s{\"from\": \"2027-01-%02dT%02d:00:00Z\",", i ? "," : "", 11 + int(i / 4), i % 4 * 6
       printf " \"bar\": %d}\n", 66 + i % 5 * 3
