@@ -11,8 +11,21 @@ pub data Leg { inlet_pressure: Bar, slowest: Speed, fastest: Speed }
 
 // `legs` has one for each segment. The slug arrives as fast as the pig displaces it, and `inflow`
 // is the highest such rate on the trip, which leaves the catcher the least time to drain.
-pub data Trip { rate: Rate, legs: List<Leg>, duration: Duration, inflow: Inflow }
-  where duration >= 0s
+pub data Trip {
+  rate: Rate,
+  line_pressure: Bar,
+  legs: List<Leg>,
+  duration: Duration,
+  inflow: Inflow,
+} where duration >= 0s
+
+// The pressure at each segment's inlet, in steady flow with the line's inlet at `line_pressure`.
+pub data Profile { rate: Rate, line_pressure: Bar, inlets: List<Bar> }
+
+pub fn Trip.profile(self) -> Profile {
+  inlets = @legs.map(leg => leg.inlet_pressure)
+  Profile { rate: @rate, line_pressure: @line_pressure, inlets }
+}
 
 // Why a trip can't be made: the first segment that has a problem, when the line's inlet is at
 // `line_pressure`.
@@ -34,6 +47,10 @@ pub fn travel(pipeline: Line, carrier: Gas, rate: Rate, line_pressure: Bar) -> T
   spec course = Course { pipeline, carrier, rate, line_pressure }
   claim if succeeds {
     every index, leg in result.legs { course.leg(index) == leg }
+  }
+
+  claim if succeeds {
+    result.line_pressure == line_pressure and course.carries_rate()
   }
 
   claim if fails obstacle { course.is_blocked_by(obstacle) }
@@ -73,6 +90,7 @@ pub fn travel(pipeline: Line, carrier: Gas, rate: Rate, line_pressure: Bar) -> T
   liters_per_minute = carrier.flow(rate, lowest) * 60_000.0
   Trip {
     rate,
+    line_pressure,
     legs,
     duration: Duration.from_seconds(whole(seconds.ceil())),
     inflow: Inflow(whole(liters_per_minute.ceil())),

@@ -15,6 +15,17 @@ pub spec fn Course.pressure_after(self, count: Int) -> F64? {
   none
 }
 
+// The pressure at a segment's inlet, to the nearest 0.001 bar.
+pub spec fn Course.inlet_pressure(self, index: Int) -> Bar? {
+  inlet = try @pressure_after(index)
+  Bar.units(try (inlet / 100_000.0 * 1000.0).round().to_int())
+}
+
+// The pressure lasts to the catcher, however fast a pig would run.
+pub spec fn Course.carries_rate(self) -> Bool {
+  @pressure_after(@pipeline.segments.size) is not none
+}
+
 // The pig is slowest at a segment's high-pressure end and fastest at the other. The first speed is
 // rounded down to a hundredth, and the second up.
 pub spec fn Course.leg(self, index: Int) -> Leg? {
@@ -24,7 +35,7 @@ pub spec fn Course.leg(self, index: Int) -> Leg? {
   slowest = @carrier.flow(@rate, max(inlet, outlet)) / segment.area_m2()
   fastest = @carrier.flow(@rate, min(inlet, outlet)) / segment.area_m2()
   Leg {
-    inlet_pressure: Bar.units(try (inlet / 100_000.0 * 1000.0).round().to_int()),
+    inlet_pressure: try @inlet_pressure(index),
     slowest: Speed.units(try (slowest * 100.0).floor().to_int()),
     fastest: Speed.units(try (fastest * 100.0).ceil().to_int()),
   }

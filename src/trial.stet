@@ -3,7 +3,7 @@ import ./catcher { Inflow }
 import ./holdup_cache { Conditions, HoldupCache }
 import ./line { Speed }
 import ./liquid { Liters, Slug }
-import ./pig { Trip }
+import ./pig { Profile, Trip }
 import ./study { Study }
 import ./trial_spec
 import ./window { Plan }
@@ -84,7 +84,9 @@ fn trips_during(given: Study, plan: Plan) -> List<Trip> {
   claim if succeeds { result.size > 0 }
   claim if succeeds {
     every trip in result {
-      trip.rate == plan.rate and pig.keeps_to_bounds(trip, given.line)
+      trip.rate == plan.rate
+        and pig.keeps_to_bounds(trip, given.line)
+        and trial_spec.is_real_trip(given, trip)
     }
   }
 
@@ -123,19 +125,30 @@ fn trips_during(given: Study, plan: Plan) -> List<Trip> {
 // The pig is taken to push all the liquid in each segment ahead of it, and to let none past.
 fn sweep(given: Study, edit cache: HoldupCache, trip: Trip) -> Slug {
   proved require pig.keeps_to_bounds(trip, given.line)
+  proved require trial_spec.is_real_trip(given, trip)
   proved require is_cache_for(cache, given)
 
   claim trial_spec.slug_of(given, trip) == result
 
-  var swept = liquid.no_liquid
-  for segment, leg in trip.legs {
-    invariant identical(trial_spec.held_in_first(segment, given, trip), some(swept))
+  liquid_in_line(given, edit cache, trip.profile())
+}
 
-    inlet_pressure = given.inlet_pressure.step_for(leg.inlet_pressure)
-    swept += cache.holdup(Conditions { segment, rate: trip.rate, inlet_pressure })
+fn liquid_in_line(given: Study, edit cache: HoldupCache, profile: Profile) -> Slug {
+  proved require trial_spec.is_profile_of(given, profile)
+  proved require is_cache_for(cache, given)
+
+  claim trial_spec.line_holds(given, profile.rate, profile.line_pressure) == result
+
+  spec course = trial_spec.course_of(given, profile.rate, profile.line_pressure)
+  var held = liquid.no_liquid
+  for segment, inlet in profile.inlets {
+    invariant identical(trial_spec.held_in_first(segment, given, course), some(held))
+
+    inlet_pressure = given.inlet_pressure.step_for(inlet)
+    held += cache.holdup(Conditions { segment, rate: profile.rate, inlet_pressure })
   }
 
-  Slug.of(swept)
+  Slug.of(held)
 }
 
 pub fn new_cache(given: Study, capacity: Size) -> HoldupCache {

@@ -1,9 +1,11 @@
 // What trying a plan has to give, stated apart from the code that tries it and with no cache. Only
 // claims use this. An optional here is none if a calculation would fail or panic, so that no claim
 // can hold of a figure that couldn't be worked out.
+import ./gas { Bar, Rate }
 import ./holdup
 import ./liquid { Slug, Volumes }
-import ./pig { Obstacle, Trip }
+import ./pig { Obstacle, Profile, Trip }
+import ./pig_spec { Course }
 import ./study { Study }
 import ./trial { Trial }
 import ./window { Plan }
@@ -101,24 +103,47 @@ pub spec fn are_trips_of(given: Study, plan: Plan, trips: [Trip]) -> Bool {
     }
 }
 
-// A trip's slug is the holdup of every segment in the line, each at its own inlet pressure's step.
 pub spec fn slug_of(given: Study, trip: Trip) -> Slug? {
-  held = try held_in_first(given.line.segments.size, given, trip)
-  if Slug.of(held) returns slug { return slug }
+  line_holds(given, trip.rate, trip.line_pressure)
+}
+
+// What the line holds in steady flow, whether or not a pig could run in it. That's the holdup of
+// every segment, each at its own inlet pressure's step.
+pub spec fn line_holds(given: Study, rate: Rate, line_pressure: Bar) -> Slug? {
+  course = course_of(given, rate, line_pressure)
+  held = try held_in_first(given.line.segments.size, given, course)
+  if course.carries_rate() and Slug.of(held) returns slug { return slug }
   none
 }
 
-pub spec fn held_in_first(count: Int, given: Study, trip: Trip) -> Volumes? {
+pub spec fn held_in_first(count: Int, given: Study, course: Course) -> Volumes? {
   if count <= 0 { return liquid.no_liquid }
-  before = try held_in_first(count - 1, given, trip)
+  before = try held_in_first(count - 1, given, course)
   segment = try given.line.segments.get(count - 1)
-  leg = try trip.legs.get(count - 1)
-  if given.inlet_pressure.step_for(leg.inlet_pressure) returns step
-      and holdup.in_segment(segment, given.gas, given.liquids, trip.rate, step) returns held {
+  inlet = try course.inlet_pressure(count - 1)
+  if given.inlet_pressure.step_for(inlet) returns step
+      and holdup.in_segment(segment, given.gas, given.liquids, course.rate, step) returns held {
     return before + held
   }
 
   none
+}
+
+pub spec fn course_of(given: Study, rate: Rate, line_pressure: Bar) -> Course {
+  Course { pipeline: given.line, carrier: given.gas, rate, line_pressure }
+}
+
+pub spec fn is_real_trip(given: Study, trip: Trip) -> Bool {
+  course = course_of(given, trip.rate, trip.line_pressure)
+  course.carries_rate() and every index, leg in trip.legs { course.leg(index) == leg }
+}
+
+// The profile has the line's own pressures, which last to the catcher.
+pub spec fn is_profile_of(given: Study, profile: Profile) -> Bool {
+  course = course_of(given, profile.rate, profile.line_pressure)
+  course.carries_rate()
+    and profile.inlets.size == given.line.segments.size
+    and every index, inlet in profile.inlets { course.inlet_pressure(index) == inlet }
 }
 
 // A trial allows for every period that's in force between its launch and its arrival.
@@ -129,6 +154,8 @@ pub proof fn allows_for_period(given: Study, tried: Trial, index: Int) {
   require given.inlet_pressure.holds_during(index, launch, launch + tried.duration)
 
   claim trip_at(given, tried.plan, index) is some(trip) and allows_for(given, tried, trip)
+  claim line_holds(given, tried.plan.rate, given.inlet_pressure.forecast[index].bar) is some(held)
+    and held.total <= tried.slug.total
 
   prove every longest in 0..given.inlet_pressure.forecast.size {
     if may_meet(given, tried.plan, longest)
