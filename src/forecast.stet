@@ -26,6 +26,9 @@ pub Forecast is Json
 
 pub fn Forecast.covers(self, moment: Moment) -> Bool { @forecast[0].from.moment <= moment }
 
+// A forecast that gives no settling time has one pressure, which never ends.
+pub fn Forecast.settling_time(self) -> Duration { 1m * (@settle_min else 0) }
+
 // The period at `index` is in force at some time from `start` to `end`.
 pub spec fn Forecast.holds_during(self, index: Int, start: Moment, end: Moment) -> Bool {
   0 <= index < @forecast.size

@@ -111,6 +111,23 @@ pub fn search(given: Study, cache_capacity: Size = usual_cache_capacity) -> Outc
   Outcome { ranked, rejected, holdups_computed: cache.computed, holdups_reused: cache.reused }
 }
 
+// A plan's slug is never less than the line holds at any pressure that's in force from the settling
+// time before its launch until its pig is in.
+pub proof fn slugs_leave_no_liquid_out(given: Study, tried: Trial, index: Int) {
+  spec launch = tried.plan.launch.moment
+  spec pressures = given.inlet_pressure
+
+  require search(given).ranked.has(tried) or search(given).rejected.has(:floods(tried))
+  require pressures.holds_during(index, launch - pressures.settling_time(), launch + tried.duration)
+
+  claim trial_spec.line_holds(given, tried.plan.rate, pressures.forecast[index].bar) is some(held)
+    and held.total <= tried.slug.total
+
+  if pressures.holds_during(index, launch, launch + tried.duration) {
+    trial_spec.allows_for_period(given, tried, index)
+  }
+}
+
 // The harm that the tool is there to prevent. Take any ranked plan, and any two forecast periods
 // that touch its trip, which may be the same one. The pig keeps to its bounds at each pressure, and
 // the liquid that gathers at one doesn't overflow the catcher at any point if it arrives as fast as
