@@ -47,6 +47,25 @@ pub fn Forecast.periods_from(self, moment: Moment) -> [Period] {
   @forecast[@forecast.partition_point(period => period.from.moment <= moment) - 1..]
 }
 
+// The period at `index` ended at the launch, or less than the settling time before it.
+pub spec fn Forecast.is_earlier(self, index: Int, launch: Moment) -> Bool {
+  0 <= index < @forecast.size - 1
+    and 0s <= launch - @forecast[index + 1].from.moment < 1m * (@settle_min else 0)
+}
+
+// Returns the index of a launch's first earlier period, and that of the period after its last. The
+// line is taken as settled at the forecast's first pressure.
+pub fn Forecast.earlier_range(self, launch: Moment) -> (Size, Size) {
+  claim result.0 <= result.1 < @forecast.size
+  claim every index: Int { @is_earlier(index, launch) == (result.0 <= index < result.1) }
+
+  (@count_ended_by(launch - @settling_time()), @count_ended_by(launch))
+}
+
+fn Forecast.count_ended_by(self, moment: Moment) -> Size {
+  @forecast[1..].partition_point(next => next.from.moment <= moment)
+}
+
 // Returns the lowest step that's at or above this pressure. Denser gas moves more slowly and tends
 // to leave more liquid behind, so up is usually the cautious way to round. On a steep fall it
 // isn't.

@@ -20,6 +20,16 @@ test "a period starts at its own time, and the last goes on" {
   expect pressures_from(at(900_000)) == [60]
 }
 
+test "a pressure is an earlier one from when it ends until the settling time has passed" {
+  settling = Forecast { ..falling(), settle_min: 60 }
+  expect settling.earlier_range(at(6).moment) == (0, 0)
+  expect settling.earlier_range(at(9).moment - 1us) == (0, 0)
+  expect settling.earlier_range(at(9).moment) == (0, 1)
+  expect settling.earlier_range(at(10).moment - 1us) == (0, 1)
+  expect settling.earlier_range(at(10).moment) == (1, 1)
+  expect falling().earlier_range(at(9).moment) == (1, 1)
+}
+
 test "a pressure goes up to its step" {
   expect falling().step_for(69.5) == 69.5
   expect falling().step_for(69.501) == 70

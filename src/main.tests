@@ -120,3 +120,107 @@ test "a launch as the pressure falls floods like one a minute before" with scena
   input = day_study(fall_at_ten, 2160, ("09:59", "10:00", 1))
   expect_report(input, 1, report)
 }
+
+test "a pressure that ended exactly the settling time ago doesn't count" with scenarios {
+  report = """
+    Accepted 1 of 2 plans, best first. Volumes are in liters.
+    Rank  Launch                       Sm3/h    Pig m/s   Trip     Oil   Water  Condensate     Slug  Drained  Spare
+       1  2027-01-11T12:00:00+01:00  130,000  3.81-4.31  1h45m  12,994  34,651     108,282  155,927   13,304  7,377
+
+    Rejected 1:
+    2027-01-11T11:59:00+01:00 at 130,000 Sm3/h floods the catcher by 9,307 L: slug 174,167 L > 150,000 L free + 14,860 L drained
+
+    Segment holdups: 8 computed, 4 reused.
+    """
+  input = day_study(fall_at_ten, 120, ("11:59", "12:00", 1))
+  expect_report(input, 0, report)
+}
+
+test "with no settling time, a pressure stops counting as it ends" with scenarios {
+  report = """
+    Accepted 1 of 2 plans, best first. Volumes are in liters.
+    Rank  Launch                       Sm3/h    Pig m/s   Trip     Oil   Water  Condensate     Slug  Drained  Spare
+       1  2027-01-11T10:00:00+01:00  130,000  3.81-4.31  1h45m  12,994  34,651     108,282  155,927   13,304  7,377
+
+    Rejected 1:
+    2027-01-11T09:59:00+01:00 at 130,000 Sm3/h floods the catcher by 9,307 L: slug 174,167 L > 150,000 L free + 14,860 L drained
+
+    Segment holdups: 8 computed, 4 reused.
+    """
+  input = day_study(fall_at_ten, 0, ("09:59", "10:00", 1))
+  expect_report(input, 0, report)
+}
+
+test "an earlier pressure counts though a pig would have been too slow at it" with scenarios {
+  report = """
+    Accepted 1 of 1 plan, best first. Volumes are in liters.
+    Rank  Launch                      Sm3/h    Pig m/s   Trip     Oil   Water  Condensate     Slug  Drained   Spare
+       1  2027-01-11T12:00:00+01:00  70,000  2.05-2.23  3h18m  16,190  43,173     134,913  194,276   32,109  12,833
+
+    Segment holdups: 8 computed, 0 reused.
+    """
+  input = day_study(fall_at_ten, 600, ("12:00", "12:00", 60), (70_000, 70_000, 1000), 175_000)
+  expect_report(input, 0, report)
+}
+
+test "the slug is the largest of all the earlier pressures" with scenarios {
+  report = """
+    Accepted 4 of 4 plans, best first. Volumes are in liters.
+    Rank  Launch                       Sm3/h    Pig m/s   Trip     Oil   Water  Condensate     Slug  Drained   Spare
+       1  2027-01-11T14:00:00+01:00  130,000  3.81-4.31  1h45m  12,994  34,651     108,282  155,927   13,304  27,377
+       2  2027-01-11T10:00:00+01:00  130,000  3.81-4.31  1h45m  14,027  37,405     116,889  168,321   14,361  16,040
+       3  2027-01-11T12:00:00+01:00  130,000  3.81-4.31  1h45m  14,027  37,405     116,889  168,321   14,361  16,040
+       4  2027-01-11T08:00:00+01:00  130,000  3.81-4.31  1h45m  15,350  40,933     127,915  184,198   15,716   1,518
+
+    Segment holdups: 16 computed, 24 reused.
+    """
+  input = day_study(
+    [("00:00", 60), ("02:00", 85), ("03:00", 58), ("05:00", 74), ("07:00", 66)],
+    360,
+    ("08:00", "14:00", 120),
+    free_volume_l: 170_000,
+  )
+  expect_report(input, 0, report)
+}
+
+test "an earlier pressure that gives out stops a plan, unless its pig's trip does first"
+    with scenarios {
+  report = """
+    Accepted 1 of 4 plans, best first. Volumes are in liters.
+    Rank  Launch                       Sm3/h    Pig m/s   Trip     Oil   Water  Condensate     Slug  Drained  Spare
+       1  2027-01-11T14:00:00+01:00  130,000  3.81-4.31  1h45m  12,994  34,651     108,282  155,927   13,304  7,377
+
+    Rejected 3:
+    2027-01-11T10:00:00+01:00 at 130,000 Sm3/h not tried: pressure falls below one atmosphere in segment 2 (seabed), with 8 bar at the launcher
+    2027-01-11T10:00:00+01:00 at 160,000 Sm3/h not tried: pig too fast (5.15 > 5.00 m/s) in segment 3 (shelf), with 66 bar at the launcher
+    2027-01-11T14:00:00+01:00 at 160,000 Sm3/h not tried: pig too fast (5.15 > 5.00 m/s) in segment 3 (shelf), with 66 bar at the launcher
+
+    Segment holdups: 4 computed, 0 reused.
+    """
+  input = day_study(
+    [("00:00", 66), ("06:00", 8), ("08:00", 66)],
+    240,
+    ("10:00", "14:00", 240),
+    (130_000, 160_000, 30_000),
+  )
+  expect_report(input, 0, report)
+}
+
+test "one pressure needs no settling time" with scenarios {
+  report = """
+    Accepted 1 of 1 plan, best first. Volumes are in liters.
+    Rank  Launch                       Sm3/h    Pig m/s   Trip     Oil   Water  Condensate     Slug  Drained  Spare
+       1  2027-01-11T12:00:00+01:00  130,000  3.81-4.31  1h45m  12,994  34,651     108,282  155,927   13,304  7,377
+
+    Segment holdups: 4 computed, 0 reused.
+    """
+  input = day_study([("00:00", 66)], none, ("12:00", "12:00", 60))
+  expect_report(input, 0, report)
+}
+
+test "several pressures with no settling time are refused" with scenarios {
+  with_tool(() => {
+    result = run_command("", input: day_study(fall_at_ten, none, ("12:00", "12:00", 60)))
+    expect result.exit_code == 2 and result.stdout == "" and result.stderr.contains("settle_min")
+  })
+}

@@ -71,7 +71,7 @@ pub fn travel(pipeline: Line, carrier: Gas, rate: Rate, line_pressure: Bar) -> T
 
     // Converting these with `from_float` would double the time that a long search takes.
     leg = Leg {
-      inlet_pressure: Bar.units(whole((inlet / gas.pascals_per_bar * 1000.0).round())),
+      inlet_pressure: in_bar(inlet),
       slowest: Speed.units(whole((slowest * 100.0).floor())),
       fastest: Speed.units(whole((fastest * 100.0).ceil())),
     }
@@ -95,6 +95,33 @@ pub fn travel(pipeline: Line, carrier: Gas, rate: Rate, line_pressure: Bar) -> T
     duration: Duration.from_seconds(whole(seconds.ceil())),
     inflow: Inflow(whole(liters_per_minute.ceil())),
   }
+}
+
+// Returns the pressures along a line that has no pig in it, so the speed bounds don't apply.
+pub fn profile(pipeline: Line, carrier: Gas, rate: Rate, line_pressure: Bar) -> Profile {
+  spec course = Course { pipeline, carrier, rate, line_pressure }
+  claim if succeeds {
+    result.rate == rate and result.line_pressure == line_pressure
+  }
+
+  claim if succeeds { course.has_inlets(result.inlets) }
+  claim if fails obstacle { course.gives_out_at(obstacle) }
+
+  var inlets = List<Bar>(), inlet = F64(line_pressure) * gas.pascals_per_bar
+  for index, segment in pipeline.segments {
+    invariant inlets.size == index and identical(course.pressure_after(index), some(inlet))
+    invariant every done in 0..index { course.inlet_pressure(done) == inlets[done] }
+
+    inlets.push(in_bar(inlet))
+    inlet = carrier.outlet_pressure(segment, rate, inlet)
+      else fail Obstacle { segment: index, line_pressure, problem: :no_pressure }
+  }
+
+  Profile { rate, line_pressure, inlets }
+}
+
+fn in_bar(pascals: F64) -> Bar {
+  Bar.units(whole((pascals / gas.pascals_per_bar * 1000.0).round()))
 }
 
 fn speed_problem(leg: Leg, pipeline: Line) -> Problem? {

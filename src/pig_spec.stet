@@ -26,6 +26,21 @@ pub spec fn Course.carries_rate(self) -> Bool {
   @pressure_after(@pipeline.segments.size) is not none
 }
 
+pub spec fn Course.has_inlets(self, inlets: [Bar]) -> Bool {
+  @carries_rate()
+    and inlets.size == @pipeline.segments.size
+    and every index, inlet in inlets { @inlet_pressure(index) == inlet }
+}
+
+// The pressure doesn't last to the catcher, and the obstacle names the segment where it gives out.
+pub spec fn Course.gives_out_at(self, obstacle: Obstacle) -> Bool {
+  obstacle.line_pressure == @line_pressure
+    and obstacle.problem == :no_pressure
+    and obstacle.segment < @pipeline.segments.size
+    and @pressure_after(obstacle.segment) is not none
+    and @pressure_after(obstacle.segment + 1) is none
+}
+
 // The pig is slowest at a segment's high-pressure end and fastest at the other. The first speed is
 // rounded down to a hundredth, and the second up.
 pub spec fn Course.leg(self, index: Int) -> Leg? {

@@ -10,7 +10,7 @@ import ./window { Plan }
 
 // A plan that was tried. If the inlet pressure changes before the pig is in, each figure is the
 // worst that any of those pressures gives. So liquid that gathered at a high pressure is taken to
-// arrive at the speed of a low one.
+// arrive at the speed of a low one. The slug may also be one that an earlier pressure left.
 pub data Trial {
   plan: Plan,
   slowest: Speed,
@@ -22,7 +22,8 @@ pub data Trial {
   spare: Int,
 }
 
-// Fails with a pig.Obstacle, before any holdup is worked out, if the pig can't keep to its bounds.
+// Fails with a pig.Obstacle, before any holdup is worked out, if the pig can't keep to its bounds
+// or an earlier pressure can't carry the rate.
 pub fn run(given: Study, edit cache: HoldupCache, plan: Plan) -> Trial {
   require given.inlet_pressure.covers(plan.launch.moment)
   proved require is_cache_for(cache, given)
@@ -41,6 +42,7 @@ pub fn run(given: Study, edit cache: HoldupCache, plan: Plan) -> Trial {
   }
 
   trips = trips_during(given, plan)
+  left_behind = largest_earlier_slug(given, edit cache, plan)
 
   // The next launch asks for these holdups in the same order. If they didn't all fit, each would be
   // evicted just before it's needed.
@@ -73,9 +75,28 @@ pub fn run(given: Study, edit cache: HoldupCache, plan: Plan) -> Trial {
     }
   }
 
+  if left_behind.total > slug.total { slug = left_behind }
   drained = given.catcher.drained(slug.total, inflow)
   spare = given.catcher.spare(slug.total, inflow)
   Trial { plan, slowest, fastest, duration, slug, inflow, drained, spare }
+}
+
+// Returns the most that the line holds at any of the plan's earlier pressures.
+fn largest_earlier_slug(given: Study, edit cache: HoldupCache, plan: Plan) -> Slug {
+  proved require is_cache_for(cache, given)
+
+  (first, end) = given.inlet_pressure.earlier_range(plan.launch.moment)
+  profiles = given.inlet_pressure.forecast[first..end].map(
+    period => pig.profile(given.line, given.gas, plan.rate, period.bar)
+  )
+
+  var largest = Slug.of(liquid.no_liquid)
+  for profile in profiles {
+    held = liquid_in_line(given, edit cache, profile)
+    if held.total > largest.total { largest = held }
+  }
+
+  largest
 }
 
 // Returns a whole trip for each forecast pressure that the pig may meet before it's in.
@@ -91,7 +112,7 @@ fn trips_during(given: Study, plan: Plan) -> List<Trip> {
   }
 
   claim if succeeds { trial_spec.are_trips_of(given, plan, result) }
-  claim if fails obstacle { trial_spec.is_stopped_by(given, plan, obstacle) }
+  claim if fails obstacle { trial_spec.pig_runs_into(given, plan, obstacle) }
 
   periods = given.inlet_pressure.periods_from(plan.launch.moment)
   spec first = given.inlet_pressure.forecast.size - periods.size
@@ -134,12 +155,13 @@ fn sweep(given: Study, edit cache: HoldupCache, trip: Trip) -> Slug {
 }
 
 fn liquid_in_line(given: Study, edit cache: HoldupCache, profile: Profile) -> Slug {
-  proved require trial_spec.is_profile_of(given, profile)
+  spec course = trial_spec.course_of(given, profile.rate, profile.line_pressure)
+
+  proved require course.has_inlets(profile.inlets)
   proved require is_cache_for(cache, given)
 
   claim trial_spec.line_holds(given, profile.rate, profile.line_pressure) == result
 
-  spec course = trial_spec.course_of(given, profile.rate, profile.line_pressure)
   var held = liquid.no_liquid
   for segment, inlet in profile.inlets {
     invariant identical(trial_spec.held_in_first(segment, given, course), some(held))

@@ -4,7 +4,7 @@
 import ./gas { Bar, Rate }
 import ./holdup
 import ./liquid { Slug, Volumes }
-import ./pig { Obstacle, Profile, Trip }
+import ./pig { Obstacle, Trip }
 import ./pig_spec { Course }
 import ./study { Study }
 import ./trial { Trial }
@@ -18,8 +18,9 @@ pub spec fn is_right(given: Study, tried: Trial) -> Bool {
     and tried.spare == given.catcher.free_volume_l + tried.drained - slug
 }
 
-// The trial allows for the trip at each pressure that its pig may meet. Its slug, inflow and
-// duration each come from one of those trips, so they're the largest, and aren't overstated either.
+// The trial allows for the trip at each pressure that its pig may meet, and for the liquid at each
+// earlier pressure. Its slug comes from one of those pressures, and its inflow and duration each
+// from one of those trips, so they're the largest, and aren't overstated either.
 pub spec fn is_worst_case(given: Study, tried: Trial) -> Bool {
   periods = given.inlet_pressure.forecast.size
   every index in 0..periods {
@@ -27,10 +28,14 @@ pub spec fn is_worst_case(given: Study, tried: Trial) -> Bool {
       trip_at(given, tried.plan, index) is some(trip) and allows_for(given, tried, trip)
     }
   }
+    and every index in 0..periods {
+      if is_earlier(given, tried.plan, index) {
+        slug_at(given, tried.plan.rate, index) is some(slug) and slug.total <= tried.slug.total
+      }
+    }
     and any index in 0..periods {
-      may_meet(given, tried.plan, index)
-        and trip_at(given, tried.plan, index) is some(trip)
-        and slug_of(given, trip) == tried.slug
+      (may_meet(given, tried.plan, index) or is_earlier(given, tried.plan, index))
+        and slug_at(given, tried.plan.rate, index) == tried.slug
     }
     and any index in 0..periods {
       may_meet(given, tried.plan, index)
@@ -76,11 +81,43 @@ pub spec fn may_meet(given: Study, plan: Plan, index: Int) -> Bool {
   }
 }
 
-// The pig really runs into this obstacle, at a pressure that it may meet.
+pub spec fn is_earlier(given: Study, plan: Plan, index: Int) -> Bool {
+  given.inlet_pressure.is_earlier(index, plan.launch.moment)
+}
+
+// An obstacle to the pig's own trip comes before one from an earlier pressure.
 pub spec fn is_stopped_by(given: Study, plan: Plan, obstacle: Obstacle) -> Bool {
+  pig_runs_into(given, plan, obstacle)
+    or (pig_gets_through(given, plan) and is_first_to_give_out(given, plan, obstacle))
+}
+
+// The pig really runs into this obstacle, at a pressure that it may meet.
+pub spec fn pig_runs_into(given: Study, plan: Plan, obstacle: Obstacle) -> Bool {
   any index in 0..given.inlet_pressure.forecast.size {
     may_meet(given, plan, index) and obstacle_at(given, plan, index) == obstacle
   }
+}
+
+pub spec fn pig_gets_through(given: Study, plan: Plan) -> Bool {
+  every index in 0..given.inlet_pressure.forecast.size {
+    if may_meet(given, plan, index) { trip_at(given, plan, index) is not none }
+  }
+}
+
+// The obstacle is from the earliest of the plan's earlier pressures that can't carry its rate.
+pub spec fn is_first_to_give_out(given: Study, plan: Plan, obstacle: Obstacle) -> Bool {
+  any index, period in given.inlet_pressure.forecast {
+    is_earlier(given, plan, index)
+      and course_of(given, plan.rate, period.bar).gives_out_at(obstacle)
+      and every before in 0..index {
+        if is_earlier(given, plan, before) { carries_at(given, plan.rate, before) }
+      }
+  }
+}
+
+pub spec fn carries_at(given: Study, rate: Rate, index: Int) -> Bool {
+  given.inlet_pressure.forecast.get(index) is some(period)
+    and course_of(given, rate, period.bar).carries_rate()
 }
 
 pub spec fn obstacle_at(given: Study, plan: Plan, index: Int) -> Obstacle? {
@@ -101,6 +138,11 @@ pub spec fn are_trips_of(given: Study, plan: Plan, trips: [Trip]) -> Bool {
         may_meet(given, plan, index) and trip_at(given, plan, index) == trip
       }
     }
+}
+
+pub spec fn slug_at(given: Study, rate: Rate, index: Int) -> Slug? {
+  period = try given.inlet_pressure.forecast.get(index)
+  line_holds(given, rate, period.bar)
 }
 
 pub spec fn slug_of(given: Study, trip: Trip) -> Slug? {
@@ -136,14 +178,6 @@ pub spec fn course_of(given: Study, rate: Rate, line_pressure: Bar) -> Course {
 pub spec fn is_real_trip(given: Study, trip: Trip) -> Bool {
   course = course_of(given, trip.rate, trip.line_pressure)
   course.carries_rate() and every index, leg in trip.legs { course.leg(index) == leg }
-}
-
-// The profile has the line's own pressures, which last to the catcher.
-pub spec fn is_profile_of(given: Study, profile: Profile) -> Bool {
-  course = course_of(given, profile.rate, profile.line_pressure)
-  course.carries_rate()
-    and profile.inlets.size == given.line.segments.size
-    and every index, inlet in profile.inlets { course.inlet_pressure(index) == inlet }
 }
 
 // A trial allows for every period that's in force between its launch and its arrival.
