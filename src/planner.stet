@@ -108,7 +108,12 @@ pub fn search(given: Study, cache_capacity: Size = usual_cache_capacity) -> Outc
   ranked.sort_by(
     tried => (-tried.spare, tried.slug.total, tried.plan.launch.moment, tried.plan.rate)
   )
-  Outcome { ranked, rejected, holdups_computed: cache.computed, holdups_reused: cache.reused }
+  Outcome {
+    ranked,
+    rejected,
+    holdups_computed: cache.holdups.computed,
+    holdups_reused: cache.holdups.reused,
+  }
 }
 
 // A plan's slug is never less than the line holds at any pressure that's in force from the settling

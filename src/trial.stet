@@ -6,6 +6,7 @@ import ./liquid { Liters, Slug }
 import ./pig { Profile, Trip }
 import ./study { Study }
 import ./trial_spec
+import ./trip_cache { TripCache }
 import ./window { Plan }
 
 // A plan that was tried. If the inlet pressure changes before the pig is in, each figure is the
@@ -22,16 +23,19 @@ pub data Trial {
   spare: Int,
 }
 
+// What one plan keeps for the next.
+pub data Cache { holdups: HoldupCache, trips: TripCache }
+
 // Fails with a pig.Obstacle, before any holdup is worked out, if the pig can't keep to its bounds
 // or an earlier pressure can't carry the rate.
-pub fn run(given: Study, edit cache: HoldupCache, plan: Plan) -> Trial {
+pub fn run(given: Study, edit cache: Cache, plan: Plan) -> Trial {
   require given.inlet_pressure.covers(plan.launch.moment)
   proved require is_cache_for(cache, given)
 
   claim is_cache_for(cache, given)
   claim if succeeds { result.plan == plan and trial_spec.is_right(given, result) }
   claim if fails obstacle { trial_spec.is_stopped_by(given, plan, obstacle) }
-  claim if fails { identical(cache, old cache) }
+  claim if fails { identical(cache.holdups, old cache.holdups) }
   claim if succeeds {
     result.spare == given.catcher.spare(result.slug.total, result.inflow)
   }
@@ -41,12 +45,12 @@ pub fn run(given: Study, edit cache: HoldupCache, plan: Plan) -> Trial {
       and result.fastest <= given.line.max_pig_speed_m_s
   }
 
-  trips = trips_during(given, plan)
-  left_behind = largest_earlier_slug(given, edit cache, plan)
+  trips = trips_during(given, edit cache.trips, plan)
+  left_behind = largest_earlier_slug(given, edit cache.holdups, plan)
 
   // The next launch asks for these holdups in the same order. If they didn't all fit, each would be
   // evicted just before it's needed.
-  cache.make_room_for(trips.size * given.line.segments.size)
+  cache.holdups.make_room_for(trips.size * given.line.segments.size)
 
   var slug = Slug.of(liquid.no_liquid), inflow: Inflow = 1, duration = 0s
   var slowest: Speed = given.line.max_pig_speed_m_s, fastest: Speed = given.line.min_pig_speed_m_s
@@ -65,7 +69,7 @@ pub fn run(given: Study, edit cache: HoldupCache, plan: Plan) -> Trial {
     invariant (at == 0 and inflow == 1) or any done in trips[..at] { done.inflow == inflow }
     invariant (at == 0 and duration == 0s) or any done in trips[..at] { done.duration == duration }
 
-    swept = sweep(given, edit cache, trip)
+    swept = sweep(given, edit cache.holdups, trip)
     if swept.total > slug.total { slug = swept }
     inflow = max(inflow, trip.inflow)
     duration = max(duration, trip.duration)
@@ -83,7 +87,7 @@ pub fn run(given: Study, edit cache: HoldupCache, plan: Plan) -> Trial {
 
 // Returns the most that the line holds at any of the plan's earlier pressures.
 fn largest_earlier_slug(given: Study, edit cache: HoldupCache, plan: Plan) -> Slug {
-  proved require is_cache_for(cache, given)
+  proved require has_holdups_of(cache, given)
 
   (first, end) = given.inlet_pressure.earlier_range(plan.launch.moment)
   profiles = given.inlet_pressure.forecast[first..end].map(
@@ -100,7 +104,11 @@ fn largest_earlier_slug(given: Study, edit cache: HoldupCache, plan: Plan) -> Sl
 }
 
 // Returns a whole trip for each forecast pressure that the pig may meet before it's in.
-fn trips_during(given: Study, plan: Plan) -> List<Trip> {
+fn trips_during(given: Study, edit cache: TripCache, plan: Plan) -> List<Trip> {
+  proved require has_trips_of(cache, given)
+
+  claim has_trips_of(cache, given)
+
   // With no trips there would be no slug, and the plan would pass untested.
   claim if succeeds { result.size > 0 }
   claim if succeeds {
@@ -131,7 +139,8 @@ fn trips_during(given: Study, plan: Plan) -> List<Trip> {
 
     if period.from.moment > latest_arrival { break }
     prove trial_spec.may_meet(given, plan, first + at)
-    trip = pig.travel(given.line, given.gas, plan.rate, period.bar)
+    cache.make_room_for(at + 1)
+    trip = cache.travel(plan.rate, period.bar)
     latest_arrival = max(latest_arrival, plan.launch.moment + trip.duration)
     trips.push(trip)
   }
@@ -147,7 +156,7 @@ fn trips_during(given: Study, plan: Plan) -> List<Trip> {
 fn sweep(given: Study, edit cache: HoldupCache, trip: Trip) -> Slug {
   proved require pig.keeps_to_bounds(trip, given.line)
   proved require trial_spec.is_real_trip(given, trip)
-  proved require is_cache_for(cache, given)
+  proved require has_holdups_of(cache, given)
 
   claim trial_spec.slug_of(given, trip) == result
 
@@ -158,7 +167,7 @@ fn liquid_in_line(given: Study, edit cache: HoldupCache, profile: Profile) -> Sl
   spec course = trial_spec.course_of(given, profile.rate, profile.line_pressure)
 
   proved require course.has_inlets(profile.inlets)
-  proved require is_cache_for(cache, given)
+  proved require has_holdups_of(cache, given)
 
   claim trial_spec.line_holds(given, profile.rate, profile.line_pressure) == result
 
@@ -173,17 +182,28 @@ fn liquid_in_line(given: Study, edit cache: HoldupCache, profile: Profile) -> Sl
   Slug.of(held)
 }
 
-pub fn new_cache(given: Study, capacity: Size) -> HoldupCache {
+pub fn new_cache(given: Study, holdup_capacity: Size) -> Cache {
   claim is_cache_for(result, given)
 
-  HoldupCache(
-    holdup_cache.Model { segments: given.line.segments, gas: given.gas, liquids: given.liquids },
-    capacity,
-  )
+  model = holdup_cache.Model {
+    segments: given.line.segments,
+    gas: given.gas,
+    liquids: given.liquids,
+  }
+
+  Cache { holdups: HoldupCache(model, holdup_capacity), trips: TripCache(given.line, given.gas) }
 }
 
-spec fn is_cache_for(cache: HoldupCache, given: Study) -> Bool {
+spec fn is_cache_for(cache: Cache, given: Study) -> Bool {
+  has_holdups_of(cache.holdups, given) and has_trips_of(cache.trips, given)
+}
+
+spec fn has_holdups_of(cache: HoldupCache, given: Study) -> Bool {
   identical(cache.model.segments, given.line.segments)
     and identical(cache.model.gas, given.gas)
     and identical(cache.model.liquids, given.liquids)
+}
+
+spec fn has_trips_of(cache: TripCache, given: Study) -> Bool {
+  identical(cache.pipeline, given.line) and identical(cache.carrier, given.gas)
 }

@@ -47,7 +47,8 @@ fn durations_with(changes: [(Duration, forecast.Pressure)]) -> List<Duration> {
     bar,
   })
 
-  trips_during(given, Plan { launch: at(6), rate: 100_000 }).map(trip => trip.duration)
+  var cache = TripCache(given.line, given.gas)
+  trips_during(given, edit cache, Plan { launch: at(6), rate: 100_000 }).map(trip => trip.duration)
 }
 
 test "a change counts if it comes just as the pig gets in, but not if it ends at the launch" {
@@ -71,7 +72,7 @@ test "a rate isn't tried if the pig would run too fast after the pressure falls"
     ..,
   }
 
-  expect cache.computed == 0
+  expect cache.holdups.computed == 0
 }
 
 test "pressures on the same step share a holdup, which is the step's own" {
@@ -79,7 +80,7 @@ test "pressures on the same step share a holdup, which is the step's own" {
   given.inlet_pressure.forecast[1].bar = 69.2
   early = run(given, edit cache, Plan { launch: at(6), rate: 100_000 })
   late = run(given, edit cache, Plan { launch: at(10), rate: 100_000 })
-  expect (cache.computed, cache.reused) == (2, 2)
+  expect (cache.holdups.computed, cache.holdups.reused) == (2, 2)
   expect late.slug == early.slug
   expect late.fastest == 2.76
 }
