@@ -44,6 +44,13 @@ pub fn HoldupCache.make_room_for(edit self, count: Int) {
   @known.raise_max_entries(count)
 }
 
+// Counts holdups that were reused as part of a total that the caller kept.
+pub fn HoldupCache.count_as_reused(edit self, count: Int) {
+  claim identical(@model, old @model)
+
+  @reused += count
+}
+
 pub fn HoldupCache.holdup(edit self, conditions: Conditions) -> Volumes {
   require conditions.segment < @model.segments.size
 

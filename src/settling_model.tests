@@ -147,3 +147,23 @@ test "a longer settling time never leaves more room, or gets a plan tried" (
     expect shorter.get(plan) is some(:tried(sooner)) and later.spare <= sooner.spare
   }
 }
+
+// The search takes its plans in order, but nothing that's kept from one plan may depend on that.
+test "plans that are tried in any order get the same verdicts" (
+  terrain: Terrain,
+  spells: Spells,
+  settling: Digit,
+  order: List<(Digit, Digit, Bool)>,
+) {
+  given = study_of(terrain, spells, 0, settling)
+  found = verdicts(given)
+  var cache = trial.new_cache(given, 1)
+  for (hour, tens, is_fast) in order {
+    plan = Plan { launch: at(hour, 10 * tens), rate: if is_fast { 130_000 } else { 80_000 } }
+    verdict = Verdict.tried(trial.run(given, edit cache, plan)) catch obstacle {
+      :not_tried(obstacle)
+    }
+
+    expect found.get(plan) == verdict
+  }
+}

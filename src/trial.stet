@@ -1,9 +1,11 @@
 // Tries one launch time and gas rate, and works out the slug that reaches the catcher.
 import ./catcher { Inflow }
-import ./holdup_cache { Conditions, HoldupCache }
+import ./holdup_cache { HoldupCache }
+import ./inventory { has_holdups_of }
 import ./line { Speed }
 import ./liquid { Liters, Slug }
-import ./pig { Profile, Trip }
+import ./pig { Trip }
+import ./settling { Settling }
 import ./study { Study }
 import ./trial_spec
 import ./trip_cache { TripCache }
@@ -24,7 +26,7 @@ pub data Trial {
 }
 
 // What one plan keeps for the next.
-pub data Cache { holdups: HoldupCache, trips: TripCache }
+pub data Cache { holdups: HoldupCache, trips: TripCache, earlier: Settling }
 
 // Fails with a pig.Obstacle, before any holdup is worked out, if the pig can't keep to its bounds
 // or an earlier pressure can't carry the rate.
@@ -46,7 +48,7 @@ pub fn run(given: Study, edit cache: Cache, plan: Plan) -> Trial {
   }
 
   trips = trips_during(given, edit cache.trips, plan)
-  left_behind = largest_earlier_slug(given, edit cache.holdups, plan)
+  left_behind = cache.earlier.largest_slug(given, edit cache.holdups, plan)
 
   // The next launch asks for these holdups in the same order. If they didn't all fit, each would be
   // evicted just before it's needed.
@@ -83,24 +85,6 @@ pub fn run(given: Study, edit cache: Cache, plan: Plan) -> Trial {
   drained = given.catcher.drained(slug.total, inflow)
   spare = given.catcher.spare(slug.total, inflow)
   Trial { plan, slowest, fastest, duration, slug, inflow, drained, spare }
-}
-
-// Returns the most that the line holds at any of the plan's earlier pressures.
-fn largest_earlier_slug(given: Study, edit cache: HoldupCache, plan: Plan) -> Slug {
-  proved require has_holdups_of(cache, given)
-
-  (first, end) = given.inlet_pressure.earlier_range(plan.launch.moment)
-  profiles = given.inlet_pressure.forecast[first..end].map(
-    period => pig.profile(given.line, given.gas, plan.rate, period.bar)
-  )
-
-  var largest = Slug.of(liquid.no_liquid)
-  for profile in profiles {
-    held = liquid_in_line(given, edit cache, profile)
-    if held.total > largest.total { largest = held }
-  }
-
-  largest
 }
 
 // Returns a whole trip for each forecast pressure that the pig may meet before it's in.
@@ -160,26 +144,7 @@ fn sweep(given: Study, edit cache: HoldupCache, trip: Trip) -> Slug {
 
   claim trial_spec.slug_of(given, trip) == result
 
-  liquid_in_line(given, edit cache, trip.profile())
-}
-
-fn liquid_in_line(given: Study, edit cache: HoldupCache, profile: Profile) -> Slug {
-  spec course = trial_spec.course_of(given, profile.rate, profile.line_pressure)
-
-  proved require course.has_inlets(profile.inlets)
-  proved require has_holdups_of(cache, given)
-
-  claim trial_spec.line_holds(given, profile.rate, profile.line_pressure) == result
-
-  var held = liquid.no_liquid
-  for segment, inlet in profile.inlets {
-    invariant identical(trial_spec.held_in_first(segment, given, course), some(held))
-
-    inlet_pressure = given.inlet_pressure.step_for(inlet)
-    held += cache.holdup(Conditions { segment, rate: profile.rate, inlet_pressure })
-  }
-
-  Slug.of(held)
+  inventory.total(given, edit cache, trip.profile())
 }
 
 pub fn new_cache(given: Study, holdup_capacity: Size) -> Cache {
@@ -191,17 +156,17 @@ pub fn new_cache(given: Study, holdup_capacity: Size) -> Cache {
     liquids: given.liquids,
   }
 
-  Cache { holdups: HoldupCache(model, holdup_capacity), trips: TripCache(given.line, given.gas) }
+  Cache {
+    holdups: HoldupCache(model, holdup_capacity),
+    trips: TripCache(given.line, given.gas),
+    earlier: Settling(given.window.gas_rate_sm3_h.min),
+  }
 }
 
 spec fn is_cache_for(cache: Cache, given: Study) -> Bool {
-  has_holdups_of(cache.holdups, given) and has_trips_of(cache.trips, given)
-}
-
-spec fn has_holdups_of(cache: HoldupCache, given: Study) -> Bool {
-  identical(cache.model.segments, given.line.segments)
-    and identical(cache.model.gas, given.gas)
-    and identical(cache.model.liquids, given.liquids)
+  has_holdups_of(cache.holdups, given)
+    and has_trips_of(cache.trips, given)
+    and cache.earlier.is_true_of(given)
 }
 
 spec fn has_trips_of(cache: TripCache, given: Study) -> Bool {

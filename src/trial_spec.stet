@@ -85,6 +85,19 @@ pub spec fn is_earlier(given: Study, plan: Plan, index: Int) -> Bool {
   given.inlet_pressure.is_earlier(index, plan.launch.moment)
 }
 
+// No earlier pressure leaves more than this slug, which is one of theirs unless it's empty.
+pub spec fn is_largest_earlier(given: Study, plan: Plan, largest: Slug) -> Bool {
+  periods = given.inlet_pressure.forecast.size
+  every index in 0..periods {
+    if is_earlier(given, plan, index) {
+      slug_at(given, plan.rate, index) is some(slug) and slug.total <= largest.total
+    }
+  }
+    and (largest.total == 0 or any index in 0..periods {
+      is_earlier(given, plan, index) and slug_at(given, plan.rate, index) == largest
+    })
+}
+
 // An obstacle to the pig's own trip comes before one from an earlier pressure.
 pub spec fn is_stopped_by(given: Study, plan: Plan, obstacle: Obstacle) -> Bool {
   pig_runs_into(given, plan, obstacle)
