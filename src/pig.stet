@@ -106,6 +106,7 @@ pub fn profile(pipeline: Line, carrier: Gas, rate: Rate, line_pressure: Bar) -> 
 
   claim if succeeds { course.has_inlets(result.inlets) }
   claim if fails obstacle { course.gives_out_at(obstacle) }
+  claim if fails { not course.carries_rate() }
 
   var inlets = List<Bar>(), inlet = F64(line_pressure) * gas.pascals_per_bar
   for index, segment in pipeline.segments {
@@ -113,8 +114,10 @@ pub fn profile(pipeline: Line, carrier: Gas, rate: Rate, line_pressure: Bar) -> 
     invariant every done in 0..index { course.inlet_pressure(done) == inlets[done] }
 
     inlets.push(in_bar(inlet))
-    inlet = carrier.outlet_pressure(segment, rate, inlet)
-      else fail Obstacle { segment: index, line_pressure, problem: :no_pressure }
+    inlet = carrier.outlet_pressure(segment, rate, inlet) else {
+      proof pig_spec.stays_out(course, index + 1, pipeline.segments.size)
+      fail Obstacle { segment: index, line_pressure, problem: :no_pressure }
+    }
   }
 
   Profile { rate, line_pressure, inlets }

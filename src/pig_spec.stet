@@ -1,10 +1,21 @@
 // What the pig's trip has to be, given the gas equations. Only claims use this.
 import ./gas { Bar, Gas, Rate }
 import ./line { Line, Speed }
-import ./pig { Leg, Obstacle }
+import ./pig { Leg, Obstacle, Trip }
 
 // All that a trip depends on.
 pub data Course { pipeline: Line, carrier: Gas, rate: Rate, line_pressure: Bar }
+
+// The trip as it's worked out afresh, or none if that would fail or panic.
+pub spec fn Course.trip(self) -> Trip? {
+  if pig.travel(@pipeline, @carrier, @rate, @line_pressure) returns trip { return trip }
+  none
+}
+
+pub spec fn Course.obstacle(self) -> Obstacle? {
+  if pig.travel(@pipeline, @carrier, @rate, @line_pressure) fails obstacle { return obstacle }
+  none
+}
 
 // The pascals after the first `count` segments, or none if the pressure has given out by then.
 pub spec fn Course.pressure_after(self, count: Int) -> F64? {
@@ -39,6 +50,16 @@ pub spec fn Course.gives_out_at(self, obstacle: Obstacle) -> Bool {
     and obstacle.segment < @pipeline.segments.size
     and @pressure_after(obstacle.segment) is not none
     and @pressure_after(obstacle.segment + 1) is none
+}
+
+// Pressure that has given out doesn't come back farther down the line.
+pub proof fn stays_out(course: Course, count: Int, more: Int) {
+  require course.pressure_after(count) is none and count <= more
+  decreases more - count
+
+  claim course.pressure_after(more) is none
+
+  if count < more { stays_out(course, count, more - 1) }
 }
 
 // The pig is slowest at a segment's high-pressure end and fastest at the other. The first speed is

@@ -38,31 +38,76 @@ pub fn Settling.largest_slug(edit self, given: Study, edit cache: HoldupCache, p
 
   (first, end) = given.inlet_pressure.earlier_range(plan.launch.moment)
   if plan.rate != @rate or first < @first or end < @measured { self = Settling(plan.rate) }
-  @forget_before(first)
+  @forget_before(given, first)
   @check_up_to(given, end)
   cache.count_as_reused((@measured - first) * given.line.segments.size)
-  while @measured < end { @measure_next(given, edit cache) }
+  while @measured < end {
+    invariant @is_true_of(given) and has_holdups_of(cache, given)
+    invariant @rate == plan.rate and @first == first and @measured <= end <= @checked
 
+    @measure_next(given, edit cache)
+  }
+
+  prove every peak in @peaks { peak.slug.total <= @peaks[0].slug.total }
   @peaks.first()?.slug else Slug.of(liquid.no_liquid)
 }
 
-fn Settling.forget_before(edit self, first: Size) {
-  while @peaks.first() is some(peak) and peak.index < first { @peaks.pop_front() }
+fn Settling.forget_before(edit self, given: Study, first: Size) {
+  proved require @is_true_of(given) and @first <= first
+
+  claim @is_true_of(given) and @rate == old @rate and @first == first
+  claim @measured == max(old @measured, first)
+
+  while @peaks.first() is some(peak) and peak.index < first {
+    invariant are_peaks(@peaks.items(), given, @rate, @first, @measured)
+    invariant covers(@peaks.items(), given, @rate, first, @measured)
+
+    spec before = @peaks.items()
+    @peaks.pop_front()
+    prove @peaks.items() == before[1..]
+  }
+
   @first = first
   @measured = max(@measured, first)
   @checked = max(@checked, first)
 }
 
 fn Settling.check_up_to(edit self, given: Study, end: Size) {
+  proved require @is_true_of(given)
+
+  claim @is_true_of(given) and identical(self, Settling { ..old self, checked: @checked })
+  claim if succeeds { end <= @checked }
+  claim if fails obstacle {
+    @checked < end
+      and given.inlet_pressure.forecast.get(@checked) is some(period)
+      and trial_spec.course_of(given, @rate, period.bar).gives_out_at(obstacle)
+  }
+
   while @checked < end {
+    invariant @is_true_of(given)
+
     _ = profile_at(given, @rate, @checked)
     @checked += 1
   }
 }
 
 fn Settling.measure_next(edit self, given: Study, edit cache: HoldupCache) {
+  proved require @is_true_of(given) and @measured < @checked and has_holdups_of(cache, given)
+
+  claim succeeds and @is_true_of(given) and has_holdups_of(cache, given)
+  claim identical(self, Settling { ..old self, measured: old @measured + 1, peaks: @peaks })
+
   slug = inventory.total(given, edit cache, profile_at(given, @rate, @measured))
-  while @peaks.last() is some(peak) and peak.slug.total <= slug.total { @peaks.pop_back() }
+  while @peaks.last() is some(peak) and peak.slug.total <= slug.total {
+    invariant are_peaks(@peaks.items(), given, @rate, @first, @measured)
+    invariant every index in @first..@measured {
+      trial_spec.slug_at(given, @rate, index) is some(held)
+        and (held.total <= slug.total or is_covered(@peaks.items(), index, held))
+    }
+
+    @peaks.pop_back()
+  }
+
   @peaks.push_back(Peak { index: @measured, slug })
   @measured += 1
 }
@@ -74,16 +119,29 @@ fn profile_at(given: Study, rate: Rate, index: Size) -> Profile {
 pub spec fn Settling.is_true_of(self, given: Study) -> Bool {
   @first <= @measured <= @checked
     and every index in @first..@checked { trial_spec.carries_at(given, @rate, index) }
-    and every peak in @peaks {
-      @first <= peak.index < @measured and trial_spec.slug_at(given, @rate, peak.index) == peak.slug
-    }
-    and every later in 0..@peaks.size {
-      every k in 0..later {
-        @peaks[k].index < @peaks[later].index and @peaks[k].slug.total > @peaks[later].slug.total
+    and are_peaks(@peaks.items(), given, @rate, @first, @measured)
+    and covers(@peaks.items(), given, @rate, @first, @measured)
+}
+
+// Each has the slug of a period from `first` up to `end`, and is later and smaller than the last.
+spec fn are_peaks(peaks: [Peak], given: Study, rate: Rate, first: Int, end: Int) -> Bool {
+  every peak in peaks {
+    first <= peak.index < end and trial_spec.slug_at(given, rate, peak.index) == peak.slug
+  }
+    and every j in 0..peaks.size {
+      every i in 0..j {
+        peaks[i].index < peaks[j].index and peaks[i].slug.total > peaks[j].slug.total
       }
     }
-    and every index in @first..@measured {
-      trial_spec.slug_at(given, @rate, index) is some(slug)
-        and any peak in @peaks { index <= peak.index and slug.total <= peak.slug.total }
-    }
+}
+
+// Each period from `first` up to `end` holds no more than some peak that's no earlier.
+spec fn covers(peaks: [Peak], given: Study, rate: Rate, first: Int, end: Int) -> Bool {
+  every index in first..end {
+    trial_spec.slug_at(given, rate, index) is some(held) and is_covered(peaks, index, held)
+  }
+}
+
+spec fn is_covered(peaks: [Peak], index: Int, held: Slug) -> Bool {
+  any peak in peaks { index <= peak.index and held.total <= peak.slug.total }
 }

@@ -131,6 +131,8 @@ fn trips_during(given: Study, edit cache: TripCache, plan: Plan) -> List<Trip> {
 
   prove every index in 0..given.inlet_pressure.forecast.size {
     if trial_spec.may_meet(given, plan, index) { first <= index < first + trips.size }
+  } by {
+    trial_spec.meets_no_other(given, plan, first, trips, latest_arrival, index)
   }
 
   trips

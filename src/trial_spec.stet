@@ -64,8 +64,7 @@ pub spec fn allows_for(given: Study, tried: Trial, trip: Trip) -> Bool {
 // The whole trip at the plan's rate and the pressure of one of the forecast's periods.
 pub spec fn trip_at(given: Study, plan: Plan, index: Int) -> Trip? {
   period = try given.inlet_pressure.forecast.get(index)
-  if pig.travel(given.line, given.gas, plan.rate, period.bar) returns trip { return trip }
-  none
+  course_of(given, plan.rate, period.bar).trip()
 }
 
 // The pig meets the period that it's launched in. It may meet a later one if the trip at a pressure
@@ -135,8 +134,7 @@ pub spec fn carries_at(given: Study, rate: Rate, index: Int) -> Bool {
 
 pub spec fn obstacle_at(given: Study, plan: Plan, index: Int) -> Obstacle? {
   period = try given.inlet_pressure.forecast.get(index)
-  if pig.travel(given.line, given.gas, plan.rate, period.bar) fails obstacle { return obstacle }
-  none
+  course_of(given, plan.rate, period.bar).obstacle()
 }
 
 // These are the trips at all the pressures that the pig may meet, and at no others.
@@ -212,6 +210,40 @@ pub proof fn allows_for_period(given: Study, tried: Trial, index: Int) {
     }
   } by {
     if index < longest { skips_no_period(given, tried.plan, index, longest) }
+  }
+}
+
+// If the trips from the launch's period on are all over before the next period begins, the pig can
+// meet only theirs.
+pub proof fn meets_no_other(
+  given: Study,
+  plan: Plan,
+  first: Int,
+  trips: [Trip],
+  over: Moment,
+  index: Int,
+) {
+  spec launch = plan.launch.moment
+  spec periods = given.inlet_pressure.forecast
+  spec end = first + trips.size
+
+  require given.inlet_pressure.holds_during(first, launch, launch) and first < end <= periods.size
+  require every i, trip in trips {
+    trip_at(given, plan, first + i) == trip and launch + trip.duration <= over
+  }
+
+  require end == periods.size or over < periods[end].from.moment
+  require may_meet(given, plan, index)
+  decreases max(index, 0)
+
+  claim first <= index < end
+
+  prove every earlier in 0..index {
+    if may_meet(given, plan, earlier) {
+      first <= earlier < end and trip_at(given, plan, earlier) == trips[earlier - first]
+    }
+  } by {
+    meets_no_other(given, plan, first, trips, over, earlier)
   }
 }
 

@@ -3,6 +3,7 @@ import lru
 import ./gas { Bar, Gas, Rate }
 import ./line { Line }
 import ./pig { Trip }
+import ./pig_spec { Course }
 
 pub type TripCache {
   pub readonly pipeline: Line,
@@ -12,7 +13,7 @@ pub type TripCache {
   claim lru.is_well_formed(@known)
   claim every rate: Rate, line_pressure: Bar {
     if lru.value_of(@known, (rate, line_pressure)) is some(saved) {
-      pig.travel(@pipeline, @carrier, rate, line_pressure) returns trip and trip == saved
+      Course { pipeline: @pipeline, carrier: @carrier, rate, line_pressure }.trip() == saved
     }
   }
 
@@ -30,14 +31,9 @@ pub fn TripCache.make_room_for(edit self, count: Int) {
 }
 
 pub fn TripCache.travel(edit self, rate: Rate, line_pressure: Bar) -> Trip {
-  claim if succeeds {
-    pig.travel(@pipeline, @carrier, rate, line_pressure) returns trip and trip == result
-  }
-
-  claim if fails obstacle {
-    pig.travel(@pipeline, @carrier, rate, line_pressure) fails obstacle
-  }
-
+  spec course = Course { pipeline: old @pipeline, carrier: old @carrier, rate, line_pressure }
+  claim if succeeds { course.trip() == result }
+  claim if fails obstacle { course.obstacle() == obstacle }
   claim identical(@pipeline, old @pipeline) and identical(@carrier, old @carrier)
 
   if @known.get((rate, line_pressure)) is some(saved) { return saved }
