@@ -53,6 +53,12 @@ pub spec fn Forecast.is_earlier(self, index: Int, launch: Moment) -> Bool {
     and 0s <= launch - @forecast[index + 1].from.moment < 1m * (@settle_min else 0)
 }
 
+pub proof fn no_settling_time_leaves_nothing(pressures: Forecast, index: Int, launch: Moment) {
+  require pressures.settle_min == 0
+
+  claim not pressures.is_earlier(index, launch)
+}
+
 // Returns the index of a launch's first earlier period, and that of the period after its last. The
 // line is taken as settled at the forecast's first pressure.
 pub fn Forecast.earlier_range(self, launch: Moment) -> (Size, Size) {

@@ -133,31 +133,35 @@ pub proof fn slugs_leave_no_liquid_out(given: Study, tried: Trial, index: Int) {
   }
 }
 
-// The harm that the tool is there to prevent. Take any ranked plan, and any two forecast periods
-// that touch its trip, which may be the same one. The pig keeps to its bounds at each pressure, and
-// the liquid that gathers at one doesn't overflow the catcher at any point if it arrives as fast as
-// the other would push it.
+// The harm that the tool is there to prevent. Take any ranked plan, a forecast period that touches
+// its trip, and one that touches its trip or the settling time before it, which may be the same
+// one. The pig keeps to its bounds at the first one's pressure, and the liquid that gathers at the
+// second doesn't overflow the catcher at any point if it arrives as fast as the first would push
+// it.
 pub proof fn ranked_plans_are_safe(given: Study, tried: Trial, gathering: Int, arriving: Int) {
   spec launch = tried.plan.launch.moment
+  spec pressures = given.inlet_pressure
 
   require search(given).ranked.has(tried)
-  require given.inlet_pressure.holds_during(gathering, launch, launch + tried.duration)
-  require given.inlet_pressure.holds_during(arriving, launch, launch + tried.duration)
+  require pressures.holds_during(
+    gathering,
+    launch - pressures.settling_time(),
+    launch + tried.duration,
+  )
+  require pressures.holds_during(arriving, launch, launch + tried.duration)
 
-  claim trial_spec.trip_at(given, tried.plan, gathering) is some(trip)
-    and trial_spec.trip_at(given, tried.plan, arriving) is some(push)
-    and pig.keeps_to_bounds(trip, given.line)
-    and trial_spec.slug_of(given, trip) is some(slug)
+  claim trial_spec.trip_at(given, tried.plan, arriving) is some(push)
+    and pig.keeps_to_bounds(push, given.line)
+    and trial_spec.slug_at(given, tried.plan.rate, gathering) is some(slug)
     and every arrived in 0..=slug.total {
       (arrived - given.catcher.free_volume_l) * push.inflow
         <= arrived * given.catcher.drain_l_per_min
     }
 
-  trial_spec.allows_for_period(given, tried, gathering)
+  slugs_leave_no_liquid_out(given, tried, gathering)
   trial_spec.allows_for_period(given, tried, arriving)
-  if trial_spec.trip_at(given, tried.plan, gathering) is some(trip)
-      and trial_spec.trip_at(given, tried.plan, arriving) is some(push)
-      and trial_spec.slug_of(given, trip) is some(slug) {
+  if trial_spec.trip_at(given, tried.plan, arriving) is some(push)
+      and trial_spec.slug_at(given, tried.plan.rate, gathering) is some(slug) {
     catcher.smaller_and_slower_fits(
       given.catcher, tried.slug.total, tried.inflow, slug.total, push.inflow,
     )
