@@ -56,3 +56,10 @@ pub proof fn smaller_and_slower_fits(
     (arrived - catcher.free_volume_l) * slower <= arrived * catcher.drain_l_per_min
   }
 }
+
+pub proof fn more_leaves_less_room(catcher: Catcher, slug: Liters, larger: Liters, inflow: Inflow) {
+  require slug <= larger
+
+  claim min(larger, larger * catcher.drain_l_per_min / inflow) - larger
+    <= min(slug, slug * catcher.drain_l_per_min / inflow) - slug
+}

@@ -106,7 +106,6 @@ pub fn profile(pipeline: Line, carrier: Gas, rate: Rate, line_pressure: Bar) -> 
 
   claim if succeeds { course.has_inlets(result.inlets) }
   claim if fails obstacle { course.gives_out_at(obstacle) }
-  claim if fails { not course.carries_rate() }
 
   var inlets = List<Bar>(), inlet = F64(line_pressure) * gas.pascals_per_bar
   for index, segment in pipeline.segments {

@@ -45,7 +45,8 @@ pub spec fn Course.has_inlets(self, inlets: [Bar]) -> Bool {
 
 // The pressure doesn't last to the catcher, and the obstacle names the segment where it gives out.
 pub spec fn Course.gives_out_at(self, obstacle: Obstacle) -> Bool {
-  obstacle.line_pressure == @line_pressure
+  not @carries_rate()
+    and obstacle.line_pressure == @line_pressure
     and obstacle.problem == :no_pressure
     and obstacle.segment < @pipeline.segments.size
     and @pressure_after(obstacle.segment) is not none
