@@ -19,14 +19,14 @@
   "catcher": { "free_volume_l": 150000, "drain_l_per_min": 2500 },
   "inlet_pressure": {
     "step_bar": 0.5,
-    "settle_min": 0,
+    "settle_min": 2160,
     "forecast": [
       { "from": "2027-01-11T00:00:00+01:00", "bar": 78 },
       { "from": "2027-01-11T10:00:00+01:00", "bar": 66 }
     ]
   },
   "window": {
-    "launch": { "first": "2027-01-11T06:00:00+01:00", "last": "2027-01-11T12:00:00+01:00", "step_min": 180 },
+    "launch": { "first": "2027-01-11T06:00:00+01:00", "last": "2027-01-13T06:00:00+01:00", "step_min": 1440 },
     "gas_rate_sm3_h": { "min": 70000, "max": 160000, "step": 30000 }
   }
 }

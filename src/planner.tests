@@ -58,6 +58,7 @@ test "the cache changes how much is computed, and nothing else" {
     forecast.Period { from: at(10), bar: 66 },
     forecast.Period { from: at(15), bar: 78 },
   ]
+  given.inlet_pressure.settle_min = 0
   given.window.launch = window.Launches { first: at(5), last: at(15), step_min: 300 }
   given.line.max_pig_speed_m_s = 6
 

@@ -33,7 +33,7 @@ test "a segment that can't exist is refused" {
 
 test "bounds that are the wrong way round are refused" {
   expect complaint(`_m_s": 2`, `_m_s": 6`) == `"line": min_pig_speed_m_s is above max_pig_speed_m_s`
-  expect complaint("T12:00", "T05:00") == `"window.launch": first is after last`
+  expect complaint("13T06:00", "11T05:00") == `"window.launch": first is after last`
   expect complaint(`"min": 70000`, `"min": 170000`) == `"window.gas_rate_sm3_h": min is above max`
 }
 
@@ -44,7 +44,7 @@ test "the forecast has to give one pressure for each launch" {
     == `"inlet_pressure.forecast": each time must be later than the one before`
 }
 
-fn settling_in(minutes: Str) -> Text { complaint(`"settle_min": 0`, `"settle_min": ` + minutes) }
+fn settling_in(minutes: Str) -> Text { complaint(`"settle_min": 2160`, `"settle_min": ` + minutes) }
 
 test settling_in {
   "0"       => "accepted"
@@ -55,7 +55,7 @@ test settling_in {
 }
 
 test "the settling time may be left out only if there's one pressure" {
-  unsettled = offshore_with(`"settle_min": 0,`, each("", `"settle_min": null,`))
+  unsettled = offshore_with(`"settle_min": 2160,`, each("", `"settle_min": null,`))
   expect complaint_about(unsettled)
     == `"inlet_pressure": needs settle_min, since the forecast has more than one pressure`
 
@@ -66,19 +66,19 @@ test "the settling time may be left out only if there's one pressure" {
 
 test "a window that would use up the memory is refused" {
   // A slip in the year makes this 95 million plans.
-  text = offshore_with("2027-01-11T12", "2072-01-11T12").replace(": 180", ": 1")
+  text = offshore_with("2027-01-13", "2072-01-13").replace(": 1440", ": 1")
   expect read(text) fails Invalid { .. }
 }
 
 test "a window may have 2,000,000 plans and no more" {
   too_many = `"window": can't have more than 2,000,000 plans (launches times gas rates)`
-  one_launch = offshore_with("T12:00", "T06:00").replace("30000", "1")
+  one_launch = offshore_with("13T06:00", "11T06:00").replace("30000", "1")
   expect complaint_about(one_launch.replace("160000", "2069999")) == "accepted"
   expect complaint_about(one_launch.replace("160000", "2070000")) == too_many
 
   widest = offshore_with("2027-01-11T06", "0001-01-11T06")
-    .replace("2027-01-11T12", "9999-01-11T12")
-    .replace(": 180", ": 1")
+    .replace("2027-01-13", "9999-01-13")
+    .replace(": 1440", ": 1")
     .replace("160000", "100000000")
     .replace("30000", "1")
   expect complaint_about(widest) == too_many
@@ -86,7 +86,7 @@ test "a window may have 2,000,000 plans and no more" {
 
 test "other mistakes say where they are" {
   expect complaint("30000", "0") == `"window.gas_rate_sm3_h.step": must be 1 to 100000000`
-  expect complaint("T12:00:00+01:00", "T12:00")
+  expect complaint("13T06:00:00+01:00", "13T06:00")
     == `"window.launch.last": must be a time such as 2027-01-11T06:00:00+01:00`
   expect complaint(`"gas":`, `"gas"`) == "must be JSON, but has a syntax error at line 12, column 9"
 }
