@@ -28,11 +28,32 @@ test "any earlier pressure, line and fluid within the ranges gives a slug or giv
   rate: Rate,
 ) {
   var given = Study { ..level_study(), gas: carrier, liquids }
-  given.line.segments = [segment]
+
+  // The second segment is judged at the pressure that the first one leads to.
+  height = segment.end_elevation_m
+  given.line.segments = [segment, samples.pipe(1, 5000.0, height, height)]
   slug = largest_after(given, [bar, 70], rate) catch obstacle {
-    expect obstacle == Obstacle { segment: 0, line_pressure: bar, problem: :no_pressure }
+    expect (obstacle.line_pressure, obstacle.problem) == (bar, :no_pressure)
     return
   }
 
-  expect F64(slug.total) <= segment.volume_l() + 3.001
+  expect F64(slug.total) <= given.line.segments.sum(part => part.volume_l()) + 3.001
+}
+
+test "an earlier pressure that a fall multiplies beyond all reason fills the line below it" {
+  var given = level_study()
+  given.gas = gas.Gas {
+    ..given.gas,
+    specific_gravity: 3.0,
+    temperature_c: -100.0,
+    compressibility: 0.2,
+  }
+
+  fall = samples.pipe(12_000, 400.0, 0, -12_000)
+  given.line.segments = [fall]
+  in_fall = largest_after(given, [1000, 70], 100_000).total
+
+  // This kilometer has room for 125,664 liters, and each of three liquids is rounded up.
+  given.line.segments = [fall, samples.pipe(1000, 400.0, -12_000, -12_000)]
+  expect (largest_after(given, [1000, 70], 100_000).total - in_fall - 125_664).abs() <= 3
 }
