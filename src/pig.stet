@@ -122,8 +122,12 @@ pub fn profile(pipeline: Line, carrier: Gas, rate: Rate, line_pressure: Bar) -> 
   Profile { rate, line_pressure, inlets }
 }
 
+// With no speed bound to stop it, a deep fall in a very dense gas can raise the pressure past what
+// a Bar can hold. At this much the gas already takes up no room, so more wouldn't change a holdup.
+const highest_pascals = 1e20
+
 fn in_bar(pascals: F64) -> Bar {
-  Bar.units(whole((pascals / gas.pascals_per_bar * 1000.0).round()))
+  Bar.units(whole((min(pascals, highest_pascals) / gas.pascals_per_bar * 1000.0).round()))
 }
 
 fn speed_problem(leg: Leg, pipeline: Line) -> Problem? {

@@ -26,10 +26,10 @@ pub spec fn Course.pressure_after(self, count: Int) -> F64? {
   none
 }
 
-// The pressure at a segment's inlet, to the nearest 0.001 bar.
+// The pressure at a segment's inlet, to the nearest 0.001 bar and no more than 10^15 bar.
 pub spec fn Course.inlet_pressure(self, index: Int) -> Bar? {
   inlet = try @pressure_after(index)
-  Bar.units(try (inlet / 100_000.0 * 1000.0).round().to_int())
+  Bar.units(try (min(inlet, 1e20) / 100_000.0 * 1000.0).round().to_int())
 }
 
 // The pressure lasts to the catcher, however fast a pig would run.
