@@ -179,8 +179,10 @@ test "however small the cache starts, a holdup is computed at most once for a ra
   start: Digit,
   changes: Changes,
   capacity: Digit,
+  settling: Digit,
 ) {
   var given = study_of(terrain, 100_000, start, changes)
+  given.inlet_pressure.settle_min = forecast.SettlingMinutes(10 * settling)
   given.window = window.Window {
     launch: window.Launches { first: at(6), last: at(8), step_min: 5 },
     gas_rate_sm3_h: window.Rates { min: 60_000, max: 100_000, step: 40_000 },
