@@ -55,7 +55,8 @@ None.
   range, which the message gives. Lengths, elevations, pressures and liquid loadings take up to three
   decimal places, and speed bounds two.
 - The numbers of segments and forecast pressures have no limit. Time grows with the plans, times the
-  segments, times the pressures that one trip meets. So 27,552 plans on 1,000 segments take about 4
-  seconds if the forecast changes every 6 hours, and about 90 if it changes every 5 minutes.
+  segments, times the pressures that one trip meets. So 27,552 plans on 1,000 segments take about a
+  second if the forecast changes every 6 hours, and about 40 if it changes every 5 minutes. An earlier
+  pressure is worked out once for each rate, so a long settling time adds little.
 - A segment's holdup is computed at most once for each rate and forecast period. The cache keeps the
-  latest 100,000, or all of one plan's if that's more.
+  latest 100,000, or all those of the pressures that one pig meets if that's more.

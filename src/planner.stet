@@ -6,7 +6,7 @@ import ./trial { Trial }
 import ./trial_spec
 import ./window { Plan }
 
-// About 16 MB when it's full. The cache grows past this only if one plan needs more.
+// About 16 MB when it's full. The cache grows past this only if one pig's trips need more.
 const usual_cache_capacity = 100_000
 
 pub type Rejection = floods(Trial) | not_tried(Plan, Obstacle)
