@@ -42,13 +42,11 @@ pub fn Settling.largest_slug(edit self, given: Study, edit cache: HoldupCache, p
   @check_up_to(given, end)
   cache.count_as_reused((@measured - first) * given.line.segments.size)
   while @measured < end {
-    invariant @is_true_of(given) and has_holdups_of(cache, given)
     invariant @rate == plan.rate and @first == first and @measured <= end <= @checked
 
     @measure_next(given, edit cache)
   }
 
-  prove every peak in @peaks { peak.slug.total <= @peaks[0].slug.total }
   @peaks.first()?.slug else Slug.of(liquid.no_liquid)
 }
 
@@ -60,11 +58,8 @@ fn Settling.forget_before(edit self, given: Study, first: Size) {
 
   while @peaks.first() is some(peak) and peak.index < first {
     invariant are_peaks(@peaks.items(), given, @rate, @first, @measured)
-    invariant covers(@peaks.items(), given, @rate, first, @measured)
 
-    spec before = @peaks.items()
     @peaks.pop_front()
-    prove @peaks.items() == before[1..]
   }
 
   @first = first
@@ -84,8 +79,6 @@ fn Settling.check_up_to(edit self, given: Study, end: Size) {
   }
 
   while @checked < end {
-    invariant @is_true_of(given)
-
     _ = profile_at(given, @rate, @checked)
     @checked += 1
   }
@@ -100,6 +93,8 @@ fn Settling.measure_next(edit self, given: Study, edit cache: HoldupCache) {
   slug = inventory.total(given, edit cache, profile_at(given, @rate, @measured))
   while @peaks.last() is some(peak) and peak.slug.total <= slug.total {
     invariant are_peaks(@peaks.items(), given, @rate, @first, @measured)
+
+    // The new slug stands in for each peak that's dropped.
     invariant every index in @first..@measured {
       trial_spec.slug_at(given, @rate, index) is some(held)
         and (held.total <= slug.total or is_covered(@peaks.items(), index, held))

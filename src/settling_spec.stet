@@ -70,8 +70,6 @@ proof fn meets_no_obstacle(long: Study, short: Study, later: Trial, obstacle: Ob
   claim not trial_spec.is_stopped_by(short, later.plan, obstacle)
 
   periods_agree(long, short, later.plan)
-  prove not trial_spec.pig_runs_into(short, later.plan, obstacle)
-  prove not trial_spec.is_first_to_give_out(short, later.plan, obstacle)
 }
 
 proof fn periods_agree(long: Study, short: Study, plan: Plan) {

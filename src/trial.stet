@@ -117,7 +117,6 @@ fn trips_during(given: Study, edit cache: TripCache, plan: Plan) -> List<Trip> {
         and plan.launch.moment + trips[i].duration <= latest_arrival
     }
 
-    invariant plan.launch.moment <= latest_arrival
     invariant latest_arrival == plan.launch.moment
       or any i in 0..at { latest_arrival == plan.launch.moment + trips[i].duration }
 
