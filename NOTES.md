@@ -13,27 +13,46 @@ None.
 5. Every launch time and gas rate in the window is accounted for: it's ranked, or rejected with a
    reason.
 6. No plan is ranked above one that leaves more room in the catcher.
-7. A slug leaves out no segment's liquid. It's never less than the line holds, at the plan's rate, at
-   any pressure in force from the settling time before its launch until its pig is in.
-8. A plan is left untried only if its pig would break a speed bound or run out of pressure, or an
-   earlier pressure couldn't carry its rate to the catcher.
+7. What the line holds leaves out no segment's liquid. Without a history, a slug is never less than
+   the line holds, at the plan's rate, at any pressure in force from the settling time before its
+   launch until its pig is in.
+8. A plan is left untried only if the last pig isn't cleared, its own pig would break a speed bound or
+   run out of pressure, or the pressure gives out in one of its states. Without a history, its earlier
+   pressures at its own rate take the place of the states.
 9. A longer settling time never gives a plan more spare room, or gets a rejected plan accepted.
 10. With a settling time of 0, no pressure that ended by the launch plays any part in a plan.
+11. With a history, a slug is exactly the lesser of its refill, if it has one, and the most that the
+    line holds in its states.
+12. A larger `left_l`, an earlier `launched` or no last pig never gives a plan more spare room.
 
 ## Other rules that a user would notice
-- A forecast pressure ends when the next entry begins. It's an *earlier pressure* of a plan if it
-  ended at the launch, or less than `settle_min` before it. Exactly `settle_min` before doesn't count.
+- A forecast pressure ends when the next entry begins. Without a history, it's an *earlier pressure*
+  of a plan if it ended at the launch, or less than `settle_min` before it. Exactly `settle_min`
+  before doesn't count.
 - An earlier pressure counts only toward the slug. The speed bounds don't apply to it, and speeds,
   trip time and arrival rate come from the pressures that the pig meets.
 - If earlier pressures can't carry a plan's rate, the reason names the earliest of them. A reason from
   the pig's own trip comes first.
+- A *state* is a running rate and a forecast pressure in force together, and ends when either does,
+  even if the next entry has the same value. Each list's first entry has always been in force. A
+  plan's states are the one in force at its launch, which may begin just then, and those that ended
+  less than `settle_min` before. The speed bounds don't apply to them.
+- A plan's *refill* is the last pig's `left_l`, shared among the liquids by their loadings, plus what
+  came with the gas at the running rates from `launched` to the launch. Each liquid is exact until
+  it's rounded up to a liter. With no loadings there's no slug, whatever `left_l` is.
+- With a history, the first reason to leave a plan untried is a launch before `cleared`, then its
+  pig's own trip, and then the earliest state that gives out, even if the refill would be the slug.
+- With a last pig, a line after the ranking gives the best plan of the latest accepted launch.
+- A history's rates have to be in strict time order, and to start no later than the first launch and
+  the last pig's. `cleared` has to be after `launched`. Several rates need a `settle_min`.
 - The report's last line counts one holdup, computed or reused, for each segment at each pressure of
-  a tried plan, the earlier ones included.
+  a tried plan, the earlier ones included. With a history, it's for each segment in each state of a
+  tried plan instead.
 - A segment is judged at its own inlet pressure, rounded up to a step, by Beggs and Brill. The tool
   doesn't cut up a long one.
 - Only the gas pushes the pig.
-- The line is taken to have been running at the plan's rate. The time since the last pig plays no
-  part, and the catcher's free volume is the same for every launch.
+- Without a history, the line is taken to be full and to have been running at the plan's rate.
+- The catcher's free volume is the same for every launch.
 - A rate that breaks a speed bound is listed untried for that launch, with the reason.
 - A window may have 2,000,000 plans, which take up to about 1.5 GB. More is refused.
 - Plans rank by spare room, then by the smaller slug, the earlier launch and the lower rate.
@@ -47,7 +66,7 @@ None.
 - A plan is also rejected, untried, if the pressure would fall below one atmosphere.
 - A forecast pressure that begins at the very second that the pig is in counts toward its plan.
 - The window's last launch and highest rate are tried only if a step lands on them.
-- Launch times are printed in the offset of the window's first launch, even across a clock change.
+- Times are printed in the offset of the window's first launch, even across a clock change.
 - The forecast has to be in time order, and to start no later than the first launch.
 - Each segment has to start at the elevation where the one before it ends, and can't rise or fall by
   more than its length.
@@ -58,5 +77,8 @@ None.
   segments, times the pressures that one trip meets. So 27,552 plans on 1,000 segments take about a
   second if the forecast changes every 6 hours, and about 40 if it changes every 5 minutes. An earlier
   pressure is worked out once for each rate, so a long settling time adds little.
-- A segment's holdup is computed at most once for each rate and forecast period. The cache keeps the
-  latest 100,000, or all those of the pressures that one pig meets if that's more.
+- The number of running rates has no limit either. That week takes no longer with hourly rates than
+  without a history.
+- A segment's holdup is computed at most once for each rate and forecast period, or with a history,
+  once for each state. The cache keeps the latest 100,000. Without a history, it keeps all those of
+  the pressures that one pig meets if that's more.
