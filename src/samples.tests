@@ -47,6 +47,16 @@ pub fn offshore_with(part: Str, replacement: Str) -> Text {
   text.replace(part, replacement)
 }
 
+// A time in January 2027, such as "11T06:00", in the example's offset.
+pub fn in_january(day_and_time: Str) -> Text { "2027-01-{day_and_time}:00+01:00" }
+
+// Adds a history to a study's text. Each rate is a time in January and the Sm³/h from then.
+pub fn with_history(study_json: Str, rates: [(Str, Int)]) -> Text {
+  entries = rates.map(((from, rate)) => "\{\"from\": \"{in_january(from)}\", \"sm3_h\": {rate}}")
+  history = "\{\"rates\": [{entries.join(", ")}]}"
+  study_json.replace(`"window":`, "\"history\": {history}, \"window\":")
+}
+
 // Two level segments with no friction, at 70 bar until 09:00 and at 50 bar after that. At 100,000
 // Sm³/h the pig runs at 2.72 m/s and then at 3.81 m/s, so an early trip takes 1,471 seconds.
 pub fn level_study() -> Study {

@@ -3,6 +3,7 @@ import json { Json }
 import ./catcher { Catcher }
 import ./forecast { Forecast }
 import ./gas { Gas }
+import ./history { History }
 import ./holdup { Liquids }
 import ./line { Line }
 import ./window { Window }
@@ -14,9 +15,14 @@ pub data Study {
   catcher: Catcher,
   inlet_pressure: Forecast,
   window: Window,
+  history: History? = none,
 }
   where inlet_pressure.covers(window.launch.first.moment),
-    "the pressure forecast starts after the first launch"
+    "the pressure forecast starts after the first launch",
+    history?.covers(window.launch.first.moment) else true,
+    "the history's rates start after the first launch",
+    inlet_pressure.settle_min is not none or (history?.rates.size else 1) == 1,
+    "inlet_pressure needs settle_min, since the history has more than one rate"
 
 Study is Json
 

@@ -1,4 +1,4 @@
-import ./samples { offshore_json, offshore_with }
+import ./samples { offshore_json, offshore_with, with_history }
 
 fn complaint_about(text: Str) -> Text {
   _ = read(text) catch e { return e.message }
@@ -89,4 +89,31 @@ test "other mistakes say where they are" {
   expect complaint("13T06:00:00+01:00", "13T06:00")
     == `"window.launch.last": must be a time such as 2027-01-11T06:00:00+01:00`
   expect complaint(`"gas":`, `"gas"`) == "must be JSON, but has a syntax error at line 12, column 9"
+}
+
+// The example's first launch is at 06:00 on the 11th.
+fn running_at(rates: [(Str, Int)]) -> Text {
+  complaint_about(with_history(offshore_json.utf8_lossy(), rates))
+}
+
+test "a history has to give one rate for each launch" {
+  expect running_at([("11T06:00", 1), ("11T06:01", 100_000_000)]) == "accepted"
+  expect running_at([]) == `"history.rates": needs at least one rate`
+  expect running_at([("11T06:01", 1)]) == "the history's rates start after the first launch"
+  expect running_at([("11T06:00", 1), (each("11T06:00", "11T05:59"), 2)])
+    == `"history.rates": each time must be later than the one before`
+}
+
+test "a running rate has the range of the window's" {
+  expect running_at([("11T06:00", each(0, 100_000_001))])
+    == `"history.rates[0].sm3_h": must be 1 to 100000000`
+}
+
+test "the settling time may be left out only if there's one running rate" {
+  steady = offshore_with(`"settle_min": 2160,`, "")
+    .replace(`{ "from": "2027-01-11T00:00:00+01:00", "bar": 78 },`, "")
+    .replace("T10:00", "T00:00")
+  expect complaint_about(with_history(steady, [("11T00:00", 70_000)])) == "accepted"
+  expect complaint_about(with_history(steady, [("11T00:00", 70_000), ("12T00:00", 130_000)]))
+    == "inlet_pressure needs settle_min, since the history has more than one rate"
 }
