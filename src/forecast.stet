@@ -68,6 +68,16 @@ pub fn Forecast.earlier_range(self, launch: Moment) -> (Size, Size) {
   (@count_ended_by(launch - @settling_time()), @count_ended_by(launch))
 }
 
+// The first pressure is taken to have always been in force.
+pub fn Forecast.pressure_at(self, moment: Moment) -> Pressure {
+  claim if not @covers(moment) { result == @forecast[0].bar }
+  claim every index, period in @forecast {
+    if @holds_during(index, moment, moment) { result == period.bar }
+  }
+
+  @forecast[@count_ended_by(moment)].bar
+}
+
 fn Forecast.count_ended_by(self, moment: Moment) -> Size {
   @forecast[1..].partition_point(next => next.from.moment <= moment)
 }

@@ -16,3 +16,25 @@ pub data History { rates: RunningRates }
 pub History is Json
 
 pub fn History.covers(self, moment: Moment) -> Bool { @rates[0].from.moment <= moment }
+
+// The first entry is taken to have always been in force.
+pub spec fn History.is_in_force(self, index: Int, moment: Moment) -> Bool {
+  0 <= index < @rates.size
+    and (index == 0 or @rates[index].from.moment <= moment)
+    and (index + 1 == @rates.size or moment < @rates[index + 1].from.moment)
+}
+
+// Returns the index of the rate that's in force at `moment`.
+pub fn History.index_at(self, moment: Moment) -> Size {
+  claim every index: Int { @is_in_force(index, moment) == (index == result) }
+
+  @rates[1..].partition_point(next => next.from.moment <= moment)
+}
+
+pub fn History.rate_at(self, moment: Moment) -> Rate {
+  claim every index, entry in @rates {
+    if @is_in_force(index, moment) { result == entry.sm3_h }
+  }
+
+  @rates[@index_at(moment)].sm3_h
+}

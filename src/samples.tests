@@ -1,7 +1,8 @@
 // Inputs that the tests of several modules share.
 import ./catcher
 import ./forecast
-import ./gas { Gas }
+import ./gas { Gas, Rate }
+import ./history { History, RunningRate }
 import ./holdup { Liquid, Liquids }
 import ./line { Diameter, Elevation, Length, Segment }
 import ./study { Study }
@@ -36,6 +37,11 @@ pub const wet = Liquids {
 // A time in UTC on 11 January 2027.
 pub fn at(hour: Int, minute: Int = 0) -> Time {
   Time { moment: Moment.from_seconds(1_799_625_600 + hour * 3600 + minute * 60), offset: 0 }
+}
+
+// Each rate is an hour, as `at` counts them, and the Sm³/h from then.
+pub fn running(rates: [(Int, Rate)]) -> History {
+  History { rates: rates.map(((hour, sm3_h)) => RunningRate { from: at(hour), sm3_h }) }
 }
 
 pub const offshore_json: [u8] = embed "../examples/offshore.json"
