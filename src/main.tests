@@ -1,6 +1,6 @@
 // These tests run the real main on a simulated machine.
 import server/scenarios { CommandResult, run_command, start_command }
-import ./samples { offshore_json, offshore_with }
+import ./samples { in_january, offshore_json, offshore_with, with_history }
 
 const offshore_report: [u8] = embed "../examples/offshore.out"
 
@@ -73,20 +73,20 @@ test "a reader that goes away ends the tool with 141" with scenarios {
   })
 }
 
-// The example's line and fluids, on 11 January. Each pressure is a time of day and the bar from
-// then, and `launches` and `rates` are each a first, a last and a step.
-fn day_study(
-  pressures: [(Str, Int)],
+// The example's line and fluids. Each pressure is a time in January and the bar from then, and
+// `launches` and `rates` are each a first, a last and a step.
+fn january_study(
+  pressures: [(Text, Int)],
   settle_min: Int?,
   launches: (Str, Str, Int),
-  rates: (Int, Int, Int) = (130_000, 130_000, 1000),
+  rates: (Int, Int, Int),
   free_volume_l: Int = 150_000,
 ) -> Text {
   example = offshore_json.utf8_lossy()
   (line_and_fluids, _) = example.cut_text(`"catcher"`)
-  periods = pressures.map(((from, bar)) => "\{\"from\": \"{on_the_day(from)}\", \"bar\": {bar}}")
+  periods = pressures.map(((from, bar)) => "\{\"from\": \"{in_january(from)}\", \"bar\": {bar}}")
   settling = if settle_min is some(minutes) { ", \"settle_min\": {minutes}" } else { "" }
-  (first, last) = (on_the_day(launches.0), on_the_day(launches.1))
+  (first, last) = (in_january(launches.0), in_january(launches.1))
   """
     {line_and_fluids}
     "catcher": \{"free_volume_l": {free_volume_l}, "drain_l_per_min": 2500},
@@ -97,13 +97,31 @@ fn day_study(
     """
 }
 
-fn on_the_day(time_of_day: Str) -> Text { "2027-01-11T{time_of_day}:00+01:00" }
+// The same, with each time a time of day on the 11th.
+fn day_study(
+  pressures: [(Str, Int)],
+  settle_min: Int?,
+  launches: (Str, Str, Int),
+  rates: (Int, Int, Int) = (130_000, 130_000, 1000),
+  free_volume_l: Int = 150_000,
+) -> Text {
+  dated = pressures.map(((from, bar)) => ("11T{from}", bar))
+  (first, last) = ("11T{launches.0}", "11T{launches.1}")
+  january_study(dated, settle_min, (first, last, launches.2), rates, free_volume_l)
+}
 
 const fall_at_ten: [(Str, Int)] = [("00:00", 78), ("10:00", 66)]
 
 fn expect_report(input: Str, exit_code: u8, report: Str) {
   with_tool(() => {
     expect run_command("", input: input) == CommandResult { exit_code, stdout: "{report}\n" }
+  })
+}
+
+fn expect_refusal(input: Str, name: Str) {
+  with_tool(() => {
+    result = run_command("", input: input)
+    expect result.exit_code == 2 and result.stdout == "" and result.stderr.contains(name)
   })
 }
 
@@ -219,10 +237,7 @@ test "one pressure needs no settling time" with scenarios {
 }
 
 test "several pressures with no settling time are refused" with scenarios {
-  with_tool(() => {
-    result = run_command("", input: day_study(fall_at_ten, none, ("12:00", "12:00", 60)))
-    expect result.exit_code == 2 and result.stdout == "" and result.stderr.contains("settle_min")
-  })
+  expect_refusal(day_study(fall_at_ten, none, ("12:00", "12:00", 60)), "settle_min")
 }
 
 test "with no settling time, a morning's plans are judged by their own trips alone" with scenarios {
@@ -248,4 +263,99 @@ test "with no settling time, a morning's plans are judged by their own trips alo
     """
   input = day_study(fall_at_ten, 0, ("06:00", "12:00", 180), (70_000, 160_000, 30_000))
   expect_report(input, 0, report)
+}
+
+test "every plan sweeps up what the line gathered at its running rate" with scenarios {
+  report = """
+    Accepted 1 of 4 plans, best first. Volumes are in liters.
+    Rank  Launch                      Sm3/h    Pig m/s   Trip     Oil   Water  Condensate     Slug  Drained  Spare
+       1  2027-01-13T06:00:00+01:00  70,000  2.05-2.23  3h18m  14,537  38,765     121,138  174,440   28,831  4,391
+
+    Rejected 3:
+    2027-01-13T06:00:00+01:00 at 100,000 Sm3/h floods the catcher by 4,608 L: slug 174,440 L > 150,000 L free + 19,832 L drained
+    2027-01-13T06:00:00+01:00 at 130,000 Sm3/h floods the catcher by 9,557 L: slug 174,440 L > 150,000 L free + 14,883 L drained
+    2027-01-13T06:00:00+01:00 at 160,000 Sm3/h not tried: pig too fast (5.15 > 5.00 m/s) in segment 3 (shelf), with 66 bar at the launcher
+
+    Segment holdups: 4 computed, 8 reused.
+    """
+  planned =
+    january_study([("11T00:00", 66)], none, ("13T06:00", "13T06:00", 60), (70_000, 160_000, 30_000))
+  input = with_history(planned, [("11T00:00", 70_000)])
+  expect_report(input, 0, report)
+}
+
+test "a running rate counts from when it begins until it has settled" with scenarios {
+  report = """
+    Accepted 4 of 6 plans, best first. Volumes are in liters.
+    Rank  Launch                       Sm3/h    Pig m/s   Trip     Oil   Water  Condensate     Slug  Drained   Spare
+       1  2027-01-12T22:00:00+01:00   70,000  2.05-2.23  3h18m  12,994  34,651     108,282  155,927   25,771  19,844
+       2  2027-01-12T22:01:00+01:00   70,000  2.05-2.23  3h18m  13,650  36,398     113,744  163,792   27,071  13,279
+       3  2027-01-12T22:00:00+01:00  130,000  3.81-4.31  1h45m  12,994  34,651     108,282  155,927   13,304   7,377
+       4  2027-01-12T22:01:00+01:00  130,000  3.81-4.31  1h45m  13,650  36,398     113,744  163,792   13,975     183
+
+    Rejected 2:
+    2027-01-12T21:59:00+01:00 at 70,000 Sm3/h floods the catcher by 10,507 L: slug 192,287 L > 150,000 L free + 31,780 L drained
+    2027-01-12T21:59:00+01:00 at 130,000 Sm3/h floods the catcher by 25,881 L: slug 192,287 L > 150,000 L free + 16,406 L drained
+
+    Segment holdups: 12 computed, 28 reused.
+    """
+  planned =
+    january_study([("11T00:00", 66)], 2160, ("12T21:59", "12T22:01", 1), (70_000, 130_000, 60_000))
+  input =
+    with_history(planned, [("10T00:00", 40_000), ("11T10:00", 130_000), ("12T22:01", 100_000)])
+  expect_report(input, 0, report)
+}
+
+test "a rate and a pressure count together only if they were in force together" with scenarios {
+  report = """
+    Accepted 0 of 3 plans.
+
+    Rejected 3:
+    2027-01-11T09:00:00+01:00 at 100,000 Sm3/h floods the catcher by 345 L: slug 169,630 L > 150,000 L free + 19,285 L drained
+    2027-01-11T10:00:00+01:00 at 100,000 Sm3/h floods the catcher by 4,608 L: slug 174,440 L > 150,000 L free + 19,832 L drained
+    2027-01-11T11:00:00+01:00 at 100,000 Sm3/h floods the catcher by 4,608 L: slug 174,440 L > 150,000 L free + 19,832 L drained
+
+    Segment holdups: 12 computed, 20 reused.
+    """
+  planned = january_study(
+    [("11T00:00", 78), ("11T10:00", 66)],
+    2160,
+    ("11T09:00", "11T11:00", 60),
+    (100_000, 100_000, 1),
+  )
+  input =
+    with_history(planned, [("10T00:00", 150_000), ("10T18:00", 160_000), ("11T10:00", 70_000)])
+  expect_report(input, 1, report)
+}
+
+test "a state that gives out stops a plan, unless its pig's trip does first" with scenarios {
+  report = """
+    Accepted 2 of 6 plans, best first. Volumes are in liters.
+    Rank  Launch                       Sm3/h    Pig m/s   Trip     Oil   Water  Condensate     Slug  Drained  Spare
+       1  2027-01-11T05:30:00+01:00  130,000  3.81-4.31  1h45m  12,803  34,142     106,691  153,636   13,108  9,472
+       2  2027-01-11T07:00:00+01:00  130,000  3.81-4.31  1h45m  12,803  34,142     106,691  153,636   13,108  9,472
+
+    Rejected 4:
+    2027-01-11T04:00:00+01:00 at 130,000 Sm3/h not tried: pressure falls below one atmosphere in segment 3 (shelf), with 20 bar at the launcher, running at 140,000 Sm3/h
+    2027-01-11T04:00:00+01:00 at 160,000 Sm3/h not tried: pig too fast (5.15 > 5.00 m/s) in segment 3 (shelf), with 66 bar at the launcher
+    2027-01-11T05:30:00+01:00 at 160,000 Sm3/h not tried: pig too fast (5.15 > 5.00 m/s) in segment 3 (shelf), with 66 bar at the launcher
+    2027-01-11T07:00:00+01:00 at 160,000 Sm3/h not tried: pig too fast (5.15 > 5.00 m/s) in segment 3 (shelf), with 66 bar at the launcher
+
+    Segment holdups: 8 computed, 4 reused.
+    """
+  planned = january_study(
+    [("11T00:00", 20), ("11T02:00", 25), ("11T04:00", 66)],
+    180,
+    ("11T04:00", "11T07:00", 90),
+    (130_000, 160_000, 30_000),
+  )
+  input = with_history(planned, [("11T00:00", 140_000)])
+  expect_report(input, 0, report)
+}
+
+test "several running rates with no settling time are refused" with scenarios {
+  planned =
+    january_study([("11T00:00", 66)], none, ("13T06:00", "13T06:00", 60), (130_000, 130_000, 1))
+  input = with_history(planned, [("11T00:00", 70_000), ("12T00:00", 130_000)])
+  expect_refusal(input, "settle_min")
 }

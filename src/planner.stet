@@ -1,6 +1,7 @@
 // Goes through every plan in the window, and ranks those whose slug fits.
 import ./catcher
-import ./pig { Obstacle }
+import ./pig
+import ./reason { Reason }
 import ./study { Study }
 import ./trial { Trial }
 import ./trial_spec
@@ -9,7 +10,7 @@ import ./window { Plan }
 // About 16 MB when it's full. The cache grows past this only if one pig's trips need more.
 const usual_cache_capacity = 100_000
 
-pub type Rejection = floods(Trial) | not_tried(Plan, Obstacle)
+pub type Rejection = floods(Trial) | not_tried(Plan, Reason)
 
 // `ranked` has the best plan first, and `rejected` is in order of rate and then of launch.
 pub data Outcome {
@@ -53,7 +54,7 @@ pub fn search(given: Study, cache_capacity: Size = usual_cache_capacity) -> Outc
   claim every rejection in result.rejected {
     match rejection {
       :floods(tried) => trial_spec.is_right(given, tried)
-      :not_tried(plan, obstacle) => trial_spec.is_stopped_by(given, plan, obstacle)
+      :not_tried(plan, why) => trial_spec.is_stopped_by(given, plan, why)
     }
   }
 
@@ -97,8 +98,8 @@ pub fn search(given: Study, cache_capacity: Size = usual_cache_capacity) -> Outc
       every later in at..plans.size { rejection.plan().is_listed_before(plans[later]) }
     }
 
-    tried = trial.run(given, edit cache, plan) catch obstacle {
-      rejected.push(:not_tried(plan, obstacle))
+    tried = trial.run(given, edit cache, plan) catch why {
+      rejected.push(:not_tried(plan, why))
       continue
     }
 
@@ -116,12 +117,13 @@ pub fn search(given: Study, cache_capacity: Size = usual_cache_capacity) -> Outc
   }
 }
 
-// A plan's slug is never less than the line holds at any pressure that's in force from the settling
-// time before its launch until its pig is in.
+// With no history, a plan's slug is never less than the line holds at any pressure that's in force
+// from the settling time before its launch until its pig is in.
 pub proof fn slugs_leave_no_liquid_out(given: Study, tried: Trial, index: Int) {
   spec launch = tried.plan.launch.moment
   spec pressures = given.inlet_pressure
 
+  require given.history is none
   require search(given).ranked.has(tried) or search(given).rejected.has(:floods(tried))
   require pressures.holds_during(index, launch - pressures.settling_time(), launch + tried.duration)
 
@@ -133,16 +135,16 @@ pub proof fn slugs_leave_no_liquid_out(given: Study, tried: Trial, index: Int) {
   }
 }
 
-// The harm that the tool is there to prevent. Take any ranked plan, a forecast period that touches
-// its trip, and one that touches its trip or the settling time before it, which may be the same
-// one. The pig keeps to its bounds at the first one's pressure, and the liquid that gathers at the
-// second doesn't overflow the catcher at any point if it arrives as fast as the first would push
-// it.
+// The harm that the tool is there to prevent. Take any ranked plan with no history, a forecast
+// period that touches its trip, and one that touches its trip or the settling time before it, which
+// may be the same one. The pig keeps to its bounds at the first one's pressure, and the liquid that
+// gathers at the second doesn't overflow the catcher at any point if it arrives as fast as the
+// first would push it.
 pub proof fn ranked_plans_are_safe(given: Study, tried: Trial, gathering: Int, arriving: Int) {
   spec launch = tried.plan.launch.moment
   spec pressures = given.inlet_pressure
 
-  require search(given).ranked.has(tried)
+  require given.history is none and search(given).ranked.has(tried)
   require pressures.holds_during(
     gathering,
     launch - pressures.settling_time(),

@@ -21,7 +21,12 @@ test "the other plans are rejected, in order, each for its reason" {
       rejection.plan(),
       match rejection {
         :floods(_) => "floods"
-        :not_tried(_, obstacle) => if obstacle.problem is :too_slow(_) { "slow" } else { "fast" }
+        :not_tried(_, :blocked(found)) => if found.problem is :too_slow(_) {
+          "slow"
+        } else {
+          "fast"
+        }
+        :not_tried(_, _) => "history"
       },
     )
   )

@@ -3,6 +3,7 @@ import printf
 import unicode
 import ./pig { Obstacle }
 import ./planner { Outcome, Rejection }
+import ./reason { Reason }
 import ./study { Study }
 import ./trial { Trial }
 
@@ -35,7 +36,7 @@ pub fn text(given: Study, outcome: Outcome) -> Text {
 
   for rejection in outcome.rejected {
     plan = rejection.plan()
-    out.add("{plan.launch} at {plan.rate.with_commas()} Sm3/h {reason(given, rejection)}\n")
+    out.add("{plan.launch} at {plan.rate.with_commas()} Sm3/h {verdict(given, rejection)}\n")
   }
 
   computed = outcome.holdups_computed.with_commas()
@@ -75,13 +76,21 @@ fn hours_and_minutes(duration: Duration) -> Text {
   "{minutes / 60}h{(minutes % 60).zero_pad(2)}m"
 }
 
-fn reason(given: Study, rejection: Rejection) -> Text {
+fn verdict(given: Study, rejection: Rejection) -> Text {
   match rejection {
     :floods(tried) => {
       room = "{liters(given.catcher.free_volume_l)} free + {liters(tried.drained)} drained"
       "floods the catcher by {liters(-tried.spare)}: slug {liters(tried.slug.total)} > {room}"
     }
-    :not_tried(_, obstacle) => "not tried: {describe(given, obstacle)}"
+    :not_tried(_, why) => "not tried: {explain(given, why)}"
+  }
+}
+
+fn explain(given: Study, why: Reason) -> Text {
+  match why {
+    :blocked(obstacle) => describe(given, obstacle)
+    :state_gives_out(rate, obstacle) =>
+      "{describe(given, obstacle)}, running at {rate.with_commas()} Sm3/h"
   }
 }
 

@@ -1,48 +1,56 @@
-// Finds the largest slug that a plan's earlier pressures leave in the line. A launch shares most of
-// them with the one before it, so only those that have ended since are worked out. That way a plan
-// takes no longer for a longer settling time.
-import ./gas { Rate }
+// Finds the largest slug that the states before a launch leave in the line. A launch shares most of
+// them with the one before it, so only those that are new since then are worked out. That way a
+// plan takes no longer for a longer settling time.
 import ./holdup_cache { HoldupCache }
 import ./inventory { has_holdups_of }
 import ./liquid { Slug }
 import ./pig { Profile }
 import ./study { Study }
+import ./timeline { Timeline }
 import ./trial_spec
 import ./window { Plan }
 
-// A forecast period at which the line holds more than at any later one so far. No other period can
-// give a later launch its slug, since one that holds as much will go on counting for longer.
+// A state in which the line holds more than in any later one so far. No other state can give a
+// later launch its slug, since one that holds as much will go on counting for longer.
 data Peak { index: Size, slug: Slug }
 
-// What's known at one rate of the forecast's periods from `first` on. Those before `checked` carry
-// the rate, and `peaks` has the peaks among those before `measured`, the earliest and largest
-// first.
-pub type Settling { rate: Rate, first: Size, measured: Size, checked: Size, peaks: Deque<Peak> }
-
-pub fn Settling.new(rate: Rate) -> Settling {
-  claim result.rate == rate and result.first == 0 and result.measured == 0 and result.checked == 0
-  claim result.peaks.size == 0
-
-  Settling { rate, first: 0, measured: 0, checked: 0, peaks: Deque() }
+// What's known of a timeline's states from `first` on. Those before `checked` carry their rates,
+// and `peaks` has the peaks among those before `measured`, the earliest and largest first.
+pub type Settling {
+  timeline: Timeline,
+  first: Size = 0,
+  measured: Size = 0,
+  checked: Size = 0,
+  peaks: Deque<Peak> = Deque(),
 }
 
-// Returns an empty slug if the plan has no earlier pressure. Fails with a pig.Obstacle, before any
-// holdup is worked out, if one of them can't carry the rate.
+pub fn Settling.new(given: Study) -> Settling {
+  claim result.is_true_of(given)
+
+  Settling { timeline: Timeline(given) }
+}
+
+// Returns an empty slug if the plan has no history and no earlier pressure. Fails with a
+// reason.Reason, before any holdup is worked out, if a state's pressure can't carry its rate.
 pub fn Settling.largest_slug(edit self, given: Study, edit cache: HoldupCache, plan: Plan) -> Slug {
   proved require @is_true_of(given) and has_holdups_of(cache, given)
 
   claim @is_true_of(given) and has_holdups_of(cache, given)
-  claim if succeeds { trial_spec.is_largest_earlier(given, plan, result) }
-  claim if fails obstacle { trial_spec.is_first_to_give_out(given, plan, obstacle) }
+  claim if succeeds { trial_spec.is_largest_before(given, plan, result) }
+  claim if fails reason { trial_spec.gives_out_before(given, plan, reason) }
   claim if fails { identical(cache, old cache) }
 
-  (first, end) = given.inlet_pressure.earlier_range(plan.launch.moment)
-  if plan.rate != @rate or first < @first or end < @measured { self = Settling(plan.rate) }
+  if @timeline is :forecast_at(rate) and rate != plan.rate {
+    self = Settling { timeline: :forecast_at(plan.rate) }
+  }
+
+  (first, end) = @timeline.range(given, plan.launch.moment)
+  if first < @first or end < @measured { @start_over() }
   @forget_before(given, first)
   @check_up_to(given, end)
   cache.count_as_reused((@measured - first) * given.line.segments.size)
   while @measured < end {
-    invariant @rate == plan.rate and @first == first and @measured <= end <= @checked
+    invariant @first == first and @measured <= end <= @checked
 
     @measure_next(given, edit cache)
   }
@@ -50,14 +58,21 @@ pub fn Settling.largest_slug(edit self, given: Study, edit cache: HoldupCache, p
   @peaks.first()?.slug else Slug.of(liquid.no_liquid)
 }
 
+fn Settling.start_over(edit self) {
+  @first = 0
+  @measured = 0
+  @checked = 0
+  @peaks = Deque()
+}
+
 fn Settling.forget_before(edit self, given: Study, first: Size) {
   proved require @is_true_of(given) and @first <= first
 
-  claim @is_true_of(given) and @rate == old @rate and @first == first
+  claim @is_true_of(given) and @timeline == old @timeline and @first == first
   claim @measured == max(old @measured, first)
 
   while @peaks.first() is some(peak) and peak.index < first {
-    invariant are_peaks(@peaks.items(), given, @rate, @first, @measured)
+    invariant are_peaks(@peaks.items(), given, @timeline, @first, @measured)
 
     @peaks.pop_front()
   }
@@ -72,14 +87,12 @@ fn Settling.check_up_to(edit self, given: Study, end: Size) {
 
   claim @is_true_of(given) and identical(self, Settling { ..old self, checked: @checked })
   claim if succeeds { end <= @checked }
-  claim if fails obstacle {
-    @checked < end
-      and given.inlet_pressure.forecast.get(@checked) is some(period)
-      and trial_spec.course_of(given, @rate, period.bar).gives_out_at(obstacle)
+  claim if fails reason {
+    @checked < end and @timeline.gives_out_at(given, @checked, reason)
   }
 
   while @checked < end {
-    _ = profile_at(given, @rate, @checked)
+    _ = profile_at(given, @timeline, @checked)
     @checked += 1
   }
 }
@@ -90,13 +103,13 @@ fn Settling.measure_next(edit self, given: Study, edit cache: HoldupCache) {
   claim succeeds and @is_true_of(given) and has_holdups_of(cache, given)
   claim identical(self, Settling { ..old self, measured: old @measured + 1, peaks: @peaks })
 
-  slug = inventory.total(given, edit cache, profile_at(given, @rate, @measured))
+  slug = inventory.total(given, edit cache, profile_at(given, @timeline, @measured))
   while @peaks.last() is some(peak) and peak.slug.total <= slug.total {
-    invariant are_peaks(@peaks.items(), given, @rate, @first, @measured)
+    invariant are_peaks(@peaks.items(), given, @timeline, @first, @measured)
 
     // The new slug stands in for each peak that's dropped.
     invariant every index in @first..@measured {
-      trial_spec.slug_at(given, @rate, index) is some(held)
+      @timeline.held_in(given, index) is some(held)
         and (held.total <= slug.total or is_covered(@peaks.items(), index, held))
     }
 
@@ -107,21 +120,25 @@ fn Settling.measure_next(edit self, given: Study, edit cache: HoldupCache) {
   @measured += 1
 }
 
-fn profile_at(given: Study, rate: Rate, index: Size) -> Profile {
-  pig.profile(given.line, given.gas, rate, given.inlet_pressure.forecast[index].bar)
+fn profile_at(given: Study, source: Timeline, index: Size) -> Profile {
+  state = source.state(given, index) else panic("a launch's range is within its timeline")
+  pig.profile(given.line, given.gas, state.rate, state.line_pressure) catch obstacle {
+    fail source.reason(state, obstacle)
+  }
 }
 
 pub spec fn Settling.is_true_of(self, given: Study) -> Bool {
-  @first <= @measured <= @checked
-    and every index in @first..@checked { trial_spec.carries_at(given, @rate, index) }
-    and are_peaks(@peaks.items(), given, @rate, @first, @measured)
-    and covers(@peaks.items(), given, @rate, @first, @measured)
+  @timeline.is_of(given)
+    and @first <= @measured <= @checked
+    and every index in @first..@checked { @timeline.carries_at(given, index) }
+    and are_peaks(@peaks.items(), given, @timeline, @first, @measured)
+    and covers(@peaks.items(), given, @timeline, @first, @measured)
 }
 
-// Each has the slug of a period from `first` up to `end`, and is later and smaller than the last.
-spec fn are_peaks(peaks: [Peak], given: Study, rate: Rate, first: Int, end: Int) -> Bool {
+// Each has the slug of a state from `first` up to `end`, and is later and smaller than the last.
+spec fn are_peaks(peaks: [Peak], given: Study, source: Timeline, first: Int, end: Int) -> Bool {
   every peak in peaks {
-    first <= peak.index < end and trial_spec.slug_at(given, rate, peak.index) == peak.slug
+    first <= peak.index < end and source.held_in(given, peak.index) == peak.slug
   }
     and every j in 0..peaks.size {
       every i in 0..j {
@@ -130,10 +147,10 @@ spec fn are_peaks(peaks: [Peak], given: Study, rate: Rate, first: Int, end: Int)
     }
 }
 
-// Each period from `first` up to `end` holds no more than some peak that's no earlier.
-spec fn covers(peaks: [Peak], given: Study, rate: Rate, first: Int, end: Int) -> Bool {
+// Each state from `first` up to `end` holds no more than some peak that's no earlier.
+spec fn covers(peaks: [Peak], given: Study, source: Timeline, first: Int, end: Int) -> Bool {
   every index in first..end {
-    trial_spec.slug_at(given, rate, index) is some(held) and is_covered(peaks, index, held)
+    source.held_in(given, index) is some(held) and is_covered(peaks, index, held)
   }
 }
 

@@ -1,4 +1,5 @@
 import ./forecast { Period, Pressure }
+import ./gas { Rate }
 import ./holdup
 import ./line
 import ./pig { Obstacle }
@@ -10,13 +11,16 @@ fn largest_after(take given: Study, pressures: [Pressure], rate: Rate) -> Slug {
   given.inlet_pressure.settle_min = 1_000_000
   given.inlet_pressure.forecast =
     List.filled_by(pressures.size, hour => Period { from: at(hour), bar: pressures[hour] })
-  var cache = trial.new_cache(given, 10).holdups, earlier = Settling(rate)
+  var cache = trial.new_cache(given, 10).holdups, earlier = Settling(given)
   earlier.largest_slug(given, edit cache, Plan { launch: at(pressures.size - 1), rate })
 }
 
 test "of two earlier pressures that give out, the earlier is named" {
   given = Study { ..level_study(), gas: samples.real_gas }
-  expect largest_after(given, [70, 3, 2, 70], 130_000) fails Obstacle { line_pressure: 3, .. }
+  expect largest_after(given, [70, 3, 2, 70], 130_000) fails :blocked(Obstacle {
+    line_pressure: 3,
+    ..,
+  })
 }
 
 // No speed bound keeps an earlier pressure's flow within reason.
@@ -32,8 +36,8 @@ test "any earlier pressure, line and fluid within the ranges gives a slug or giv
   // The second segment is judged at the pressure that the first one leads to.
   height = segment.end_elevation_m
   given.line.segments = [segment, samples.pipe(1, 5000.0, height, height)]
-  slug = largest_after(given, [bar, 70], rate) catch obstacle {
-    expect (obstacle.line_pressure, obstacle.problem) == (bar, :no_pressure)
+  slug = largest_after(given, [bar, 70], rate) catch why {
+    expect why is :blocked(found) and (found.line_pressure, found.problem) == (bar, :no_pressure)
     return
   }
 

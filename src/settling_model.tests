@@ -7,6 +7,7 @@ import ./liquid { Slug }
 import ./pig { Obstacle }
 import ./plain_model { Digit, Terrain }
 import ./planner
+import ./reason { Reason }
 import ./samples { at }
 import ./study { Study }
 import ./trial { Trial }
@@ -46,7 +47,7 @@ fn study_of(terrain: Terrain, spells: Spells, delay: Digit, settling: Digit) -> 
   given
 }
 
-type Verdict = tried(Trial) | not_tried(Obstacle)
+type Verdict = tried(Trial) | not_tried(Reason)
 
 fn verdicts(given: Study) -> Map<Plan, Verdict> {
   outcome = planner.search(given)
@@ -55,7 +56,7 @@ fn verdicts(given: Study) -> Map<Plan, Verdict> {
   for rejection in outcome.rejected {
     found[rejection.plan()] = match rejection {
       :floods(tried) => :tried(tried)
-      :not_tried(_, obstacle) => :not_tried(obstacle)
+      :not_tried(_, why) => :not_tried(why)
     }
   }
 
@@ -93,7 +94,10 @@ fn plain_verdict(given: Study, plan: Plan, unsettled: Verdict) -> Verdict {
   :tried(own) = unsettled else return unsettled
   var slug = own.slug
   for bar in earlier_pressures(given, plan) {
-    held = steady_slug(given, plan.rate, bar) catch obstacle { return :not_tried(obstacle) }
+    held = steady_slug(given, plan.rate, bar) catch obstacle {
+      return :not_tried(:blocked(obstacle))
+    }
+
     if held.total > slug.total { slug = held }
   }
 
@@ -160,9 +164,7 @@ test "plans that are tried in any order get the same verdicts" (
   var cache = trial.new_cache(given, 1)
   for (hour, tens, is_fast) in order {
     plan = Plan { launch: at(hour, 10 * tens), rate: if is_fast { 130_000 } else { 80_000 } }
-    verdict = Verdict.tried(trial.run(given, edit cache, plan)) catch obstacle {
-      :not_tried(obstacle)
-    }
+    verdict = Verdict.tried(trial.run(given, edit cache, plan)) catch why { :not_tried(why) }
 
     expect found.get(plan) == verdict
   }

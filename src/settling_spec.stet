@@ -1,8 +1,8 @@
 // Proves that allowing the line longer to settle never makes a plan look better.
 import ./catcher
-import ./pig { Obstacle }
 import ./pig_spec { Course }
 import ./planner
+import ./reason { Reason }
 import ./study { Study }
 import ./trial { Trial }
 import ./trial_spec
@@ -15,6 +15,7 @@ spec fn settles_longer(long: Study, short: Study) -> Bool {
     and identical(long.liquids, short.liquids)
     and long.catcher == short.catcher
     and long.window == short.window
+    and long.history == short.history
     and long.inlet_pressure.step_bar == short.inlet_pressure.step_bar
     and long.inlet_pressure.forecast == short.inlet_pressure.forecast
     and (long.inlet_pressure.settle_min else 0) >= (short.inlet_pressure.settle_min else 0)
@@ -50,7 +51,7 @@ pub proof fn longer_never_accepts_more(
   if rejection.plan() == later.plan {
     match rejection {
       :floods(sooner) => longer_never_gives_more_room(long, short, later, sooner)
-      :not_tried(_, obstacle) => meets_no_obstacle(long, short, later, obstacle)
+      :not_tried(_, why) => meets_no_obstacle(long, short, later, why)
     }
   }
 }
@@ -64,10 +65,10 @@ proof fn worst_case_is_no_better(long: Study, short: Study, later: Trial, sooner
   periods_agree(long, short, later.plan)
 }
 
-proof fn meets_no_obstacle(long: Study, short: Study, later: Trial, obstacle: Obstacle) {
+proof fn meets_no_obstacle(long: Study, short: Study, later: Trial, why: Reason) {
   require settles_longer(long, short) and trial_spec.is_worst_case(long, later)
 
-  claim not trial_spec.is_stopped_by(short, later.plan, obstacle)
+  claim not trial_spec.is_stopped_by(short, later.plan, why)
 
   periods_agree(long, short, later.plan)
 }

@@ -5,6 +5,7 @@ import ./inventory { has_holdups_of }
 import ./line { Speed }
 import ./liquid { Liters, Slug }
 import ./pig { Trip }
+import ./reason { Reason }
 import ./settling { Settling }
 import ./study { Study }
 import ./trial_spec
@@ -13,7 +14,8 @@ import ./window { Plan }
 
 // A plan that was tried. If the inlet pressure changes before the pig is in, each figure is the
 // worst that any of those pressures gives. So liquid that gathered at a high pressure is taken to
-// arrive at the speed of a low one. The slug may also be one that an earlier pressure left.
+// arrive at the speed of a low one. The slug may also be one that an earlier pressure left. With a
+// history, it comes from what went before the launch, and from nothing after it.
 pub data Trial {
   plan: Plan,
   slowest: Speed,
@@ -28,15 +30,15 @@ pub data Trial {
 // What one plan keeps for the next.
 pub data Cache { holdups: HoldupCache, trips: TripCache, earlier: Settling }
 
-// Fails with a pig.Obstacle, before any holdup is worked out, if the pig can't keep to its bounds
-// or an earlier pressure can't carry the rate.
+// Fails with a Reason, before any holdup is worked out, if the pig can't keep to its bounds or the
+// pressure gives out in a state before the launch.
 pub fn run(given: Study, edit cache: Cache, plan: Plan) -> Trial {
   require given.inlet_pressure.covers(plan.launch.moment)
   proved require is_cache_for(cache, given)
 
   claim is_cache_for(cache, given)
   claim if succeeds { result.plan == plan and trial_spec.is_right(given, result) }
-  claim if fails obstacle { trial_spec.is_stopped_by(given, plan, obstacle) }
+  claim if fails why { trial_spec.is_stopped_by(given, plan, why) }
   claim if fails { identical(cache.holdups, old cache.holdups) }
   claim if succeeds {
     result.spare == given.catcher.spare(result.slug.total, result.inflow)
@@ -47,32 +49,27 @@ pub fn run(given: Study, edit cache: Cache, plan: Plan) -> Trial {
       and result.fastest <= given.line.max_pig_speed_m_s
   }
 
-  trips = trips_during(given, edit cache.trips, plan)
-  left_behind = cache.earlier.largest_slug(given, edit cache.holdups, plan)
+  trips = trips_during(given, edit cache.trips, plan) catch obstacle {
+    fail Reason.blocked(obstacle)
+  }
 
-  // The next launch asks for these holdups in the same order. If they didn't all fit, each would be
-  // evicted just before it's needed.
-  cache.holdups.make_room_for(trips.size * given.line.segments.size)
+  var slug = cache.earlier.largest_slug(given, edit cache.holdups, plan)
+  if given.history is none {
+    swept = largest_swept(given, edit cache.holdups, trips)
+    if swept.total >= slug.total { slug = swept }
+  }
 
-  var slug = Slug.of(liquid.no_liquid), inflow: Inflow = 1, duration = 0s
+  var inflow: Inflow = 1, duration = 0s
   var slowest: Speed = given.line.max_pig_speed_m_s, fastest: Speed = given.line.min_pig_speed_m_s
   for at, trip in trips {
-    invariant every done in trips[..at] {
-      trial_spec.slug_of(given, done) is some(its) and its.total <= slug.total
-    }
-
     invariant every done in trips[..at] { done.inflow <= inflow and done.duration <= duration }
     invariant every done in trips[..at] {
       every leg in done.legs { slowest <= leg.slowest and leg.fastest <= fastest }
     }
 
-    invariant (at == 0 and slug.total == 0)
-      or any done in trips[..at] { trial_spec.slug_of(given, done) == slug }
     invariant (at == 0 and inflow == 1) or any done in trips[..at] { done.inflow == inflow }
     invariant (at == 0 and duration == 0s) or any done in trips[..at] { done.duration == duration }
 
-    swept = sweep(given, edit cache.holdups, trip)
-    if swept.total > slug.total { slug = swept }
     inflow = max(inflow, trip.inflow)
     duration = max(duration, trip.duration)
     for leg in trip.legs {
@@ -81,7 +78,6 @@ pub fn run(given: Study, edit cache: Cache, plan: Plan) -> Trial {
     }
   }
 
-  if left_behind.total > slug.total { slug = left_behind }
   drained = given.catcher.drained(slug.total, inflow)
   spare = given.catcher.spare(slug.total, inflow)
   Trial { plan, slowest, fastest, duration, slug, inflow, drained, spare }
@@ -137,6 +133,38 @@ fn trips_during(given: Study, edit cache: TripCache, plan: Plan) -> List<Trip> {
   trips
 }
 
+fn largest_swept(given: Study, edit cache: HoldupCache, trips: [Trip]) -> Slug {
+  proved require trips.size > 0 and has_holdups_of(cache, given)
+  proved require every trip in trips {
+    pig.keeps_to_bounds(trip, given.line) and trial_spec.is_real_trip(given, trip)
+  }
+
+  claim has_holdups_of(cache, given)
+  claim any trip in trips { trial_spec.slug_of(given, trip) == result }
+  claim every trip in trips {
+    trial_spec.slug_of(given, trip) is some(its) and its.total <= result.total
+  }
+
+  // The next launch asks for these holdups in the same order. If they didn't all fit, each would be
+  // evicted just before it's needed.
+  cache.make_room_for(trips.size * given.line.segments.size)
+
+  var slug = Slug.of(liquid.no_liquid)
+  for at, trip in trips {
+    invariant every done in trips[..at] {
+      trial_spec.slug_of(given, done) is some(its) and its.total <= slug.total
+    }
+
+    invariant (at == 0 and slug.total == 0)
+      or any done in trips[..at] { trial_spec.slug_of(given, done) == slug }
+
+    swept = sweep(given, edit cache, trip)
+    if swept.total > slug.total { slug = swept }
+  }
+
+  slug
+}
+
 // The pig is taken to push all the liquid in each segment ahead of it, and to let none past.
 fn sweep(given: Study, edit cache: HoldupCache, trip: Trip) -> Slug {
   proved require pig.keeps_to_bounds(trip, given.line)
@@ -160,7 +188,7 @@ pub fn new_cache(given: Study, holdup_capacity: Size) -> Cache {
   Cache {
     holdups: HoldupCache(model, holdup_capacity),
     trips: TripCache(given.line, given.gas),
-    earlier: Settling(given.window.gas_rate_sm3_h.min),
+    earlier: Settling(given),
   }
 }
 

@@ -66,11 +66,9 @@ test "a rate isn't tried if the pig would run too fast after the pressure falls"
   expect tried(at(6), 140_000).fastest == 3.81
 
   var cache = new_cache(level_study(), 10)
-  expect run(level_study(), edit cache, Plan { launch: at(8, 55), rate: 140_000 }) fails Obstacle {
-    line_pressure: 50,
-    problem: :too_fast(_),
-    ..,
-  }
+  expect run(level_study(), edit cache, Plan { launch: at(8, 55), rate: 140_000 }) fails :blocked(
+    Obstacle { line_pressure: 50, problem: :too_fast(_), .. }
+  )
 
   expect cache.holdups.computed == 0
 }
@@ -103,8 +101,8 @@ test "a change counts if it comes just before the pig is in from a long, deep fa
   ]
 
   var cache = new_cache(given, 10)
-  expect run(given, edit cache, Plan { launch: at(0), rate: 200_000 }) fails Obstacle {
+  expect run(given, edit cache, Plan { launch: at(0), rate: 200_000 }) fails :blocked(Obstacle {
     line_pressure: 30,
     ..,
-  }
+  })
 }

@@ -2,10 +2,12 @@
 // claims use this. An optional here is none if a calculation would fail or panic, so that no claim
 // can hold of a figure that couldn't be worked out.
 import ./gas { Bar, Rate }
+import ./history_spec
 import ./holdup
 import ./liquid { Slug, Volumes }
 import ./pig { Obstacle, Trip }
 import ./pig_spec { Course }
+import ./reason { Reason }
 import ./study { Study }
 import ./trial { Trial }
 import ./window { Plan }
@@ -18,25 +20,37 @@ pub spec fn is_right(given: Study, tried: Trial) -> Bool {
     and tried.spare == given.catcher.free_volume_l + tried.drained - slug
 }
 
-// The trial allows for the trip at each pressure that its pig may meet, and for the liquid at each
-// earlier pressure. Its slug comes from one of those pressures, and its inflow and duration each
-// from one of those trips, so they're the largest, and aren't overstated either.
 pub spec fn is_worst_case(given: Study, tried: Trial) -> Bool {
+  has_worst_trip(given, tried) and match given.history {
+    none => is_largest_at_own_rate(given, tried.plan, tried.slug)
+    some(running) => history_spec.is_fullest(given, running, tried.plan, tried.slug)
+  }
+}
+
+// The slug allows for the liquid at each pressure that the pig may meet, and at each earlier one.
+// It comes from one of those pressures, so it's the largest, and isn't overstated either.
+pub spec fn is_largest_at_own_rate(given: Study, plan: Plan, largest: Slug) -> Bool {
+  periods = given.inlet_pressure.forecast.size
+  every index in 0..periods {
+    if may_meet(given, plan, index) or is_earlier(given, plan, index) {
+      slug_at(given, plan.rate, index) is some(slug) and slug.total <= largest.total
+    }
+  }
+    and any index in 0..periods {
+      (may_meet(given, plan, index) or is_earlier(given, plan, index))
+        and slug_at(given, plan.rate, index) == largest
+    }
+}
+
+// The trial allows for the trip at each pressure that its pig may meet. Its inflow and duration
+// each come from one of those trips, so they're the largest.
+pub spec fn has_worst_trip(given: Study, tried: Trial) -> Bool {
   periods = given.inlet_pressure.forecast.size
   every index in 0..periods {
     if may_meet(given, tried.plan, index) {
       trip_at(given, tried.plan, index) is some(trip) and allows_for(given, tried, trip)
     }
   }
-    and every index in 0..periods {
-      if is_earlier(given, tried.plan, index) {
-        slug_at(given, tried.plan.rate, index) is some(slug) and slug.total <= tried.slug.total
-      }
-    }
-    and any index in 0..periods {
-      (may_meet(given, tried.plan, index) or is_earlier(given, tried.plan, index))
-        and slug_at(given, tried.plan.rate, index) == tried.slug
-    }
     and any index in 0..periods {
       may_meet(given, tried.plan, index)
         and trip_at(given, tried.plan, index) is some(trip)
@@ -52,8 +66,6 @@ pub spec fn is_worst_case(given: Study, tried: Trial) -> Bool {
 // The trip keeps to the speed bounds, and none of its figures is worse than the trial's.
 pub spec fn allows_for(given: Study, tried: Trial, trip: Trip) -> Bool {
   pig.keeps_to_bounds(trip, given.line)
-    and slug_of(given, trip) is some(slug)
-    and slug.total <= tried.slug.total
     and trip.inflow <= tried.inflow
     and trip.duration <= tried.duration
     and every leg in trip.legs {
@@ -97,10 +109,26 @@ pub spec fn is_largest_earlier(given: Study, plan: Plan, largest: Slug) -> Bool 
     })
 }
 
-// An obstacle to the pig's own trip comes before one from an earlier pressure.
-pub spec fn is_stopped_by(given: Study, plan: Plan, obstacle: Obstacle) -> Bool {
-  pig_runs_into(given, plan, obstacle)
-    or (pig_gets_through(given, plan) and is_first_to_give_out(given, plan, obstacle))
+// What the time before a launch leaves in the line.
+pub spec fn is_largest_before(given: Study, plan: Plan, largest: Slug) -> Bool {
+  match given.history {
+    none => is_largest_earlier(given, plan, largest)
+    some(running) => history_spec.is_fullest(given, running, plan, largest)
+  }
+}
+
+// An obstacle to the pig's own trip comes before one from an earlier pressure or a state.
+pub spec fn is_stopped_by(given: Study, plan: Plan, why: Reason) -> Bool {
+  (why is :blocked(obstacle) and pig_runs_into(given, plan, obstacle))
+    or (pig_gets_through(given, plan) and gives_out_before(given, plan, why))
+}
+
+pub spec fn gives_out_before(given: Study, plan: Plan, why: Reason) -> Bool {
+  match given.history {
+    none => why is :blocked(obstacle) and is_first_to_give_out(given, plan, obstacle)
+    some(running) => why is :state_gives_out(rate, obstacle)
+      and history_spec.is_first_to_give_out(given, running, plan, rate, obstacle)
+  }
 }
 
 // The pig really runs into this obstacle, at a pressure that it may meet.
@@ -199,8 +227,9 @@ pub proof fn allows_for_period(given: Study, tried: Trial, index: Int) {
   require given.inlet_pressure.holds_during(index, launch, launch + tried.duration)
 
   claim trip_at(given, tried.plan, index) is some(trip) and allows_for(given, tried, trip)
-  claim line_holds(given, tried.plan.rate, given.inlet_pressure.forecast[index].bar) is some(held)
-    and held.total <= tried.slug.total
+  claim if given.history is none {
+    slug_at(given, tried.plan.rate, index) is some(held) and held.total <= tried.slug.total
+  }
 
   prove every longest in 0..given.inlet_pressure.forecast.size {
     if may_meet(given, tried.plan, longest)
