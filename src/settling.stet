@@ -4,7 +4,8 @@
 import ./holdup_cache { HoldupCache }
 import ./inventory { has_holdups_of }
 import ./liquid { Slug }
-import ./pig { Profile }
+import ./state_cache { StateCache }
+import ./states { State }
 import ./study { Study }
 import ./timeline { Timeline }
 import ./trial_spec
@@ -18,6 +19,7 @@ data Peak { index: Size, slug: Slug }
 // and `peaks` has the peaks among those before `measured`, the earliest and largest first.
 pub type Settling {
   timeline: Timeline,
+  known: StateCache = StateCache(),
   first: Size = 0,
   measured: Size = 0,
   checked: Size = 0,
@@ -85,14 +87,16 @@ fn Settling.forget_before(edit self, given: Study, first: Size) {
 fn Settling.check_up_to(edit self, given: Study, end: Size) {
   proved require @is_true_of(given)
 
-  claim @is_true_of(given) and identical(self, Settling { ..old self, checked: @checked })
+  claim @is_true_of(given)
+    and identical(self, Settling { ..old self, known: @known, checked: @checked })
   claim if succeeds { end <= @checked }
   claim if fails reason {
     @checked < end and @timeline.gives_out_at(given, @checked, reason)
   }
 
   while @checked < end {
-    _ = profile_at(given, @timeline, @checked)
+    state = state_at(given, @timeline, @checked)
+    if @known.obstacle(given, state) is some(obstacle) { fail @timeline.reason(state, obstacle) }
     @checked += 1
   }
 }
@@ -100,10 +104,15 @@ fn Settling.check_up_to(edit self, given: Study, end: Size) {
 fn Settling.measure_next(edit self, given: Study, edit cache: HoldupCache) {
   proved require @is_true_of(given) and @measured < @checked and has_holdups_of(cache, given)
 
-  claim succeeds and @is_true_of(given) and has_holdups_of(cache, given)
-  claim identical(self, Settling { ..old self, measured: old @measured + 1, peaks: @peaks })
+  claim @is_true_of(given) and has_holdups_of(cache, given)
+  claim identical(self, Settling {
+    ..old self,
+    known: @known,
+    measured: old @measured + 1,
+    peaks: @peaks,
+  })
 
-  slug = inventory.total(given, edit cache, profile_at(given, @timeline, @measured))
+  slug = @known.slug(given, edit cache, state_at(given, @timeline, @measured))
   while @peaks.last() is some(peak) and peak.slug.total <= slug.total {
     invariant are_peaks(@peaks.items(), given, @timeline, @first, @measured)
 
@@ -120,15 +129,13 @@ fn Settling.measure_next(edit self, given: Study, edit cache: HoldupCache) {
   @measured += 1
 }
 
-fn profile_at(given: Study, source: Timeline, index: Size) -> Profile {
-  state = source.state(given, index) else panic("a launch's range is within its timeline")
-  pig.profile(given.line, given.gas, state.rate, state.line_pressure) catch obstacle {
-    fail source.reason(state, obstacle)
-  }
+fn state_at(given: Study, source: Timeline, index: Size) -> State {
+  source.state(given, index) else panic("a launch's range is within its timeline")
 }
 
 pub spec fn Settling.is_true_of(self, given: Study) -> Bool {
   @timeline.is_of(given)
+    and @known.is_true_of(given)
     and @first <= @measured <= @checked
     and every index in @first..@checked { @timeline.carries_at(given, index) }
     and are_peaks(@peaks.items(), given, @timeline, @first, @measured)

@@ -44,3 +44,15 @@ large_study() {
   "gas_rate_sm3_h": {"min": 100000, "max": 300000, "step": 5000}}}
 END
 }
+
+# Gives the large study on standard input a history, with a new rate for each hour of its week.
+with_hourly_rates() {
+  awk '/^"window"/ {
+    print "\"history\": {\"rates\": ["
+    for (i = 0; i < 7 * 24; i++) {
+      printf "%s{\"from\": \"2027-01-%02dT%02d:00:00Z\",", i ? "," : "", 11 + int(i / 24), i % 24
+      printf " \"sm3_h\": %d}\n", 150000 + i * 37 % 168 * 500
+    }
+    print "]},"
+  } { print }'
+}

@@ -1,0 +1,69 @@
+// Remembers what each of a history's states comes to, since the plans at every gas rate go through
+// the same ones. Without a history, a state belongs to one gas rate and nothing is kept.
+import ./holdup_cache { HoldupCache }
+import ./inventory { has_holdups_of }
+import ./liquid { Slug }
+import ./pig { Obstacle, Profile }
+import ./pig_spec { Course }
+import ./states { State }
+import ./study { Study }
+import ./trial_spec
+
+pub type StateCache { obstacles: Map<State, Obstacle?>, slugs: Map<State, Slug> }
+
+pub fn StateCache.new() -> StateCache {
+  claim result.obstacles.is_empty() and result.slugs.is_empty()
+
+  StateCache { obstacles: Map(), slugs: Map() }
+}
+
+// Returns where the state's pressure gives out, or none if it carries its rate to the catcher.
+pub fn StateCache.obstacle(edit self, given: Study, state: State) -> Obstacle? {
+  proved require @is_true_of(given)
+
+  claim @is_true_of(given) and is_obstacle_of(course_in(given, state), result)
+
+  if @obstacles.get(state) is some(saved) { return saved }
+
+  var found: Obstacle? = none
+  _ = profile_of(given, state) catch obstacle { found = obstacle }
+  if given.history is not none { @obstacles[state] = found }
+  found
+}
+
+pub fn StateCache.slug(edit self, given: Study, edit holdups: HoldupCache, state: State) -> Slug {
+  proved require @is_true_of(given) and has_holdups_of(holdups, given)
+  proved require course_in(given, state).carries_rate()
+
+  claim @is_true_of(given) and has_holdups_of(holdups, given)
+  claim trial_spec.line_holds(given, state.rate, state.line_pressure) == result
+
+  if @slugs.get(state) is some(saved) {
+    holdups.count_as_reused(given.line.segments.size)
+    return saved
+  }
+
+  profile = profile_of(given, state) catch _ { panic("the state carries its rate") }
+  fresh = inventory.total(given, edit holdups, profile)
+  if given.history is not none { @slugs[state] = fresh }
+  fresh
+}
+
+fn profile_of(given: Study, state: State) -> Profile {
+  pig.profile(given.line, given.gas, state.rate, state.line_pressure)
+}
+
+pub spec fn StateCache.is_true_of(self, given: Study) -> Bool {
+  every state, saved in @obstacles { is_obstacle_of(course_in(given, state), saved) }
+    and every state, saved in @slugs {
+      trial_spec.line_holds(given, state.rate, state.line_pressure) == saved
+    }
+}
+
+spec fn course_in(given: Study, state: State) -> Course {
+  trial_spec.course_of(given, state.rate, state.line_pressure)
+}
+
+spec fn is_obstacle_of(course: Course, found: Obstacle?) -> Bool {
+  if found is some(obstacle) { course.gives_out_at(obstacle) } else { course.carries_rate() }
+}
