@@ -11,7 +11,15 @@ pub type RunningRates = List<RunningRate>
     every i in 1..it.size { it[i - 1].from.moment < it[i].from.moment },
     "each time must be later than the one before"
 
-pub data History { rates: RunningRates }
+pub type LeftBehind = Int where 0 <= it <= 1_000_000_000
+
+// `cleared` is when the pig was in and its slug had drained. It left `left_l` liters in the line.
+pub data LastPig { launched: Time, cleared: Time, left_l: LeftBehind }
+  where launched.moment < cleared.moment, "cleared must be after launched"
+
+pub data History { rates: RunningRates, last_pig: LastPig? = none }
+  where last_pig.map(last => rates[0].from.moment <= last.launched.moment) else true,
+    "the rates start after the last pig was launched"
 
 pub History is Json
 

@@ -11,6 +11,12 @@ import ./study { Study }
 import ./trial_spec
 import ./window { Plan }
 
+// There's no last pig, or it's cleared by the plan's launch.
+pub spec fn is_cleared_for(given: Study, plan: Plan) -> Bool {
+  last = given.history?.last_pig else return true
+  last.cleared.moment <= plan.launch.moment
+}
+
 // The state that's in force at `moment` is one of the plan's.
 pub spec fn counts(given: Study, plan: Plan, moment: Moment) -> Bool {
   0s <= plan.launch.moment - moment <= 1m * (given.inlet_pressure.settle_min else 0)

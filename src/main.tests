@@ -1,6 +1,6 @@
 // These tests run the real main on a simulated machine.
 import server/scenarios { CommandResult, run_command, start_command }
-import ./samples { in_january, offshore_json, offshore_with, with_history }
+import ./samples { in_january, last_pig_json, offshore_json, offshore_with, with_history }
 
 const offshore_report: [u8] = embed "../examples/offshore.out"
 
@@ -358,4 +358,30 @@ test "several running rates with no settling time are refused" with scenarios {
     january_study([("11T00:00", 66)], none, ("13T06:00", "13T06:00", 60), (130_000, 130_000, 1))
   input = with_history(planned, [("11T00:00", 70_000), ("12T00:00", 130_000)])
   expect_refusal(input, "settle_min")
+}
+
+test "rates that start after the last pig are refused" with scenarios {
+  planned =
+    january_study([("11T00:00", 66)], none, ("13T06:00", "13T06:00", 60), (130_000, 130_000, 1))
+  last_pig = last_pig_json(in_january("12T06:00"), in_january("12T09:00"), 0)
+  input = with_history(planned, [("12T07:00", 130_000)], last_pig)
+  expect_refusal(input, "history")
+}
+
+test "a last pig that isn't cleared comes before any other reason, in the launches' offset"
+    with scenarios {
+  report = """
+    Accepted 0 of 4 plans.
+
+    Rejected 4:
+    2027-01-11T04:29:00+01:00 at 130,000 Sm3/h not tried: the last pig isn't cleared until 2027-01-11T04:30:00+01:00
+    2027-01-11T04:30:00+01:00 at 130,000 Sm3/h not tried: pressure falls below one atmosphere in segment 2 (seabed), with 66 bar at the launcher, running at 900,000 Sm3/h
+    2027-01-11T04:29:00+01:00 at 160,000 Sm3/h not tried: the last pig isn't cleared until 2027-01-11T04:30:00+01:00
+    2027-01-11T04:30:00+01:00 at 160,000 Sm3/h not tried: pig too fast (5.15 > 5.00 m/s) in segment 3 (shelf), with 66 bar at the launcher
+
+    Segment holdups: 0 computed, 0 reused.
+    """
+  planned = day_study([("00:00", 66)], none, ("04:29", "04:30", 1), (130_000, 160_000, 30_000))
+  last_pig = last_pig_json(in_january("11T01:00"), "2027-01-11T03:30:00Z", 0)
+  expect_report(with_history(planned, [("11T00:00", 900_000)], last_pig), 1, report)
 }

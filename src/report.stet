@@ -6,6 +6,7 @@ import ./planner { Outcome, Rejection }
 import ./reason { Reason }
 import ./study { Study }
 import ./trial { Trial }
+import ./window { Time }
 
 table Column | title: Str   | align: unicode.Align {
   rank       | "Rank"       | :right
@@ -88,6 +89,10 @@ fn verdict(given: Study, rejection: Rejection) -> Text {
 
 fn explain(given: Study, why: Reason) -> Text {
   match why {
+    :not_cleared(moment) => {
+      until = Time { moment, offset: given.window.launch.first.offset }
+      "the last pig isn't cleared until {until}"
+    }
     :blocked(obstacle) => describe(given, obstacle)
     :state_gives_out(rate, obstacle) =>
       "{describe(given, obstacle)}, running at {rate.with_commas()} Sm3/h"

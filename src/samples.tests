@@ -57,10 +57,15 @@ pub fn offshore_with(part: Str, replacement: Str) -> Text {
 pub fn in_january(day_and_time: Str) -> Text { "2027-01-{day_and_time}:00+01:00" }
 
 // Adds a history to a study's text. Each rate is a time in January and the Sm³/h from then.
-pub fn with_history(study_json: Str, rates: [(Str, Int)]) -> Text {
+pub fn with_history(study_json: Str, rates: [(Str, Int)], last_pig: Str = "") -> Text {
   entries = rates.map(((from, rate)) => "\{\"from\": \"{in_january(from)}\", \"sm3_h\": {rate}}")
-  history = "\{\"rates\": [{entries.join(", ")}]}"
+  history = "\{\"rates\": [{entries.join(", ")}]{last_pig}}"
   study_json.replace(`"window":`, "\"history\": {history}, \"window\":")
+}
+
+pub fn last_pig_json(launched: Str, cleared: Str, left_l: Int) -> Text {
+  times = "\"launched\": \"{launched}\", \"cleared\": \"{cleared}\""
+  ", \"last_pig\": \{{times}, \"left_l\": {left_l}}"
 }
 
 // Two level segments with no friction, at 70 bar until 09:00 and at 50 bar after that. At 100,000

@@ -1,4 +1,4 @@
-import ./samples { offshore_json, offshore_with, with_history }
+import ./samples { in_january, last_pig_json, offshore_json, offshore_with, with_history }
 
 fn complaint_about(text: Str) -> Text {
   _ = read(text) catch e { return e.message }
@@ -116,4 +116,25 @@ test "the settling time may be left out only if there's one running rate" {
   expect complaint_about(with_history(steady, [("11T00:00", 70_000)])) == "accepted"
   expect complaint_about(with_history(steady, [("11T00:00", 70_000), ("12T00:00", 130_000)]))
     == "inlet_pressure needs settle_min, since the history has more than one rate"
+}
+
+// The rates start at 01:00 on the 10th.
+fn after_pig(launched: Str, cleared: Str, left_l: Int) -> Text {
+  last_pig = last_pig_json(in_january(launched), in_january(cleared), left_l)
+  complaint_about(with_history(offshore_json.utf8_lossy(), [("10T01:00", 70_000)], last_pig))
+}
+
+test "the last pig is launched once the rates start, and is cleared after that" {
+  expect after_pig("10T01:00", "10T01:01", 0) == "accepted"
+  expect after_pig("30T01:00", "31T01:00", 0) == "accepted"
+  expect after_pig("10T00:59", "10T04:00", 0)
+    == `"history": the rates start after the last pig was launched`
+  expect after_pig("10T02:00", each("10T02:00", "10T01:59"), 0)
+    == `"history.last_pig": cleared must be after launched`
+}
+
+test "the last pig may leave up to 1,000,000,000 liters" {
+  expect after_pig("10T01:00", "10T04:00", 1_000_000_000) == "accepted"
+  expect after_pig("10T01:00", "10T04:00", each(-1, 1_000_000_001))
+    == `"history.last_pig.left_l": must be 0 to 1000000000`
 }

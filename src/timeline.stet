@@ -69,6 +69,7 @@ pub spec fn Timeline.gives_out_at(self, given: Study, index: Int, why: Reason) -
   state = @state(given, index) else return false
   course = trial_spec.course_of(given, state.rate, state.line_pressure)
   match why {
+    :not_cleared(_) => false
     :blocked(obstacle) => self is :forecast_at(_) and course.gives_out_at(obstacle)
     :state_gives_out(rate, obstacle) =>
       self is :running(_) and rate == state.rate and course.gives_out_at(obstacle)

@@ -30,8 +30,8 @@ pub data Trial {
 // What one plan keeps for the next.
 pub data Cache { holdups: HoldupCache, trips: TripCache, earlier: Settling }
 
-// Fails with a Reason, before any holdup is worked out, if the pig can't keep to its bounds or the
-// pressure gives out in a state before the launch.
+// Fails with a Reason, before any holdup is worked out, if the last pig isn't cleared, this one
+// can't keep to its bounds or the pressure gives out in a state before the launch.
 pub fn run(given: Study, edit cache: Cache, plan: Plan) -> Trial {
   require given.inlet_pressure.covers(plan.launch.moment)
   proved require is_cache_for(cache, given)
@@ -47,6 +47,10 @@ pub fn run(given: Study, edit cache: Cache, plan: Plan) -> Trial {
   claim if succeeds {
     given.line.min_pig_speed_m_s <= result.slowest
       and result.fastest <= given.line.max_pig_speed_m_s
+  }
+
+  if given.history?.last_pig is some(last) and plan.launch.moment < last.cleared.moment {
+    fail Reason.not_cleared(last.cleared.moment)
   }
 
   trips = trips_during(given, edit cache.trips, plan) catch obstacle {

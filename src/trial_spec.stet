@@ -15,7 +15,8 @@ import ./window { Plan }
 // The trial is its plan's worst case, and what drains and what's left follow from that.
 pub spec fn is_right(given: Study, tried: Trial) -> Bool {
   slug = tried.slug.total
-  is_worst_case(given, tried)
+  history_spec.is_cleared_for(given, tried.plan)
+    and is_worst_case(given, tried)
     and tried.drained == min(slug, slug * given.catcher.drain_l_per_min / tried.inflow)
     and tried.spare == given.catcher.free_volume_l + tried.drained - slug
 }
@@ -117,8 +118,12 @@ pub spec fn is_largest_before(given: Study, plan: Plan, largest: Slug) -> Bool {
   }
 }
 
-// An obstacle to the pig's own trip comes before one from an earlier pressure or a state.
+// The last pig comes first, then the pig's own trip, and then an earlier pressure or a state.
 pub spec fn is_stopped_by(given: Study, plan: Plan, why: Reason) -> Bool {
+  if not history_spec.is_cleared_for(given, plan) {
+    return why is :not_cleared(until) and given.history?.last_pig?.cleared.moment == until
+  }
+
   (why is :blocked(obstacle) and pig_runs_into(given, plan, obstacle))
     or (pig_gets_through(given, plan) and gives_out_before(given, plan, why))
 }
