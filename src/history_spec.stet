@@ -6,6 +6,7 @@ import ./history { History }
 import ./liquid { Slug }
 import ./pig { Obstacle }
 import ./pig_spec { Course }
+import ./refill_spec
 import ./states
 import ./study { Study }
 import ./trial_spec
@@ -30,6 +31,26 @@ pub spec fn course_at(given: Study, running: History, moment: Moment) -> Course 
 pub spec fn held_at(given: Study, running: History, moment: Moment) -> Slug? {
   state = states.in_force(running, given.inlet_pressure, moment)
   trial_spec.line_holds(given, state.rate, state.line_pressure)
+}
+
+// The slug is the refill if that's less than the line holds in one of the plan's states, and is
+// otherwise the most that it holds in any. Either way, each state carries its rate.
+pub spec fn is_slug_of(given: Study, running: History, plan: Plan, slug: Slug) -> Bool {
+  launch = plan.launch.moment
+  (is_fullest(given, running, plan, slug)
+      and (running.last_pig is none or slug.total <= refill_spec.total(given, launch)))
+    or (refill_spec.is_refill(given, launch, slug) and is_short_of_full(given, running, plan, slug))
+}
+
+pub spec fn is_short_of_full(given: Study, running: History, plan: Plan, slug: Slug) -> Bool {
+  every moment: Moment {
+    if counts(given, plan, moment) { held_at(given, running, moment) is not none }
+  }
+    and any moment: Moment {
+      counts(given, plan, moment)
+        and held_at(given, running, moment) is some(held)
+        and slug.total < held.total
+    }
 }
 
 // This is the most that the line holds in any of the plan's states.

@@ -26,9 +26,10 @@ pub fn Slug.of(volumes: Volumes) -> Slug {
   claim is_rounded_up(volumes.water, result.water)
   claim is_rounded_up(volumes.condensate, result.condensate)
 
-  oil = round_up(volumes.oil)
-  water = round_up(volumes.water)
-  condensate = round_up(volumes.condensate)
+  Slug.of_liters(round_up(volumes.oil), round_up(volumes.water), round_up(volumes.condensate))
+}
+
+pub fn Slug.of_liters(oil: Liters, water: Liters, condensate: Liters) -> Slug {
   Slug { oil, water, condensate, total: oil + water + condensate }
 }
 

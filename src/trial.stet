@@ -6,6 +6,7 @@ import ./line { Speed }
 import ./liquid { Liters, Slug }
 import ./pig { Trip }
 import ./reason { Reason }
+import ./refill { Meter }
 import ./settling { Settling }
 import ./study { Study }
 import ./trial_spec
@@ -28,7 +29,7 @@ pub data Trial {
 }
 
 // What one plan keeps for the next.
-pub data Cache { holdups: HoldupCache, trips: TripCache, earlier: Settling }
+pub data Cache { holdups: HoldupCache, trips: TripCache, earlier: Settling, meter: Meter }
 
 // Fails with a Reason, before any holdup is worked out, if the last pig isn't cleared, this one
 // can't keep to its bounds or the pressure gives out in a state before the launch.
@@ -61,6 +62,8 @@ pub fn run(given: Study, edit cache: Cache, plan: Plan) -> Trial {
   if given.history is none {
     swept = largest_swept(given, edit cache.holdups, trips)
     if swept.total >= slug.total { slug = swept }
+  } else if cache.meter.refill(given, plan.launch.moment) is some(gathered) {
+    if gathered.total < slug.total { slug = gathered }
   }
 
   var inflow: Inflow = 1, duration = 0s
@@ -193,6 +196,7 @@ pub fn new_cache(given: Study, holdup_capacity: Size) -> Cache {
     holdups: HoldupCache(model, holdup_capacity),
     trips: TripCache(given.line, given.gas),
     earlier: Settling(given),
+    meter: Meter(given),
   }
 }
 
@@ -200,6 +204,7 @@ spec fn is_cache_for(cache: Cache, given: Study) -> Bool {
   has_holdups_of(cache.holdups, given)
     and has_trips_of(cache.trips, given)
     and cache.earlier.is_true_of(given)
+    and cache.meter.is_true_of(given)
 }
 
 spec fn has_trips_of(cache: TripCache, given: Study) -> Bool {

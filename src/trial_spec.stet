@@ -24,7 +24,7 @@ pub spec fn is_right(given: Study, tried: Trial) -> Bool {
 pub spec fn is_worst_case(given: Study, tried: Trial) -> Bool {
   has_worst_trip(given, tried) and match given.history {
     none => is_largest_at_own_rate(given, tried.plan, tried.slug)
-    some(running) => history_spec.is_fullest(given, running, tried.plan, tried.slug)
+    some(running) => history_spec.is_slug_of(given, running, tried.plan, tried.slug)
   }
 }
 
