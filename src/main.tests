@@ -402,6 +402,7 @@ test "the slug grows from the last pig until the line is full" with scenarios {
       10  2027-01-13T03:00:00+01:00  100,000  2.93-3.24  2h17m  13,650  36,398     113,744  163,792   18,622   4,830
       11  2027-01-12T15:00:00+01:00  130,000  3.81-4.31  1h45m  13,347  35,592     111,223  160,162   13,665   3,503
       12  2027-01-13T03:00:00+01:00  130,000  3.81-4.31  1h45m  13,650  36,398     113,744  163,792   13,975     183
+    Latest accepted launch: 2027-01-13T03:00:00+01:00 at 70,000 Sm3/h, with 13,279 L spare.
 
     Rejected 3:
     2027-01-11T03:00:00+01:00 at 70,000 Sm3/h not tried: the last pig isn't cleared until 2027-01-11T04:30:00+01:00
@@ -428,6 +429,7 @@ test "a pig may go as soon as the last is cleared, and sweeps what has entered s
     Rank  Launch                       Sm3/h    Pig m/s   Trip    Oil   Water  Condensate    Slug  Drained    Spare
        1  2027-01-11T10:00:00+01:00  130,000  3.81-4.31  1h45m  3,900  10,400      32,500  46,800    3,993  107,193
        2  2027-01-11T10:01:00+01:00  130,000  3.81-4.31  1h45m  3,907  10,418      32,555  46,880    4,000  107,120
+    Latest accepted launch: 2027-01-11T10:01:00+01:00 at 130,000 Sm3/h, with 107,120 L spare.
 
     Rejected 4:
     2027-01-11T09:59:00+01:00 at 130,000 Sm3/h not tried: the last pig isn't cleared until 2027-01-11T10:00:00+01:00

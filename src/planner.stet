@@ -27,6 +27,19 @@ pub fn Rejection.plan(self) -> Plan {
   }
 }
 
+// Returns the index of the best plan that has the latest launch, or none if no plan is ranked.
+pub fn Outcome.find_latest_accepted(self) -> Size? {
+  claim (result is none) == @ranked.is_empty()
+  claim if result is some(best) {
+    best < @ranked.size and every index, tried in @ranked {
+      tried.plan.launch.moment < @ranked[best].plan.launch.moment
+        or (tried.plan.launch.moment == @ranked[best].plan.launch.moment and best <= index)
+    }
+  }
+
+  @ranked.find_max_by(tried => tried.plan.launch.moment)
+}
+
 spec fn fits(tried: Trial, given: Study) -> Bool {
   catcher.fits(given.catcher, tried.slug.total, tried.inflow)
 }

@@ -31,6 +31,10 @@ pub fn text(given: Study, outcome: Outcome) -> Text {
     out.add(", best first. Volumes are in liters.\n{ranking(outcome.ranked)}")
   }
 
+  if given.history?.last_pig is not none and outcome.find_latest_accepted() is some(index) {
+    out.add(latest_launch(outcome.ranked[index]))
+  }
+
   if not outcome.rejected.is_empty() {
     out.add("\nRejected {outcome.rejected.size.with_commas()}:\n")
   }
@@ -54,6 +58,11 @@ fn ranking(ranked: [Trial]) -> Text {
   }
 
   unicode.format_table(rows, Column.all.map(column => column.align))
+}
+
+fn latest_launch(tried: Trial) -> Text {
+  plan = "{tried.plan.launch} at {tried.plan.rate.with_commas()} Sm3/h"
+  "Latest accepted launch: {plan}, with {liters(tried.spare)} spare.\n"
 }
 
 fn cell(column: Column, rank: Int, tried: Trial) -> Text {

@@ -1,4 +1,5 @@
-import ./samples { at, level_study }
+import ./history { History, LastPig }
+import ./samples { at, level_study, running }
 import ./window
 
 test hours_and_minutes {
@@ -58,4 +59,15 @@ test "each plan has a line, and the figures that are printed on it add up" {
 test "large counts of holdups have commas" {
   outcome = Outcome { ranked: [], rejected: [], holdups_computed: 1234, holdups_reused: 56_789 }
   expect text(level_study(), outcome).ends_with("Segment holdups: 1,234 computed, 56,789 reused.\n")
+}
+
+// Liquid enters at 10,000 L an hour, so the catcher can take the slug at 09:00 and not at 10:00.
+test "the latest accepted launch isn't the window's last, and has its best rate" {
+  last_pig = LastPig { launched: at(5), cleared: at(6), left_l: 0 }
+  var given = Study { ..level_study(), history: History { ..running([(0, 100_000)]), last_pig } }
+  given.inlet_pressure.forecast[1].bar = 69
+  given.catcher.drain_l_per_min = 100
+  expect text(given, planner.search(given)).contains(
+    "\nLatest accepted launch: 2027-01-11T09:00:00Z at 100,000 Sm3/h, with 192 L spare.\n\nRejected"
+  )
 }
