@@ -2,6 +2,7 @@ import ./gas { Rate }
 import ./samples { at, level_study, offshore_json }
 import ./line
 import ./plain_model { Digit, Terrain }
+import ./history
 import ./holdup
 import ./forecast
 
@@ -111,6 +112,26 @@ test "any line and fluid within the ranges gets a verdict" (
   given.window.gas_rate_sm3_h = window.Rates { min: rate, max: rate, step: 1 }
   outcome = search(given)
   expect outcome.ranked.size + outcome.rejected.size == 3
+}
+
+// No speed bound keeps a running rate within reason.
+test "any running rate, last pig, line and fluid within the ranges gets a verdict" (
+  segment: line.Segment,
+  carrier: gas.Gas,
+  liquids: holdup.Liquids,
+  bar: forecast.Pressure,
+  running_rate: Rate,
+  left_l: history.LeftBehind,
+) {
+  last_pig = history.LastPig { launched: at(0), cleared: at(1), left_l }
+  var given = Study { ..level_study(), gas: carrier, liquids }
+  given.history = history.History { ..samples.running([(0, running_rate)]), last_pig }
+  given.line = line.Line { min_pig_speed_m_s: 0.01, max_pig_speed_m_s: 100, segments: [segment] }
+  given.inlet_pressure.forecast[0].bar = bar
+  given.inlet_pressure.settle_min = 1_000_000
+  outcome = search(given)
+  expect outcome.ranked.size + outcome.rejected.size == 9
+  expect outcome.ranked.all(tried => F64(tried.slug.total) <= segment.volume_l() + 3.001)
 }
 
 // The expected figures come from a separate calculation that goes down the line a meter at a time.

@@ -14,7 +14,7 @@ import ./trial { Trial }
 import ./window { Plan }
 
 // Each is how long a pressure lasts, and its level.
-type Spells = List<(Digit, Digit)> where 1 <= it.size <= 12
+pub type Spells = List<(Digit, Digit)> where 1 <= it.size <= 12
 
 // The two lowest can't carry the higher rate down most lines. At the two highest, a pig is often
 // too slow at the lower rate.
@@ -22,7 +22,7 @@ const levels: [Pressure] = [2, 7, 50, 55, 60, 60.2, 65, 70, 110, 130]
 
 // Every time is a multiple of 10 minutes, so that many pressures end just as a launch or its
 // settling time begins. The window's first launch may come well after the forecast's start.
-fn study_of(terrain: Terrain, spells: Spells, delay: Digit, settling: Digit) -> Study {
+pub fn study_of(terrain: Terrain, spells: Spells, delay: Digit, settling: Digit) -> Study {
   var periods = List<Period>(), minute = 0
   for (length, level) in spells {
     periods.push(Period { from: at(0, minute), bar: levels[level] })
@@ -47,9 +47,9 @@ fn study_of(terrain: Terrain, spells: Spells, delay: Digit, settling: Digit) -> 
   given
 }
 
-type Verdict = tried(Trial) | not_tried(Reason)
+pub type Verdict = tried(Trial) | not_tried(Reason)
 
-fn verdicts(given: Study) -> Map<Plan, Verdict> {
+pub fn verdicts(given: Study) -> Map<Plan, Verdict> {
   outcome = planner.search(given)
   var found = Map<Plan, Verdict>()
   for tried in outcome.ranked { found[tried.plan] = :tried(tried) }
@@ -76,7 +76,7 @@ fn earlier_pressures(given: Study, plan: Plan) -> List<Bar> {
   pressures
 }
 
-fn steady_slug(given: Study, rate: Rate, line_pressure: Bar) -> Slug {
+pub fn steady_slug(given: Study, rate: Rate, line_pressure: Bar) -> Slug {
   var held = liquid.no_liquid, pascals = F64(line_pressure) * 1e5
   for index, segment in given.line.segments {
     millibars = (pascals / 1e5 * 1000.0).round().to_int() else panic("a pressure is finite")
