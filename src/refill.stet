@@ -1,6 +1,6 @@
 // Works out the liquid that can have gathered in the line since the last pig. It's all in whole
 // numbers, since a float that's a hair over a whole liter would be rounded up to the next.
-import ./history { History }
+import ./history { History, LeftBehind }
 import ./holdup { Liquid }
 import ./liquid { Liters, Slug }
 import ./refill_spec
@@ -22,7 +22,23 @@ pub fn Meter.new(given: Study) -> Meter {
   last = running.last_pig else return Meter { readings: [] }
   var readings: List<GasAmount> = [0]
   for index in 1..running.rates.size {
+    invariant readings.size == index and every done in 0..index {
+      readings[done] == refill_spec.gas_in_first(
+        done,
+        running,
+        last.launched.moment,
+        running.rates[done].from.moment,
+      )
+    }
+
     until = running.rates[index].from.moment
+    proof refill_spec.ended_rates_add_no_more(
+      index - 1,
+      running,
+      last.launched.moment,
+      running.rates[index - 1].from.moment,
+      until,
+    )
     readings.push(readings[index - 1] + gas_at(running, index - 1, last.launched.moment, until))
   }
 
@@ -40,16 +56,15 @@ pub fn Meter.refill(self, given: Study, launch: Moment) -> Slug? {
   last = try running.last_pig
   index = running.index_at(launch)
   gas = @readings[index] + gas_at(running, index, last.launched.moment, launch)
+  proof refill_spec.gas_so_far(running, index, last.launched.moment, launch)
+  prove gas == refill_spec.gas_in_first(running.rates.size, running, last.launched.moment, launch)
 
   liquids = given.liquids
-  (oil, water, condensate) =
-    (loading(liquids.oil), loading(liquids.water), loading(liquids.condensate))
-  all = oil + water + condensate
-  gathered = i128(last.left_l) * million_sm3 + gas * all
+  all = loading(liquids.oil) + loading(liquids.water) + loading(liquids.condensate)
   Slug.of_liters(
-    share(gathered, oil, all),
-    share(gathered, water, all),
-    share(gathered, condensate, all),
+    share(last.left_l, gas, loading(liquids.oil), all),
+    share(last.left_l, gas, loading(liquids.water), all),
+    share(last.left_l, gas, loading(liquids.condensate), all),
   )
 }
 
@@ -63,10 +78,17 @@ fn gas_at(running: History, index: Size, since: Moment, until: Moment) -> GasAmo
 // In liters per million Sm³.
 fn loading(one: Liquid?) -> Int { one?.m3_per_million_sm3.units else 0 }
 
-// `gathered` is the liters of all three liquids, times `million_sm3`. A liquid that doesn't come
+// Returns the liters of one liquid, whose loading is `part` of `all`. A liquid that doesn't come
 // with the gas has no share, even if none of them does.
-fn share(gathered: i128, part: Int, all: Int) -> Liters {
+fn share(left_l: LeftBehind, gas: GasAmount, part: Int, all: Int) -> Liters {
+  require 0 <= part <= all
+
+  claim result == refill_spec.rounded_up(left_l, gas, part, all)
+
   if part == 0 { return 0 }
+
+  // This is the liters of all three liquids, times `million_sm3`.
+  gathered = i128(left_l) * million_sm3 + gas * all
   liters = gathered.mul_div(part, i128(all) * million_sm3, :ceiling)
     else panic("a share is no more than the whole")
   Liters(Int(liters))

@@ -53,3 +53,51 @@ pub spec fn gas_in_first(count: Int, running: History, start: Moment, end: Momen
   gas_in_first(count - 1, running, start, end)
     + entry.sm3_h * max(until.micros() - from.micros(), 0)
 }
+
+// The gas up to `end` is that of the rates that have ended, and then of the one at `index`.
+pub proof fn gas_so_far(running: History, index: Int, start: Moment, end: Moment) {
+  require running.is_in_force(index, end)
+
+  spec entry = running.rates[index]
+  claim gas_in_first(running.rates.size, running, start, end)
+    == gas_in_first(index, running, start, entry.from.moment)
+      + entry.sm3_h * max(end.micros() - max(start, entry.from.moment).micros(), 0)
+
+  if index > 0 {
+    ended_rates_add_no_more(index, running, start, entry.from.moment, end)
+  }
+
+  later_rates_add_nothing(running.rates.size, running, index, start, end)
+}
+
+pub proof fn ended_rates_add_no_more(
+  count: Int,
+  running: History,
+  start: Moment,
+  end: Moment,
+  later: Moment,
+) {
+  require 0 <= count < running.rates.size and running.rates[count].from.moment <= end <= later
+
+  claim gas_in_first(count, running, start, later) == gas_in_first(count, running, start, end)
+
+  if count > 0 {
+    ended_rates_add_no_more(count - 1, running, start, end, later)
+  }
+}
+
+proof fn later_rates_add_nothing(
+  count: Int,
+  running: History,
+  index: Int,
+  start: Moment,
+  end: Moment,
+) {
+  require running.is_in_force(index, end) and index < count <= running.rates.size
+
+  claim gas_in_first(count, running, start, end) == gas_in_first(index + 1, running, start, end)
+
+  if count > index + 1 {
+    later_rates_add_nothing(count - 1, running, index, start, end)
+  }
+}

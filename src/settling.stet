@@ -8,6 +8,7 @@ import ./state_cache { StateCache }
 import ./states { State }
 import ./study { Study }
 import ./timeline { Timeline }
+import ./timeline_spec
 import ./trial_spec
 import ./window { Plan }
 
@@ -49,7 +50,11 @@ pub fn Settling.largest_slug(edit self, given: Study, edit cache: HoldupCache, p
   (first, end) = @timeline.range(given, plan.launch.moment)
   if first < @first or end < @measured { @start_over() }
   @forget_before(given, first)
-  @check_up_to(given, end)
+  @check_up_to(given, end) catch why {
+    proof timeline_spec.first_in_range(given, @timeline, plan, @checked, why)
+    fail why
+  }
+
   cache.count_as_reused((@measured - first) * given.line.segments.size)
   while @measured < end {
     invariant @first == first and @measured <= end <= @checked
@@ -57,7 +62,13 @@ pub fn Settling.largest_slug(edit self, given: Study, edit cache: HoldupCache, p
     @measure_next(given, edit cache)
   }
 
-  @peaks.first()?.slug else Slug.of(liquid.no_liquid)
+  largest = @peaks.first()?.slug else Slug.of(liquid.no_liquid)
+  prove if first < end {
+    @timeline.held_in(given, first) is some(held) and is_covered(@peaks.items(), first, held)
+  }
+
+  proof timeline_spec.largest_in_range(given, @timeline, plan, largest)
+  largest
 }
 
 fn Settling.start_over(edit self) {

@@ -23,7 +23,20 @@ pub fn spans_of(running: History, pressures: Forecast) -> Spans {
   starts.push(min(running.rates[0].from.moment, pressures.forecast[0].from.moment))
   starts.sort()
   starts.dedup()
-  starts.map(from => Span { from, state: in_force(running, pressures, from) })
+  prove every i in 1..running.rates.size { starts.has(running.rates[i].from.moment) }
+  prove every i in 1..pressures.forecast.size { starts.has(pressures.forecast[i].from.moment) }
+  prove starts[0] <= running.rates[0].from.moment and starts[0] <= pressures.forecast[0].from.moment
+
+  spans: Spans = starts.map(from => Span { from, state: in_force(running, pressures, from) })
+  prove every index: Int, moment: Moment {
+    if lasts_through(spans, index, moment) {
+      in_force(running, pressures, moment) == in_force(running, pressures, starts[index])
+    }
+  } by {
+    nothing_changes(starts, running, pressures, index, moment)
+  }
+
+  spans
 }
 
 // Returns the index of the span that `moment` is in.
@@ -46,4 +59,39 @@ pub spec fn are_spans_of(spans: Spans, running: History, pressures: Forecast) ->
       in_force(running, pressures, moment) == spans[index].state
     }
   }
+}
+
+// If every change is one of the starts, the state stays the same from one start to the next.
+proof fn nothing_changes(
+  starts: [Moment],
+  running: History,
+  pressures: Forecast,
+  index: Int,
+  moment: Moment,
+) {
+  require 0 <= index < starts.size and every i in 1..starts.size { starts[i - 1] < starts[i] }
+  require starts[0] <= running.rates[0].from.moment, starts[0] <= pressures.forecast[0].from.moment
+  require every i in 1..running.rates.size { starts.has(running.rates[i].from.moment) }
+  require every i in 1..pressures.forecast.size { starts.has(pressures.forecast[i].from.moment) }
+  require index == 0 or starts[index] <= moment
+  require index + 1 == starts.size or moment < starts[index + 1]
+
+  claim in_force(running, pressures, moment) == in_force(running, pressures, starts[index])
+
+  prove every start in starts {
+    start == starts[0] or (start <= moment) == (start <= starts[index])
+  }
+
+  prove every i in 1..running.rates.size {
+    (running.rates[i].from.moment <= moment) == (running.rates[i].from.moment <= starts[index])
+  }
+
+  prove every i in 1..pressures.forecast.size {
+    (pressures.forecast[i].from.moment <= moment)
+      == (pressures.forecast[i].from.moment <= starts[index])
+  }
+
+  prove running.is_in_force(running.index_at(moment), starts[index])
+  prove running.rate_at(moment) == running.rate_at(starts[index])
+  prove pressures.pressure_at(moment) == pressures.pressure_at(starts[index])
 }
