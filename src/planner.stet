@@ -1,7 +1,11 @@
 // Goes through every plan in the window, and ranks those whose slug fits.
 import ./catcher
+import ./history { History }
+import ./history_spec
+import ./liquid { Liters, Slug }
 import ./pig
 import ./reason { Reason }
+import ./refill_spec
 import ./study { Study }
 import ./trial { Trial }
 import ./trial_spec
@@ -179,6 +183,57 @@ pub proof fn ranked_plans_are_safe(given: Study, tried: Trial, gathering: Int, a
       and trial_spec.slug_at(given, tried.plan.rate, gathering) is some(slug) {
     catcher.smaller_and_slower_fits(
       given.catcher, tried.slug.total, tried.inflow, slug.total, push.inflow,
+    )
+  }
+}
+
+// With a history, a slug is exactly the lesser of its refill, if it has one, and the most that the
+// line holds in its states.
+pub proof fn slugs_are_the_lesser(given: Study, running: History, tried: Trial, fullest: Slug) {
+  spec refill = refill_spec.total(given, tried.plan.launch.moment)
+
+  require given.history == running and history_spec.is_fullest(given, running, tried.plan, fullest)
+  require search(given).ranked.has(tried) or search(given).rejected.has(:floods(tried))
+
+  claim tried.slug.total
+    == if running.last_pig is none { fullest.total } else { min(refill, fullest.total) }
+}
+
+// The same harm, with a history. Take any ranked plan, and any amount of liquid that the line held
+// at some moment of its settling time, and that can have gathered since the last pig. That pig is
+// cleared, this one keeps to its bounds, and the liquid doesn't overflow the catcher at any point
+// if it arrives as fast as a pressure during the trip would push it.
+pub proof fn ranked_plans_are_safe_with_a_history(
+  given: Study,
+  running: History,
+  tried: Trial,
+  moment: Moment,
+  liters: Liters,
+  arriving: Int,
+) {
+  spec launch = tried.plan.launch.moment
+  spec pressures = given.inlet_pressure
+
+  require given.history == running and search(given).ranked.has(tried)
+  require launch - pressures.settling_time() <= moment <= launch
+  require history_spec.held_at(given, running, moment) is some(held) and liters <= held.total
+  require running.last_pig is none or liters <= refill_spec.total(given, launch)
+  require pressures.holds_during(arriving, launch, launch + tried.duration)
+
+  claim if running.last_pig is some(last) { last.cleared.moment <= launch }
+  claim trial_spec.trip_at(given, tried.plan, arriving) is some(push)
+    and pig.keeps_to_bounds(push, given.line)
+    and every arrived in 0..=liters {
+      (arrived - given.catcher.free_volume_l) * push.inflow
+        <= arrived * given.catcher.drain_l_per_min
+    }
+
+  prove history_spec.counts(given, tried.plan, moment)
+  prove liters <= tried.slug.total
+  trial_spec.allows_for_period(given, tried, arriving)
+  if trial_spec.trip_at(given, tried.plan, arriving) is some(push) {
+    catcher.smaller_and_slower_fits(
+      given.catcher, tried.slug.total, tried.inflow, liters, push.inflow,
     )
   }
 }
