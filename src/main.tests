@@ -3,6 +3,8 @@ import server/scenarios { CommandResult, run_command, start_command }
 import ./samples { in_january, last_pig_json, offshore_json, offshore_with, with_history }
 
 const offshore_report: [u8] = embed "../examples/offshore.out"
+const history_json: [u8] = embed "../examples/history.json"
+const history_report: [u8] = embed "../examples/history.out"
 
 fn with_tool(scene: fn()) {
   scenarios.run(
@@ -19,6 +21,13 @@ test "the example, from a file or standard input" with scenarios {
     expect run_command("offshore.json") == expected
     expect run_command("", input: offshore_json.utf8_lossy()) == expected
     expect run_command("-", input: offshore_json.utf8_lossy()) == expected
+  })
+}
+
+test "the example with a history" with scenarios {
+  with_tool(() => {
+    expect run_command("", input: history_json.utf8_lossy())
+      == CommandResult { stdout: history_report.utf8_lossy() }
   })
 }
 
