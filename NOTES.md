@@ -78,7 +78,8 @@ None.
   second if the forecast changes every 6 hours, and about 40 if it changes every 5 minutes. An earlier
   pressure is worked out once for each rate, so a long settling time adds little.
 - The number of running rates has no limit either. That week takes no longer with hourly rates than
-  without a history.
+  without a history. Each gas rate still looks up each state, so 10,000 gas rates on 17,000 states
+  take about 12 seconds.
 - A segment's holdup is computed at most once for each rate and forecast period, or with a history,
   once for each state. The cache keeps the latest 100,000. Without a history, it keeps all those of
   the pressures that one pig meets if that's more.

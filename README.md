@@ -31,8 +31,9 @@ Pressures are absolute, a standard cubic meter (Sm³) is at 1.01325 bar and 15 �
 | `gas` | Its specific gravity (air is 1), temperature, compressibility factor Z and Darcy friction factor. |
 | `liquids` | For `oil`, `water` and `condensate`, how much comes with the gas and its density. Leave out any that isn't there. Also the surface tension of the mix. |
 | `catcher` | The free volume and the drain rate, in whole liters. |
-| `inlet_pressure` | A forecast of the pressure at the launcher, each entry of which holds until the next. `step_bar` is the size of the pressure steps at which holdup is worked out. `settle_min` is the settling time, in whole minutes from 0 to 1,000,000. It may be left out only if the forecast has one entry. |
+| `inlet_pressure` | A forecast of the pressure at the launcher, each entry of which holds until the next. `step_bar` is the size of the pressure steps at which holdup is worked out. `settle_min` is the settling time, in whole minutes from 0 to 1,000,000. It may be left out only if the forecast has one entry, and any history has one rate. |
 | `window` | The first and last launch and the minutes between launches, and the lowest and highest gas rate and the step between rates. It can have up to 2,000,000 plans. |
+| `history` | Optional. The gas rates that the line runs at until a launch, and perhaps the last pig. See [below](#planning-from-the-lines-history). |
 
 ### Choosing the settling time
 A line doesn't shed its liquid the moment that its pressure changes. So a pressure that ended less
@@ -48,6 +49,42 @@ example allows 36. A lower gas rate takes longer, and one time serves for the wh
 - The line is taken as settled at the forecast's first pressure. So start the forecast at least the
   settling time before the first launch, unless the pressure was steady until then.
 
+### Planning from the line's history
+Without a `history`, the line is taken to be full, and to be running at the plan's rate already.
+[examples/history.json](examples/history.json) gives one:
+
+    "history": {
+      "rates": [
+        { "from": "2027-01-10T00:00:00+01:00", "sm3_h": 130000 },
+        { "from": "2027-01-11T18:00:00+01:00", "sm3_h": 100000 }
+      ],
+      "last_pig": { "launched": "2027-01-11T01:00:00+01:00", "cleared": "2027-01-11T04:30:00+01:00", "left_l": 5000 }
+    }
+
+`rates` is the line's gas rate until a launch, when it changes to the plan's. Each holds until the
+next. They have to be in time order, and to start no later than the first launch and the last pig's.
+
+A *state* is a running rate and a forecast pressure in force together. A plan's states are the one at
+its launch, and those that ended less than `settle_min` before it. Its slug is the most that the line
+holds in any of them, at that state's own rate and pressure, since what enters after the launch is
+behind the pig. The line is taken as settled at each list's first entry.
+
+`last_pig` is optional. `cleared` is when it was in and its slug had drained, and no earlier launch is
+tried. `left_l` is what it left behind, in whole liters from 0 to 1,000,000,000. A plan's *refill* is
+that, plus the liquid that has come with the gas since `launched`. If the refill is less than the
+states give, it's the slug. A line after the ranking then says how long the next pig may wait, as in
+[examples/history.out](examples/history.out):
+
+    Latest accepted launch: 2027-01-12T15:00:00+01:00 at 70,000 Sm3/h, with 1,309 L spare.
+
+That's the latest in the window, with its best plan. Some earlier launches may still be rejected.
+
+- `left_l` is your estimate. The tool doesn't check it, and one that's too low can accept a plan that
+  floods.
+- The liquid loadings are constant, so the refill misses a spell in which the gas was wetter.
+- A rate can't be 0, so give a shut-in as the rate before it. The line then keeps that rate's liquid,
+  and the refill counts gas that didn't flow, which errs toward a larger slug.
+
 ## The model
 - The pig seals the pipe and moves with the gas behind it, whose pressure changes with friction and
   height. If its speed would leave the bounds anywhere, the plan is rejected without being tried.
@@ -59,11 +96,14 @@ example allows 36. A lower gas rate takes longer, and one time serves for the wh
   and the largest slug is paired with the fastest arrival.
 - If the line held more at an earlier pressure, at the plan's rate, that's the slug. The speed bounds
   don't apply there, but a plan isn't tried if an earlier pressure can't carry its rate.
+- With a history, the slug comes from the plan's states and refill instead. Speeds, trip time and
+  arrival rate are still those of the plan's rate. The speed bounds don't apply to a state, but a plan
+  isn't tried if a state's pressure can't carry its running rate.
 
 This is a steady-state estimate with no safety margin added, and it hasn't been compared with field
 data. It's known to come out low in these cases:
-- A line that has just been turned up from a lower rate holds more liquid than it says. The settling
-  time allows for earlier pressures, and not for earlier rates.
+- Without a history, a line that has just been turned up from a lower rate holds more liquid than it
+  says. The settling time then allows for earlier pressures, and not for earlier rates.
 - So can a long or steep fall. Give it as several segments, and keep `step_bar` small.
 - With a great deal of liquid, the pig runs and the slug arrives faster than it says: by 0.3% in the
   example, and by about 5% at 500 m³ per million Sm³.
@@ -75,31 +115,43 @@ computes.
 - **The window.** Each launch time at each gas rate is either ranked or rejected, exactly once, and
   no other plan is.
 - **The pressures.** A pig meets the forecast pressure at its launch, and each later one that begins
-  by the time that the longest of its trips so far would end. A plan is judged at those and at its
-  earlier pressures, and at no others. With a settling time of 0, it has no earlier pressures.
+  by the time that the longest of its trips so far would end. Without a history, a plan is judged at
+  those and at its earlier pressures, and at no others. With a settling time of 0, it has no earlier
+  pressures.
+- **The states.** With a history, a plan's states are those in force at any moment from the settling
+  time before its launch until the launch, and no others.
 - **The speeds.** No slug is worked out for a plan unless, at each pressure that its pig meets, the
   pig's speed is within the bounds at both ends of every segment.
-- **Untried plans.** A plan is left untried only if a pressure that its pig meets breaks a bound or
-  gives out, or failing that, if an earlier pressure gives out. The reason names the first segment
-  where it does, and of earlier pressures, the earliest.
-- **The slug.** It's the sum of every segment's holdup, each at the lowest pressure step that's at or
-  above its inlet pressure, taken to 0.001 bar and as at most 10¹⁵ bar. Its oil, water and condensate
-  are each that sum's, rounded up to a liter, and they add up to its total.
+- **The last pig.** No plan is tried that launches before the last pig is cleared.
+- **Untried plans.** A plan is left untried only if the last pig isn't cleared, or failing that, if a
+  pressure that its pig meets breaks a bound or gives out, or failing that, if an earlier pressure
+  gives out. With a history, the states take the place of the earlier pressures. The reason names the
+  first segment where it happens, and of earlier pressures or states, the earliest.
+- **What the line holds.** It's the sum of every segment's holdup, each at the lowest pressure step
+  that's at or above its inlet pressure, taken to 0.001 bar and as at most 10¹⁵ bar. Its oil, water and
+  condensate are each that sum's, rounded up to a liter.
+- **The refill.** Each liquid is exactly its share of `left_l` plus what came with the gas at the
+  running rates since the last pig's launch, rounded up to a liter.
 - **The caches.** A reused holdup is identical to a fresh calculation for the same segment, rate and
-  pressure step. A reused trip or earlier slug is the same as a fresh one too.
-- **The worst case.** A plan's slug is the largest among its earlier pressures and those that its pig
-  meets. So it's never less than the line holds, at the plan's rate, at any pressure in force from the
-  settling time before its launch until its pig is in. Its arrival rate and trip time are each the
-  largest among the pressures that its pig meets, and its range of speeds covers them all. Drained and
-  Spare follow from that slug and arrival rate.
-- **The settling time.** A longer one never gives a plan more spare room, or gets a rejected plan
-  accepted.
+  pressure step. A reused trip, earlier slug or state is the same as a fresh one too.
+- **The slug.** With a history, it's exactly the lesser of the refill, if there is one, and the most
+  that the line holds in the plan's states. Without one, it's the most that the line holds, at the
+  plan's rate, at its earlier pressures and those that its pig meets. So it's then never less than at
+  any pressure in force from the settling time before its launch until its pig is in. Either way, its
+  oil, water and condensate add up to its total.
+- **The worst case.** A plan's arrival rate and trip time are each the largest among the pressures
+  that its pig meets, and its range of speeds covers them all. Drained and Spare follow from its slug
+  and that arrival rate.
+- **Caution.** A longer settling time never gives a plan more spare room, or gets a rejected plan
+  accepted. Nor does a larger `left_l`, an earlier `launched` or no last pig give it more room.
 - **The catcher.** A plan is ranked only if its slug is no more than the free volume plus what drains
-  while it arrives, and is said to flood only if it's more. Take any pressure in force during a ranked
-  plan's trip or the settling time before it. Its slug, arriving at the steady rate of any pressure in
-  force during the trip, doesn't overflow the catcher at any point.
+  while it arrives, and is said to flood only if it's more. Take what the line holds at any pressure in
+  force during a ranked plan's trip or the settling time before it. With a history, take what it holds
+  in any of the plan's states instead, or the refill if that's less. Arriving at the steady rate of
+  any pressure in force during the trip, that doesn't overflow the catcher at any point.
 - **The order.** Plans are ranked by spare room, then the smaller slug, the earlier launch and the
-  lower rate. Rejected plans are in order of rate and then of launch.
+  lower rate. Rejected plans are in order of rate and then of launch. The plan that's picked for the
+  latest accepted launch is the best ranked of that launch, and no ranked plan launches later.
 
 Only tested:
 - The gas physics. Pressures, speeds, trip times and arrival rates are compared with a separate
@@ -109,7 +161,8 @@ Only tested:
 - Reading the study, printing the report and the exit codes.
 - The count of holdups on the report's last line, and that they do get reused from one launch to the
   next.
-- That the program doesn't panic, and that a long settling time doesn't make it much slower.
+- That the program doesn't panic, that a long settling time doesn't make it much slower, and that
+  hourly rates don't make a week's plans slower.
 
 Checked as it runs: the input's ranges and order and the window's size, as they're read, and that no
 slug or trip time comes out negative or infinite.
