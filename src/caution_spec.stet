@@ -84,6 +84,7 @@ proof fn worst_case_is_no_better(long: Study, short: Study, later: Trial, sooner
 
   periods_agree(long, short, later.plan)
   if long.history is some(fuller) and short.history is some(emptier) {
+    // Neither the states nor the refill can give less, so nor can the lesser of them.
     states_agree(long, short, fuller, emptier, later.plan)
     if fuller.last_pig is not none { refill_is_no_less(long, short, later.plan.launch.moment) }
     lesser_is_no_less(long, short, fuller, emptier, later.plan, later.slug, sooner.slug)
@@ -149,8 +150,6 @@ proof fn states_agree(long: Study, short: Study, fuller: History, emptier: Histo
   prove every moment: Moment {
     history_spec.held_at(long, fuller, moment) == history_spec.held_at(short, emptier, moment)
   } by {
-    prove fuller.rate_at(moment) == emptier.rate_at(moment)
-    prove long.inlet_pressure.pressure_at(moment) == short.inlet_pressure.pressure_at(moment)
     holds_the_same(
       long,
       short,
@@ -165,6 +164,7 @@ proof fn refill_is_no_less(long: Study, short: Study, launch: Moment) {
 
   claim refill_spec.total(short, launch) <= refill_spec.total(long, launch)
 
+  // Each liquid is rounded on its own.
   liquid_is_no_less(long, short, launch, long.liquids.oil)
   liquid_is_no_less(long, short, launch, long.liquids.water)
   liquid_is_no_less(long, short, launch, long.liquids.condensate)

@@ -149,6 +149,9 @@ pub proof fn slugs_leave_no_liquid_out(given: Study, tried: Trial, index: Int) {
 
   if pressures.holds_during(index, launch, launch + tried.duration) {
     trial_spec.allows_for_period(given, tried, index)
+  } else {
+    // The period ended by the launch, within the settling time.
+    prove trial_spec.is_earlier(given, tried.plan, index)
   }
 }
 
@@ -229,7 +232,6 @@ pub proof fn ranked_plans_are_safe_with_a_history(
     }
 
   prove history_spec.counts(given, tried.plan, moment)
-  prove liters <= tried.slug.total
   trial_spec.allows_for_period(given, tried, arriving)
   if trial_spec.trip_at(given, tried.plan, arriving) is some(push) {
     catcher.smaller_and_slower_fits(

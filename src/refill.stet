@@ -22,15 +22,6 @@ pub fn Meter.new(given: Study) -> Meter {
   last = running.last_pig else return Meter { readings: [] }
   var readings: List<GasAmount> = [0]
   for index in 1..running.rates.size {
-    invariant readings.size == index and every done in 0..index {
-      readings[done] == refill_spec.gas_in_first(
-        done,
-        running,
-        last.launched.moment,
-        running.rates[done].from.moment,
-      )
-    }
-
     until = running.rates[index].from.moment
     proof refill_spec.ended_rates_add_no_more(
       index - 1,
@@ -57,7 +48,6 @@ pub fn Meter.refill(self, given: Study, launch: Moment) -> Slug? {
   index = running.index_at(launch)
   gas = @readings[index] + gas_at(running, index, last.launched.moment, launch)
   proof refill_spec.gas_so_far(running, index, last.launched.moment, launch)
-  prove gas == refill_spec.gas_in_first(running.rates.size, running, last.launched.moment, launch)
 
   liquids = given.liquids
   all = loading(liquids.oil) + loading(liquids.water) + loading(liquids.condensate)

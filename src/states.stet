@@ -90,8 +90,4 @@ proof fn nothing_changes(
     (pressures.forecast[i].from.moment <= moment)
       == (pressures.forecast[i].from.moment <= starts[index])
   }
-
-  prove running.is_in_force(running.index_at(moment), starts[index])
-  prove running.rate_at(moment) == running.rate_at(starts[index])
-  prove pressures.pressure_at(moment) == pressures.pressure_at(starts[index])
 }

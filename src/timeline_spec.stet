@@ -27,15 +27,12 @@ pub proof fn largest_in_range(given: Study, source: Timeline, plan: Plan, larges
   claim trial_spec.is_largest_before(given, plan, largest)
 
   if source is :running(spans) and given.history is some(running) {
-    is_in_range(given, spans, plan, plan.launch.moment)
     prove every moment: Moment {
       if history_spec.counts(given, plan, moment) {
         history_spec.held_at(given, running, moment) is some(held) and held.total <= largest.total
       }
     } by {
       is_in_range(given, spans, plan, moment)
-      prove history_spec.held_at(given, running, moment)
-        == source.held_in(given, states.index_at(spans, moment))
     }
 
     prove every index in range.0..range.1 {
@@ -44,7 +41,6 @@ pub proof fn largest_in_range(given: Study, source: Timeline, plan: Plan, larges
       }
     } by {
       begins_to_count(given, spans, plan, index)
-      prove history_spec.held_at(given, running, first_moment(given, spans, plan, index)) == largest
     }
   }
 }
@@ -64,8 +60,6 @@ pub proof fn first_in_range(given: Study, source: Timeline, plan: Plan, index: I
       and why is :state_gives_out(rate, obstacle) {
     begins_to_count(given, spans, plan, index)
     spec moment = first_moment(given, spans, plan, index)
-    prove history_spec.course_at(given, running, moment).gives_out_at(obstacle)
-    prove history_spec.course_at(given, running, moment).rate == rate
     prove every before: Moment {
       if history_spec.counts(given, plan, before) and before < moment {
         history_spec.course_at(given, running, before).carries_rate()
@@ -73,7 +67,6 @@ pub proof fn first_in_range(given: Study, source: Timeline, plan: Plan, index: I
     } by {
       is_in_range(given, spans, plan, before)
       prove states.index_at(spans, before) < index
-      prove source.carries_at(given, states.index_at(spans, before))
     }
   }
 }

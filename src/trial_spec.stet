@@ -233,7 +233,8 @@ pub proof fn allows_for_period(given: Study, tried: Trial, index: Int) {
 
   claim trip_at(given, tried.plan, index) is some(trip) and allows_for(given, tried, trip)
   claim if given.history is none {
-    slug_at(given, tried.plan.rate, index) is some(held) and held.total <= tried.slug.total
+    line_holds(given, tried.plan.rate, given.inlet_pressure.forecast[index].bar) is some(held)
+      and held.total <= tried.slug.total
   }
 
   prove every longest in 0..given.inlet_pressure.forecast.size {
