@@ -21,6 +21,13 @@ sed -e '/"name": "s[1-9]/d' -e 's/17T23:45:00Z", "step_min": 15/12T09:19:00Z", "
 expect_exit 0 "$PROGRAM" widest.json
 expect_text out 'of 2,000,000 plans, best first'
 
+# The same window, with hourly rates and a last pig.
+last_pig='{"launched": "2027-01-11T00:00:00Z", "cleared": "2027-01-11T01:00:00Z", "left_l": 5}'
+with_hourly_rates < widest.json | sed "s/\"history\": {/&\"last_pig\": $last_pig, /" > pigged.json
+expect_exit 0 "$PROGRAM" pigged.json
+expect_text out 'of 2,000,000 plans, best first'
+expect_text out 'Latest accepted launch: 2027-01-12T09:19:00Z'
+
 expect_exit 2 "$PROGRAM" missing
 expect_text err 'no such file or folder'
 
