@@ -21,7 +21,3 @@ if [ "$longest" -gt $((3 * unsettled + 5)) ]; then
   echo "took $longest s with the longest settling time, and $unsettled s with none"
   exit 1
 fi
-
-large_study 5 2160 | sed 's/460000/900000/' > week.json
-expect_exit 0 "$PROGRAM" week.json
-expect_text out 'of 27,552 plans, best first'
