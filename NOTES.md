@@ -1,11 +1,19 @@
 # Notes
 
 ## Open questions about the spec
-None.
+- **What if the drain rate falls after a launch, but before the slug is in?** The ticket on drain
+  pumps gives a plan the rate at its launch. But the slug arrives hours later, so a launch just before
+  an outage would be accepted, and then flood, against rule 1 and SPEC.md. So rule 1 is kept: a plan
+  that floods at the lowest rate while its slug may be arriving is rejected at that rate. Every other
+  plan takes the rate at its launch, as the ticket says.
+- **Should an accepted plan take that lowest rate too?** Today, one that fits either way shows the
+  Drained and Spare of the rate at its launch, and is ranked by them. So it can have less room than it
+  shows, though never less than none.
 
 ## Rules that must always hold
 1. An accepted plan never floods the catcher: its slug, in whole liters, is no more than the free
-   volume plus what drains while the slug arrives.
+   volume plus what drains while the slug arrives. That holds even if the drain rate falls after its
+   launch.
 2. A reused holdup is the same as a fresh calculation for that segment, rate step and inlet pressure
    step.
 3. No gas rate is tried that takes the pig outside the line's speed bounds.
@@ -24,6 +32,7 @@ None.
 11. With a history, a slug is exactly the lesser of its refill, if it has one, and the most that the
     line holds in its states.
 12. A larger `left_l`, an earlier `launched` or no last pig never gives a plan more spare room.
+13. Lowering the usual drain rate, or that of any change, never gives a plan more spare room.
 
 ## Other rules that a user would notice
 - A forecast pressure ends when the next entry begins. Without a history, it's an *earlier pressure*
@@ -53,6 +62,15 @@ None.
 - Only the gas pushes the pig.
 - Without a history, the line is taken to be full and to have been running at the plan's rate.
 - The catcher's free volume is the same for every launch.
+- The catcher's usual drain rate holds until the first of its `drain_changes`, and each of those until
+  the next. They have to be in strict time order, and their number has no limit.
+- A plan takes the drain rate in force at its launch, which may begin just then. But if it floods at
+  the lowest rate in force then or while its slug may be arriving, it takes that one. It does so even
+  if it floods at both, or lowering the rate at its launch could make it flood by less (rule 13).
+- A slug *may be arriving* from when its pig could first have pushed it to the catcher until the pig
+  is in, both included. The first is the line's volume less the slug, over the plan's arrival rate, in
+  whole minutes rounded down. A rate that holds for any part of that time is taken for all of it.
+- A flood's reason ends with the plan's drain rate, unless that's equal to the usual one.
 - A rate that breaks a speed bound is listed untried for that launch, with the reason.
 - A window may have 2,000,000 plans, which take up to about 1.5 GB. More is refused.
 - Plans rank by spare room, then by the smaller slug, the earlier launch and the lower rate.
