@@ -1,6 +1,7 @@
 // The slug catcher, and the rule for whether a slug fits in it.
 import json { Json }
 import ./liquid { Liters }
+import ./window { Time }
 
 pub type FreeVolume = Int where 0 <= it <= 1_000_000_000
 pub type DrainRate = Int where 0 <= it <= 1_000_000_000
@@ -8,7 +9,19 @@ pub type DrainRate = Int where 0 <= it <= 1_000_000_000
 // The liters per minute at which a slug comes in.
 pub type Inflow = Int where it >= 1
 
-pub data Catcher { free_volume_l: FreeVolume, drain_l_per_min: DrainRate }
+// A change holds until the next one, and the last has no end.
+pub data DrainChange { from: Time, drain_l_per_min: DrainRate }
+
+pub type DrainChanges = List<DrainChange>
+  where every i in 1..it.size { it[i - 1].from.moment < it[i].from.moment },
+    "each time must be later than the one before"
+
+// `drain_l_per_min` is the usual rate, which holds until the first change.
+pub data Catcher {
+  free_volume_l: FreeVolume,
+  drain_l_per_min: DrainRate,
+  drain_changes: DrainChanges = [],
+}
 
 pub Catcher is Json
 

@@ -1,6 +1,8 @@
 // These tests run the real main on a simulated machine.
 import server/scenarios { CommandResult, run_command, start_command }
-import ./samples { in_january, last_pig_json, offshore_json, offshore_with, with_history }
+import ./samples {
+  in_january, last_pig_json, offshore_json, offshore_with, with_drain_changes, with_history,
+}
 
 const offshore_report: [u8] = embed "../examples/offshore.out"
 const history_json: [u8] = embed "../examples/history.json"
@@ -453,4 +455,20 @@ test "a pig may go as soon as the last is cleared, and sweeps what has entered s
   last_pig = last_pig_json(in_january("11T00:00"), in_january("11T10:00"), 0)
   input = with_history(planned, [("11T00:00", 130_000)], last_pig)
   expect_report(input, 0, report)
+}
+
+// The history example with drain changes. `launches` is a first and a last time in January.
+fn drain_study(changes: [(Text, Int)], launches: (Str, Str) = ("11T03:00", "13T03:00")) -> Text {
+  with_drain_changes(history_json.utf8_lossy(), changes)
+    .replace(`"first": "2027-01-11T03:00`, "\"first\": \"2027-01-{launches.0}")
+    .replace(`"last": "2027-01-13T03:00`, "\"last\": \"2027-01-{launches.1}")
+}
+
+test "two drain changes at the same moment are refused" with scenarios {
+  input = drain_study([(in_january("12T12:00"), 0), ("2027-01-12T11:00:00Z", 2500)])
+  expect_refusal(input, "drain_changes")
+}
+
+test "a drain change below 0 is refused" with scenarios {
+  expect_refusal(drain_study([(in_january("12T12:00"), -1)]), "drain_changes")
 }

@@ -63,6 +63,15 @@ pub fn with_history(study_json: Str, rates: [(Str, Int)], last_pig: Str = "") ->
   study_json.replace(`"window":`, "\"history\": {history}, \"window\":")
 }
 
+// Adds changes to a study's text, whose usual drain rate is 2,500. Each is a time and the liters a
+// minute from then.
+pub fn with_drain_changes(study_json: Str, changes: [(Text, Int)]) -> Text {
+  usual = `"drain_l_per_min": 2500`
+  if study_json.count(usual) != 1 { panic("the study has that rate, and no changes") }
+  entries = changes.map(((from, rate)) => "\{\"from\": \"{from}\", \"drain_l_per_min\": {rate}}")
+  study_json.replace(usual, "{usual}, \"drain_changes\": [{entries.join(", ")}]")
+}
+
 pub fn last_pig_json(launched: Str, cleared: Str, left_l: Int) -> Text {
   times = "\"launched\": \"{launched}\", \"cleared\": \"{cleared}\""
   ", \"last_pig\": \{{times}, \"left_l\": {left_l}}"

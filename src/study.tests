@@ -1,4 +1,6 @@
-import ./samples { in_january, last_pig_json, offshore_json, offshore_with, with_history }
+import ./samples {
+  in_january, last_pig_json, offshore_json, offshore_with, with_drain_changes, with_history,
+}
 
 fn complaint_about(text: Str) -> Text {
   _ = read(text) catch e { return e.message }
@@ -137,4 +139,27 @@ test "the last pig may leave up to 1,000,000,000 liters" {
   expect after_pig("10T01:00", "10T04:00", 1_000_000_000) == "accepted"
   expect after_pig("10T01:00", "10T04:00", each(-1, 1_000_000_001))
     == `"history.last_pig.left_l": must be 0 to 1000000000`
+}
+
+fn draining_at(changes: [(Text, Int)]) -> Text {
+  complaint_about(with_drain_changes(offshore_json.utf8_lossy(), changes))
+}
+
+test "no drain changes are the same as an empty list" {
+  expect read(with_drain_changes(offshore_json.utf8_lossy(), [])) == read(offshore_json)
+}
+
+test "drain changes may come at any time, but in strict order" {
+  expect draining_at([("0001-01-01T00:00:00Z", 0), ("9999-01-01T00:00:00Z", 0)]) == "accepted"
+
+  noon = in_january("12T12:00")
+  expect draining_at([(noon, 0), ("2027-01-12T11:00:01Z", 1)]) == "accepted"
+  expect draining_at([(noon, 0), (each("2027-01-12T11:00:00Z", "2027-01-12T12:30:00+02:00"), 1)])
+    == `"catcher.drain_changes": each time must be later than the one before`
+}
+
+test "a drain change has the range of the usual rate" {
+  expect draining_at([(in_january("12T12:00"), each(0, 1_000_000_000))]) == "accepted"
+  expect draining_at([(in_january("12T12:00"), each(-1, 1_000_000_001))])
+    == `"catcher.drain_changes[0].drain_l_per_min": must be 0 to 1000000000`
 }
