@@ -25,34 +25,55 @@ pub data Catcher {
 
 pub Catcher is Json
 
+// The rate is that of the last change to have begun, or the usual one if none has.
+pub spec fn Catcher.drains_at(self, moment: Moment, drain: DrainRate) -> Bool {
+  (drain == @drain_l_per_min and every change in @drain_changes { moment < change.from.moment })
+    or any index, change in @drain_changes {
+      drain == change.drain_l_per_min
+        and change.from.moment <= moment
+        and every later in index + 1..@drain_changes.size {
+          moment < @drain_changes[later].from.moment
+        }
+    }
+}
+
+pub fn Catcher.drain_at(self, moment: Moment) -> DrainRate {
+  claim every drain: DrainRate { @drains_at(moment, drain) == (drain == result) }
+
+  begun = @count_begun_by(moment)
+  if begun == 0 { @drain_l_per_min } else { @drain_changes[begun - 1].drain_l_per_min }
+}
+
+fn Catcher.count_begun_by(self, moment: Moment) -> Size {
+  @drain_changes.partition_point(change => change.from.moment <= moment)
+}
+
 // Returns the whole liters of a slug that drain away while it arrives, which takes `slug / inflow`
 // minutes. A drain that outruns the inflow is credited with the slug and no more, or a larger slug
 // would seem to leave more room.
-pub fn Catcher.drained(self, slug: Liters, inflow: Inflow) -> Liters {
-  claim result == min(slug, slug * @drain_l_per_min / inflow)
+pub fn drained(slug: Liters, inflow: Inflow, drain: DrainRate) -> Liters {
+  claim result == min(slug, slug * drain / inflow)
 
-  slug.mul_div(min(@drain_l_per_min, inflow), inflow, :floor) else never
+  slug.mul_div(min(drain, inflow), inflow, :floor) else never
 }
 
 // Returns the free liters that are left once the whole slug is in. If the slug doesn't fit, this is
 // negative, and says by how much.
-pub fn Catcher.spare(self, slug: Liters, inflow: Inflow) -> Int {
-  claim result == @free_volume_l + @drained(slug, inflow) - slug
-  claim (result >= 0) == fits(self, slug, inflow)
+pub fn Catcher.spare(self, slug: Liters, inflow: Inflow, drain: DrainRate) -> Int {
+  claim result == @free_volume_l + drained(slug, inflow, drain) - slug
+  claim (result >= 0) == fits(self, slug, inflow, drain)
 
   // If there's room at the end, the catcher hasn't overflowed at any point on the way.
   claim if result >= 0 {
-    every arrived in 0..=slug {
-      (arrived - @free_volume_l) * inflow <= arrived * @drain_l_per_min
-    }
+    every arrived in 0..=slug { (arrived - @free_volume_l) * inflow <= arrived * drain }
   }
 
-  @free_volume_l - (slug - @drained(slug, inflow))
+  @free_volume_l - (slug - drained(slug, inflow, drain))
 }
 
 // The slug is no more than the free volume plus what drains while it arrives.
-pub spec fn fits(catcher: Catcher, slug: Liters, inflow: Inflow) -> Bool {
-  slug <= catcher.free_volume_l + slug * catcher.drain_l_per_min / inflow
+pub spec fn fits(catcher: Catcher, slug: Liters, inflow: Inflow, drain: DrainRate) -> Bool {
+  slug <= catcher.free_volume_l + slug * drain / inflow
 }
 
 // If a slug fits, then no part of it overflows the catcher at any inflow that's no faster.
@@ -60,19 +81,19 @@ pub proof fn smaller_and_slower_fits(
   catcher: Catcher,
   slug: Liters,
   inflow: Inflow,
+  drain: DrainRate,
   smaller: Liters,
   slower: Inflow,
 ) {
-  require fits(catcher, slug, inflow), smaller <= slug, slower <= inflow
+  require fits(catcher, slug, inflow, drain), smaller <= slug, slower <= inflow
 
   claim every arrived in 0..=smaller {
-    (arrived - catcher.free_volume_l) * slower <= arrived * catcher.drain_l_per_min
+    (arrived - catcher.free_volume_l) * slower <= arrived * drain
   }
 }
 
-pub proof fn more_leaves_less_room(catcher: Catcher, slug: Liters, larger: Liters, inflow: Inflow) {
+pub proof fn more_leaves_less_room(slug: Liters, larger: Liters, inflow: Inflow, drain: DrainRate) {
   require slug <= larger
 
-  claim min(larger, larger * catcher.drain_l_per_min / inflow) - larger
-    <= min(slug, slug * catcher.drain_l_per_min / inflow) - slug
+  claim min(larger, larger * drain / inflow) - larger <= min(slug, slug * drain / inflow) - slug
 }

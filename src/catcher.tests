@@ -1,26 +1,39 @@
+import ./samples { at }
+
 const small = Catcher { free_volume_l: 900, drain_l_per_min: 50 }
 
 test "a slug that fills the catcher exactly fits, and one more liter doesn't" {
   // 1,000 liters take 2 minutes to arrive, in which 100 drain.
-  expect small.drained(1000, 500) == 100
-  expect small.spare(1000, 500) == 0
-  expect small.spare(1001, 500) == -1
+  expect drained(1000, 500, 50) == 100
+  expect small.spare(1000, 500, 50) == 0
+  expect small.spare(1001, 500, 50) == -1
 }
 
-test "part of a liter doesn't count as drained" { expect small.drained(999, 500) == 99 }
+test "part of a liter doesn't count as drained" { expect drained(999, 500, 50) == 99 }
 
 test "with the drain shut, only the free volume counts" {
-  shut = Catcher { ..small, drain_l_per_min: 0 }
-  expect shut.spare(900, 1) == 0
-  expect shut.spare(901, 1) == -1
+  expect small.spare(900, 1, 0) == 0
+  expect small.spare(901, 1, 0) == -1
 }
 
 test "a drain that keeps up takes any slug, but makes no extra room" (slug: Liters) {
-  expect small.spare(slug, each(1, 49, 50)) == 900
+  expect small.spare(slug, each(1, 49, 50), 50) == 900
 }
 
 test "a larger or faster slug never leaves more room" (slug: u32, inflow: u16, more: u8) {
-  spare = small.spare(slug, Int(inflow) + 1)
-  expect small.spare(Int(slug) + more, Int(inflow) + 1) <= spare
-  expect small.spare(slug, Int(inflow) + 1 + more) <= spare
+  spare = small.spare(slug, Int(inflow) + 1, 50)
+  expect small.spare(Int(slug) + more, Int(inflow) + 1, 50) <= spare
+  expect small.spare(slug, Int(inflow) + 1 + more, 50) <= spare
+}
+
+// The pumps are out from 08:00, and a larger one runs from 10:00.
+fn serviced() -> Catcher {
+  Catcher { ..small, drain_changes: samples.drain_changes([(at(8), 0), (at(10), 70)]) }
+}
+
+test "the usual rate holds until the first change, and each change until the next" {
+  expect small.drain_at(at(9).moment) == 50
+  expect serviced().drain_at(at(8).moment - 1us) == 50
+  expect serviced().drain_at(each(at(8).moment, at(10).moment - 1us)) == 0
+  expect serviced().drain_at(each(at(10), at(60_000_000)).moment) == 70
 }

@@ -52,7 +52,7 @@ pub proof fn caution_never_gives_more_room(long: Study, short: Study, later: Tri
   prove trial_spec.is_right(long, later) and trial_spec.is_right(short, sooner)
 
   worst_case_is_no_better(long, short, later, sooner)
-  catcher.more_leaves_less_room(long.catcher, sooner.slug.total, later.slug.total, later.inflow)
+  catcher.more_leaves_less_room(sooner.slug.total, later.slug.total, later.inflow, later.drain)
 }
 
 // The histories have to be the same here, since a launch needn't wait for a last pig that's left

@@ -472,3 +472,122 @@ test "two drain changes at the same moment are refused" with scenarios {
 test "a drain change below 0 is refused" with scenarios {
   expect_refusal(drain_study([(in_january("12T12:00"), -1)]), "drain_changes")
 }
+
+test "a launch during an outage counts on no draining" with scenarios {
+  report = """
+    Accepted 4 of 10 plans, best first. Volumes are in liters.
+    Rank  Launch                       Sm3/h    Pig m/s   Trip    Oil   Water  Condensate     Slug  Drained   Spare
+       1  2027-01-11T15:00:00+01:00   70,000  2.05-2.23  3h18m  5,877  15,672      48,973   70,522   11,655  76,133
+       2  2027-01-11T15:00:00+01:00  130,000  3.81-4.31  1h45m  5,877  15,672      48,973   70,522    6,017  70,495
+       3  2027-01-12T03:00:00+01:00   70,000  2.05-2.23  3h18m  9,747  25,992      81,223  116,962   19,331  37,369
+       4  2027-01-12T03:00:00+01:00  130,000  3.81-4.31  1h45m  9,747  25,992      81,223  116,962    9,979  28,017
+    Latest accepted launch: 2027-01-12T03:00:00+01:00 at 70,000 Sm3/h, with 37,369 L spare.
+
+    Rejected 6:
+    2027-01-11T03:00:00+01:00 at 70,000 Sm3/h not tried: the last pig isn't cleared until 2027-01-11T04:30:00+01:00
+    2027-01-12T15:00:00+01:00 at 70,000 Sm3/h floods the catcher by 25,162 L: slug 160,162 L > 135,000 L free + 0 L drained, draining at 0 L/min
+    2027-01-13T03:00:00+01:00 at 70,000 Sm3/h floods the catcher by 1,721 L: slug 163,792 L > 135,000 L free + 27,071 L drained
+    2027-01-11T03:00:00+01:00 at 130,000 Sm3/h not tried: the last pig isn't cleared until 2027-01-11T04:30:00+01:00
+    2027-01-12T15:00:00+01:00 at 130,000 Sm3/h floods the catcher by 25,162 L: slug 160,162 L > 135,000 L free + 0 L drained, draining at 0 L/min
+    2027-01-13T03:00:00+01:00 at 130,000 Sm3/h floods the catcher by 14,817 L: slug 163,792 L > 135,000 L free + 13,975 L drained
+
+    Segment holdups: 12 computed, 68 reused.
+    """
+  input = drain_study([(in_january("12T12:00"), 0), (in_january("13T00:00"), 2500)])
+  expect_report(input, 0, report)
+}
+
+test "a drain change that begins just at a launch counts toward it" with scenarios {
+  report = """
+    Accepted 2 of 4 plans, best first. Volumes are in liters.
+    Rank  Launch                       Sm3/h    Pig m/s   Trip    Oil   Water  Condensate     Slug  Drained   Spare
+       1  2027-01-12T03:00:00+01:00   70,000  2.05-2.23  3h18m  9,747  25,992      81,223  116,962   19,331  37,369
+       2  2027-01-12T03:00:00+01:00  130,000  3.81-4.31  1h45m  9,747  25,992      81,223  116,962    9,979  28,017
+    Latest accepted launch: 2027-01-12T03:00:00+01:00 at 70,000 Sm3/h, with 37,369 L spare.
+
+    Rejected 2:
+    2027-01-12T15:00:00+01:00 at 70,000 Sm3/h floods the catcher by 11,927 L: slug 160,162 L > 135,000 L free + 13,235 L drained, draining at 1,250 L/min
+    2027-01-12T15:00:00+01:00 at 130,000 Sm3/h floods the catcher by 18,330 L: slug 160,162 L > 135,000 L free + 6,832 L drained, draining at 1,250 L/min
+
+    Segment holdups: 12 computed, 36 reused.
+    """
+  input = drain_study([("2027-01-12T14:00:00Z", 1250)], ("12T03:00", "12T15:00"))
+  expect_report(input, 0, report)
+}
+
+test "a drain change may come before the window, or be above the usual rate" with scenarios {
+  report = """
+    Accepted 1 of 4 plans, best first. Volumes are in liters.
+    Rank  Launch                      Sm3/h    Pig m/s   Trip     Oil   Water  Condensate     Slug  Drained   Spare
+       1  2027-01-13T03:00:00+01:00  70,000  2.05-2.23  3h18m  13,650  36,398     113,744  163,792   54,142  25,350
+    Latest accepted launch: 2027-01-13T03:00:00+01:00 at 70,000 Sm3/h, with 25,350 L spare.
+
+    Rejected 3:
+    2027-01-12T15:00:00+01:00 at 70,000 Sm3/h floods the catcher by 25,162 L: slug 160,162 L > 135,000 L free + 0 L drained, draining at 0 L/min
+    2027-01-12T15:00:00+01:00 at 130,000 Sm3/h floods the catcher by 25,162 L: slug 160,162 L > 135,000 L free + 0 L drained, draining at 0 L/min
+    2027-01-13T03:00:00+01:00 at 130,000 Sm3/h floods the catcher by 842 L: slug 163,792 L > 135,000 L free + 27,950 L drained, draining at 5,000 L/min
+
+    Segment holdups: 12 computed, 28 reused.
+    """
+  changes = [(in_january("01T00:00"), 0), (in_january("13T00:00"), 5000)]
+  input = drain_study(changes, ("12T15:00", "13T03:00"))
+  expect_report(input, 0, report)
+}
+
+test "drain changes count without a history too" with scenarios {
+  report = """
+    Accepted 0 of 2 plans.
+
+    Rejected 2:
+    2027-01-13T06:00:00+01:00 at 70,000 Sm3/h floods the catcher by 12,908 L: slug 174,440 L > 150,000 L free + 11,532 L drained, draining at 1,000 L/min
+    2027-01-13T06:00:00+01:00 at 130,000 Sm3/h floods the catcher by 606 L: slug 155,927 L > 150,000 L free + 5,321 L drained, draining at 1,000 L/min
+
+    Segment holdups: 8 computed, 0 reused.
+    """
+  planned = january_study(
+    [("11T00:00", 78), ("11T10:00", 66)],
+    2160,
+    ("13T06:00", "13T06:00", 60),
+    (70_000, 130_000, 60_000),
+  )
+  input = with_drain_changes(planned, [(in_january("13T00:00"), 1000)])
+  expect_report(input, 1, report)
+}
+
+test "the largest drain takes the slug and no more, and a change may come after the window"
+    with scenarios {
+  report = """
+    Accepted 4 of 4 plans, best first. Volumes are in liters.
+    Rank  Launch                       Sm3/h    Pig m/s   Trip    Oil   Water  Condensate     Slug  Drained    Spare
+       1  2027-01-11T15:00:00+01:00   70,000  2.05-2.23  3h18m  5,877  15,672      48,973   70,522   70,522  135,000
+       2  2027-01-11T15:00:00+01:00  130,000  3.81-4.31  1h45m  5,877  15,672      48,973   70,522   70,522  135,000
+       3  2027-01-12T03:00:00+01:00   70,000  2.05-2.23  3h18m  9,747  25,992      81,223  116,962        0   18,038
+       4  2027-01-12T03:00:00+01:00  130,000  3.81-4.31  1h45m  9,747  25,992      81,223  116,962        0   18,038
+    Latest accepted launch: 2027-01-12T03:00:00+01:00 at 70,000 Sm3/h, with 18,038 L spare.
+
+    Segment holdups: 12 computed, 28 reused.
+    """
+  changes = [
+    (in_january("11T12:00"), 1_000_000_000),
+    (in_january("12T00:00"), 0),
+    ("2027-02-01T00:00:00+01:00", 2500),
+  ]
+  input = drain_study(changes, ("11T15:00", "12T03:00"))
+  expect_report(input, 0, report)
+}
+
+test "an empty list of drain changes leaves the usual rate" with scenarios {
+  report = """
+    Accepted 1 of 2 plans, best first. Volumes are in liters.
+    Rank  Launch                      Sm3/h    Pig m/s   Trip     Oil   Water  Condensate     Slug  Drained  Spare
+       1  2027-01-12T15:00:00+01:00  70,000  2.05-2.23  3h18m  13,347  35,592     111,223  160,162   26,471  1,309
+    Latest accepted launch: 2027-01-12T15:00:00+01:00 at 70,000 Sm3/h, with 1,309 L spare.
+
+    Rejected 1:
+    2027-01-12T15:00:00+01:00 at 130,000 Sm3/h floods the catcher by 11,497 L: slug 160,162 L > 135,000 L free + 13,665 L drained
+
+    Segment holdups: 12 computed, 12 reused.
+    """
+  input = drain_study([], ("12T15:00", "12T15:00"))
+  expect_report(input, 0, report)
+}

@@ -45,7 +45,7 @@ pub fn Outcome.find_latest_accepted(self) -> Size? {
 }
 
 spec fn fits(tried: Trial, given: Study) -> Bool {
-  catcher.fits(given.catcher, tried.slug.total, tried.inflow)
+  catcher.fits(given.catcher, tried.slug.total, tried.inflow, tried.drain)
 }
 
 // More room comes first, then the smaller slug, then the earlier launch, then the lower rate.
@@ -82,7 +82,7 @@ pub fn search(given: Study, cache_capacity: Size = usual_cache_capacity) -> Outc
 
   // Plans are ranked by the room that they leave.
   claim every tried in result.ranked {
-    tried.spare == given.catcher.spare(tried.slug.total, tried.inflow)
+    tried.spare == given.catcher.spare(tried.slug.total, tried.inflow, tried.drain)
   }
 
   claim every i in 1..result.ranked.size { result.ranked[i - 1].spare >= result.ranked[i].spare }
@@ -176,8 +176,7 @@ pub proof fn ranked_plans_are_safe(given: Study, tried: Trial, gathering: Int, a
     and pig.keeps_to_bounds(push, given.line)
     and trial_spec.slug_at(given, tried.plan.rate, gathering) is some(slug)
     and every arrived in 0..=slug.total {
-      (arrived - given.catcher.free_volume_l) * push.inflow
-        <= arrived * given.catcher.drain_l_per_min
+      (arrived - given.catcher.free_volume_l) * push.inflow <= arrived * tried.drain
     }
 
   slugs_leave_no_liquid_out(given, tried, gathering)
@@ -185,7 +184,7 @@ pub proof fn ranked_plans_are_safe(given: Study, tried: Trial, gathering: Int, a
   if trial_spec.trip_at(given, tried.plan, arriving) is some(push)
       and trial_spec.slug_at(given, tried.plan.rate, gathering) is some(slug) {
     catcher.smaller_and_slower_fits(
-      given.catcher, tried.slug.total, tried.inflow, slug.total, push.inflow,
+      given.catcher, tried.slug.total, tried.inflow, tried.drain, slug.total, push.inflow,
     )
   }
 }
@@ -227,15 +226,14 @@ pub proof fn ranked_plans_are_safe_with_a_history(
   claim trial_spec.trip_at(given, tried.plan, arriving) is some(push)
     and pig.keeps_to_bounds(push, given.line)
     and every arrived in 0..=liters {
-      (arrived - given.catcher.free_volume_l) * push.inflow
-        <= arrived * given.catcher.drain_l_per_min
+      (arrived - given.catcher.free_volume_l) * push.inflow <= arrived * tried.drain
     }
 
   prove history_spec.counts(given, tried.plan, moment)
   trial_spec.allows_for_period(given, tried, arriving)
   if trial_spec.trip_at(given, tried.plan, arriving) is some(push) {
     catcher.smaller_and_slower_fits(
-      given.catcher, tried.slug.total, tried.inflow, liters, push.inflow,
+      given.catcher, tried.slug.total, tried.inflow, tried.drain, liters, push.inflow,
     )
   }
 }

@@ -90,7 +90,10 @@ fn verdict(given: Study, rejection: Rejection) -> Text {
   match rejection {
     :floods(tried) => {
       room = "{liters(given.catcher.free_volume_l)} free + {liters(tried.drained)} drained"
-      "floods the catcher by {liters(-tried.spare)}: slug {liters(tried.slug.total)} > {room}"
+      flood =
+        "floods the catcher by {liters(-tried.spare)}: slug {liters(tried.slug.total)} > {room}"
+      if tried.drain == given.catcher.drain_l_per_min { return flood }
+      "{flood}, draining at {tried.drain.with_commas()} L/min"
     }
     :not_tried(_, why) => "not tried: {explain(given, why)}"
   }

@@ -1,5 +1,5 @@
 // Inputs that the tests of several modules share.
-import ./catcher
+import ./catcher { DrainChange, DrainRate }
 import ./forecast
 import ./gas { Gas, Rate }
 import ./history { History, RunningRate }
@@ -42,6 +42,10 @@ pub fn at(hour: Int, minute: Int = 0) -> Time {
 // Each rate is an hour, as `at` counts them, and the Sm³/h from then.
 pub fn running(rates: [(Int, Rate)]) -> History {
   History { rates: rates.map(((hour, sm3_h)) => RunningRate { from: at(hour), sm3_h }) }
+}
+
+pub fn drain_changes(changes: [(Time, DrainRate)]) -> List<DrainChange> {
+  changes.map(((from, drain_l_per_min)) => DrainChange { from, drain_l_per_min })
 }
 
 pub const offshore_json: [u8] = embed "../examples/offshore.json"

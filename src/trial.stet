@@ -1,5 +1,5 @@
 // Tries one launch time and gas rate, and works out the slug that reaches the catcher.
-import ./catcher { Inflow }
+import ./catcher { DrainRate, Inflow }
 import ./holdup_cache { HoldupCache }
 import ./inventory { has_holdups_of }
 import ./line { Speed }
@@ -24,6 +24,7 @@ pub data Trial {
   duration: Duration,
   slug: Slug,
   inflow: Inflow,
+  drain: DrainRate,
   drained: Liters,
   spare: Int,
 }
@@ -42,7 +43,7 @@ pub fn run(given: Study, edit cache: Cache, plan: Plan) -> Trial {
   claim if fails why { trial_spec.is_stopped_by(given, plan, why) }
   claim if fails { identical(cache.holdups, old cache.holdups) }
   claim if succeeds {
-    result.spare == given.catcher.spare(result.slug.total, result.inflow)
+    result.spare == given.catcher.spare(result.slug.total, result.inflow, result.drain)
   }
 
   claim if succeeds {
@@ -85,9 +86,10 @@ pub fn run(given: Study, edit cache: Cache, plan: Plan) -> Trial {
     }
   }
 
-  drained = given.catcher.drained(slug.total, inflow)
-  spare = given.catcher.spare(slug.total, inflow)
-  Trial { plan, slowest, fastest, duration, slug, inflow, drained, spare }
+  drain = given.catcher.drain_at(plan.launch.moment)
+  drained = catcher.drained(slug.total, inflow, drain)
+  spare = given.catcher.spare(slug.total, inflow, drain)
+  Trial { plan, slowest, fastest, duration, slug, inflow, drain, drained, spare }
 }
 
 // Returns a whole trip for each forecast pressure that the pig may meet before it's in.

@@ -19,6 +19,7 @@ test "a plan worked by hand" {
     duration: 1471s,
     slug: Slug.of(liquid.Volumes { oil: 4503.0, water: 9005.0, condensate: 31_517.0 }),
     inflow: 20_507,
+    drain: 2000,
     drained: 4391,
     spare: -634,
   }

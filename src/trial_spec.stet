@@ -17,7 +17,8 @@ pub spec fn is_right(given: Study, tried: Trial) -> Bool {
   slug = tried.slug.total
   history_spec.is_cleared_for(given, tried.plan)
     and is_worst_case(given, tried)
-    and tried.drained == min(slug, slug * given.catcher.drain_l_per_min / tried.inflow)
+    and given.catcher.drains_at(tried.plan.launch.moment, tried.drain)
+    and tried.drained == min(slug, slug * tried.drain / tried.inflow)
     and tried.spare == given.catcher.free_volume_l + tried.drained - slug
 }
 
