@@ -25,6 +25,9 @@ pub data Catcher {
 
 pub Catcher is Json
 
+// The time in which a slug may be coming in, with both ends included.
+pub data Arrival { start: Moment, end: Moment } where start <= end
+
 // The rate is that of the last change to have begun, or the usual one if none has.
 pub spec fn Catcher.drains_at(self, moment: Moment, drain: DrainRate) -> Bool {
   (drain == @drain_l_per_min and every change in @drain_changes { moment < change.from.moment })
@@ -42,6 +45,30 @@ pub fn Catcher.drain_at(self, moment: Moment) -> DrainRate {
 
   begun = @count_begun_by(moment)
   if begun == 0 { @drain_l_per_min } else { @drain_changes[begun - 1].drain_l_per_min }
+}
+
+fn Catcher.lowest_drain(self, arrival: Arrival) -> DrainRate {
+  var lowest = @drain_at(arrival.start)
+  for change in @drain_changes[@count_begun_by(arrival.start)..@count_begun_by(arrival.end)] {
+    lowest = min(lowest, change.drain_l_per_min)
+  }
+
+  lowest
+}
+
+// Returns the rate that a plan is judged at. That's the one at its launch, unless the slug floods
+// at a lower one that it may meet. Then it's the lowest, even if the slug floods at both, or a
+// lower rate at the launch could make a flood look smaller.
+pub fn Catcher.drain_for(
+  self,
+  launch: Moment,
+  arrival: Arrival,
+  slug: Liters,
+  inflow: Inflow,
+) -> DrainRate {
+  at_launch = @drain_at(launch)
+  lowest = min(at_launch, @lowest_drain(arrival))
+  if @spare(slug, inflow, lowest) < 0 { lowest } else { at_launch }
 }
 
 fn Catcher.count_begun_by(self, moment: Moment) -> Size {

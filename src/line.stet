@@ -2,6 +2,7 @@
 // any real line's. They keep the arithmetic finite, and catch some numbers given in the wrong unit.
 import json { Json }
 import math { pi }
+import ./liquid { Liters }
 
 pub type Meters = Decimal(3)
 pub type Length = Meters where 0.001 <= it <= 2_000_000
@@ -41,6 +42,12 @@ pub fn Line.find_gap(self) -> Int? {
   }
 
   none
+}
+
+// The whole liters that the pipe has room for, rounded down.
+pub fn Line.volume_l(self) -> Liters {
+  @segments.sum(segment => segment.volume_l()).floor().to_int(low: 0)
+    else panic("the ranges keep a volume finite, and above 0")
 }
 
 pub fn Segment.diameter_m(self) -> F64 { @diameter_mm / 1000.0 }

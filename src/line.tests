@@ -14,3 +14,7 @@ test "segments have to meet at the same height" {
   expect line_of([pipe(100, 200.0, 0, 5), pipe(100, 200.0, 5, 2)]).find_gap() is none
   expect line_of([pipe(100, 200.0, 0, 5), pipe(100, 200.0, 4, 2)]).find_gap() == 1
 }
+
+test "a line's volume is rounded down once, and not for each segment" {
+  expect line_of([pipe(1000, 200.0), pipe(1000, 200.0)]).volume_l() == 62_831
+}

@@ -591,3 +591,43 @@ test "an empty list of drain changes leaves the usual rate" with scenarios {
   input = drain_study([], ("12T15:00", "12T15:00"))
   expect_report(input, 0, report)
 }
+
+// At 70,000 Sm³/h, this launch's slug may be arriving from 18:03 until its pig is in, at 18:18. At
+// 130,000, the pig is in at 16:45.
+fn last_launch_with(changes: [(Str, Int)]) -> Text {
+  dated = changes.map(((from, rate)) => (in_january("12T{from}"), rate))
+  drain_study(dated, ("12T15:00", "12T15:00"))
+}
+
+test "a launch isn't accepted if the pumps go out before its slug is in, and it floods"
+    with scenarios {
+  report = """
+    Accepted 0 of 2 plans.
+
+    Rejected 2:
+    2027-01-12T15:00:00+01:00 at 70,000 Sm3/h floods the catcher by 25,162 L: slug 160,162 L > 135,000 L free + 0 L drained, draining at 0 L/min
+    2027-01-12T15:00:00+01:00 at 130,000 Sm3/h floods the catcher by 11,497 L: slug 160,162 L > 135,000 L free + 13,665 L drained
+
+    Segment holdups: 12 computed, 12 reused.
+    """
+  expect_report(last_launch_with([("17:00", 0)]), 1, report)
+}
+
+test "a lower rate changes nothing if it misses the slug, or the slug fits at it" with scenarios {
+  with_tool(() => {
+    usual = run_command("", input: last_launch_with([]))
+    expect run_command("", input: last_launch_with([("17:00", 0), ("18:03", 2500)])) == usual
+    expect run_command("", input: last_launch_with([("18:18", 0)])) == usual
+    expect run_command("", input: last_launch_with([("17:00", 2400)])) == usual
+    expect run_command("", input: last_launch_with([("17:00", 0), ("18:04", 2500)])).exit_code == 1
+    expect run_command("", input: last_launch_with([("18:17", 0)])).exit_code == 1
+  })
+}
+
+test "a flood at the usual rate names no rate, though a hired pump ran at the launch"
+    with scenarios {
+  with_tool(() => {
+    expect run_command("", input: last_launch_with([("12:00", 9000), ("16:00", 2500)])).stdout
+      .contains("by 11,497 L: slug 160,162 L > 135,000 L free + 13,665 L drained\n")
+  })
+}

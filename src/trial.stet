@@ -1,5 +1,5 @@
 // Tries one launch time and gas rate, and works out the slug that reaches the catcher.
-import ./catcher { DrainRate, Inflow }
+import ./catcher { Arrival, DrainRate, Inflow }
 import ./holdup_cache { HoldupCache }
 import ./inventory { has_holdups_of }
 import ./line { Speed }
@@ -30,7 +30,13 @@ pub data Trial {
 }
 
 // What one plan keeps for the next.
-pub data Cache { holdups: HoldupCache, trips: TripCache, earlier: Settling, meter: Meter }
+pub data Cache {
+  holdups: HoldupCache,
+  trips: TripCache,
+  earlier: Settling,
+  meter: Meter,
+  line_volume: Liters,
+}
 
 // Fails with a Reason, before any holdup is worked out, if the last pig isn't cleared, this one
 // can't keep to its bounds or the pressure gives out in a state before the launch.
@@ -86,10 +92,18 @@ pub fn run(given: Study, edit cache: Cache, plan: Plan) -> Trial {
     }
   }
 
-  drain = given.catcher.drain_at(plan.launch.moment)
+  arrival = arrival_of(plan.launch.moment, duration, cache.line_volume - slug.total, inflow)
+  drain = given.catcher.drain_for(plan.launch.moment, arrival, slug.total, inflow)
   drained = catcher.drained(slug.total, inflow, drain)
   spare = given.catcher.spare(slug.total, inflow, drain)
   Trial { plan, slowest, fastest, duration, slug, inflow, drain, drained, spare }
+}
+
+// A slug's front can't reach the catcher until the pig has displaced the rest of the line, which is
+// `gas_ahead` liters, and it does that no faster than `inflow`. The slug is all in when the pig is.
+fn arrival_of(launch: Moment, duration: Duration, gas_ahead: Int, inflow: Inflow) -> Arrival {
+  soonest = 1m * (max(gas_ahead, 0) / inflow)
+  Arrival { start: launch + min(soonest, duration), end: launch + duration }
 }
 
 // Returns a whole trip for each forecast pressure that the pig may meet before it's in.
@@ -199,6 +213,7 @@ pub fn new_cache(given: Study, holdup_capacity: Size) -> Cache {
     trips: TripCache(given.line, given.gas),
     earlier: Settling(given),
     meter: Meter(given),
+    line_volume: given.line.volume_l(),
   }
 }
 
@@ -207,6 +222,8 @@ spec fn is_cache_for(cache: Cache, given: Study) -> Bool {
     and has_trips_of(cache.trips, given)
     and cache.earlier.is_true_of(given)
     and cache.meter.is_true_of(given)
+    and given.line.volume_l() returns _
+    and cache.line_volume == given.line.volume_l()
 }
 
 spec fn has_trips_of(cache: TripCache, given: Study) -> Bool {

@@ -1,6 +1,7 @@
 // What trying a plan has to give, stated apart from the code that tries it and with no cache. Only
 // claims use this. An optional here is none if a calculation would fail or panic, so that no claim
 // can hold of a figure that couldn't be worked out.
+import ./catcher
 import ./gas { Bar, Rate }
 import ./history_spec
 import ./holdup
@@ -17,9 +18,48 @@ pub spec fn is_right(given: Study, tried: Trial) -> Bool {
   slug = tried.slug.total
   history_spec.is_cleared_for(given, tried.plan)
     and is_worst_case(given, tried)
-    and given.catcher.drains_at(tried.plan.launch.moment, tried.drain)
+    and has_right_drain(given, tried)
     and tried.drained == min(slug, slug * tried.drain / tried.inflow)
     and tried.spare == given.catcher.free_volume_l + tried.drained - slug
+}
+
+// If the slug fits at every drain rate that counts, the trial has the one at its launch. If not, it
+// has the lowest of them.
+pub spec fn has_right_drain(given: Study, tried: Trial) -> Bool {
+  if fits_throughout(given, tried) {
+    return tried.drain == given.catcher.drain_at(tried.plan.launch.moment)
+  }
+
+  every moment: Moment {
+    if drain_counts(given, tried, moment) { tried.drain <= given.catcher.drain_at(moment) }
+  }
+    and any moment: Moment {
+      drain_counts(given, tried, moment) and tried.drain == given.catcher.drain_at(moment)
+    }
+}
+
+pub spec fn fits_throughout(given: Study, tried: Trial) -> Bool {
+  every moment: Moment {
+    if drain_counts(given, tried, moment) {
+      catcher.fits(given.catcher, tried.slug.total, tried.inflow, given.catcher.drain_at(moment))
+    }
+  }
+}
+
+pub spec fn drain_counts(given: Study, tried: Trial, moment: Moment) -> Bool {
+  moment == tried.plan.launch.moment or may_be_arriving(given, tried, moment)
+}
+
+// The pig isn't in yet, and has had the whole minutes that it takes to displace all of the line but
+// the slug. The moment that it's in always counts.
+pub spec fn may_be_arriving(given: Study, tried: Trial, moment: Moment) -> Bool {
+  launch = tried.plan.launch.moment
+  if given.line.volume_l() returns volume {
+    minutes = max(volume - tried.slug.total, 0) / tried.inflow
+    return launch + min(1m * minutes, tried.duration) <= moment <= launch + tried.duration
+  }
+
+  false
 }
 
 pub spec fn is_worst_case(given: Study, tried: Trial) -> Bool {
