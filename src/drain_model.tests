@@ -1,0 +1,161 @@
+// Compares a search with a slow, plain account of drain changes, and follows a slug into the
+// catcher to see that it doesn't flood.
+import math { pi }
+import ./catcher { DrainChange, DrainRate, FreeVolume }
+import ./history { History, LastPig }
+import ./plain_model { Digit, Terrain }
+import ./planner
+import ./samples { at }
+import ./settling_model { Spells, Verdict, verdicts }
+import ./study { Study }
+import ./trial { Trial }
+import ./line
+
+// Each is a change's wait after the one before, and its level.
+type Changes = List<(Digit, Digit)> where it.size <= 30
+
+data Drawn {
+  terrain: Terrain,
+  pressures: Spells,
+  has_history: Bool,
+  usual: Digit,
+  changes: Changes,
+  room: Digit,
+}
+
+// The two highest outrun most slugs.
+const levels: [DrainRate] = [0, 0, 1, 500, 2000, 2000, 4000, 8000, 30_000, 1_000_000_000]
+
+// There's a launch every 10 minutes for two hours, and a change every 1 to 10 from just before. The
+// catcher has room for 55% to 100% of the first slug, so that draining decides many plans.
+fn study_of(drawn: Drawn) -> Study {
+  var given = settling_model.study_of(drawn.terrain, drawn.pressures, 0, 3)
+  given.window.launch.last = at(2)
+  if drawn.has_history {
+    last_pig = LastPig { launched: at(-4), cleared: at(0, 10), left_l: 100 }
+    given.history = History { ..samples.running([(-5, 100_000)]), last_pig }
+  }
+
+  slug = trials(given).first()?.slug.total else 0
+  given.catcher.free_volume_l = FreeVolume(slug * (55 + 5 * drawn.room) / 100)
+  given.catcher.drain_l_per_min = levels[drawn.usual]
+
+  var changes = List<DrainChange>(), minute = -3
+  for (wait, level) in drawn.changes {
+    minute += 1 + wait
+    changes.push(DrainChange { from: at(0, minute), drain_l_per_min: levels[level] })
+  }
+
+  given.catcher.drain_changes = changes
+  given
+}
+
+fn trials(given: Study) -> List<Trial> {
+  verdicts(given).filter_map((_, verdict) => if verdict is :tried(tried) { tried } else { none })
+}
+
+fn plain_drain(given: Study, moment: Moment) -> DrainRate {
+  var drain = given.catcher.drain_l_per_min
+  for change in given.catcher.drain_changes {
+    if change.from.moment <= moment { drain = change.drain_l_per_min }
+  }
+
+  drain
+}
+
+fn plain_volume(segment: line.Segment) -> F64 {
+  pi * segment.diameter_mm * segment.diameter_mm * F64(segment.length_m) / 4000.0
+}
+
+fn judged_at(given: Study, tried: Trial, drain: DrainRate) -> Trial {
+  drained = min(tried.slug.total, tried.slug.total * drain / tried.inflow)
+  Trial { ..tried, drain, drained, spare: given.catcher.free_volume_l + drained - tried.slug.total }
+}
+
+// `usual` is the plan's verdict with no drain changes. Launches and changes are on whole minutes.
+fn plain_verdict(given: Study, usual: Verdict) -> Verdict {
+  :tried(own) = usual else return usual
+  volume = given.line.segments.sum(segment => plain_volume(segment)).floor()
+  at_launch = judged_at(given, own, plain_drain(given, own.plan.launch.moment))
+  var worst = at_launch
+  for minute in 0..=own.duration / 1m {
+    is_arriving = F64((minute + 1) * own.inflow + own.slug.total) > volume
+    drain = plain_drain(given, own.plan.launch.moment + 1m * minute)
+    if is_arriving and drain < worst.drain { worst = judged_at(given, own, drain) }
+  }
+
+  :tried(if worst.spare < 0 { worst } else { at_launch })
+}
+
+fn without_changes(take given: Study) -> Study {
+  given.catcher.drain_changes = []
+  given
+}
+
+test "each verdict is the one that the plain model gives" (drawn: Drawn) {
+  given = study_of(drawn)
+  found = verdicts(given)
+  for plan, usual in verdicts(without_changes(given)) {
+    expect found.get(plan) == plain_verdict(given, usual)
+  }
+}
+
+test "drain changes leave the count of holdups alone" (drawn: Drawn) {
+  given = study_of(drawn)
+  (changed, usual) = (planner.search(given), planner.search(without_changes(given)))
+  expect changed.holdups_computed == usual.holdups_computed
+  expect changed.holdups_reused == usual.holdups_reused
+}
+
+// `cuts` has the tenths that are taken off the usual rate, and then off each change's.
+test "lower drain rates never leave more room" (drawn: Drawn, cuts: List<Digit>) {
+  given = study_of(drawn)
+  var lowered = copy given
+  for index, cut in cuts.first_items(drawn.changes.size + 1) {
+    edit drain = if index == 0 {
+      lowered.catcher.drain_l_per_min
+    } else {
+      lowered.catcher.drain_changes[index - 1].drain_l_per_min
+    }
+
+    drain -= drain * cut / 10
+  }
+
+  before = verdicts(given)
+  for tried in trials(lowered) {
+    expect before.get(tried.plan) is some(:tried(higher)) and tried.spare <= higher.spare
+  }
+}
+
+// Follows a pig a piece of pipe at a time, at the pressure and the drain rate of each moment, and
+// returns the most that the catcher has to hold. The slug fills the pipe just ahead of the pig.
+fn highest_level(given: Study, tried: Trial) -> F64 {
+  periods = given.inlet_pressure.forecast
+  marches = periods.map(
+    period => plain_model.march(given.line, given.gas, tried.plan.rate, F64(period.bar))
+  )
+  var gas_ahead = given.line.segments.sum(segment => plain_volume(segment)) - F64(tried.slug.total)
+  var now = tried.plan.launch.moment, level = 0.0, highest = 0.0
+  for segment, pieces in marches[0] {
+    liters = plain_volume(given.line.segments[segment]) / F64(pieces.size)
+    for index in 0..pieces.size {
+      seconds =
+        marches[periods.count(period => period.from.moment <= now) - 1][segment][index].seconds
+      now += Duration.from_float_seconds(seconds) else panic("a tried plan's pig gets in")
+      arrived = (liters - gas_ahead).clamp(0.0, liters)
+      gas_ahead -= liters
+      drained = F64(plain_drain(given, now)) * seconds / 60.0 * arrived / liters
+      level = max(level + arrived - drained, 0.0)
+      highest = max(highest, level)
+    }
+  }
+
+  highest
+}
+
+test "an accepted plan's slug never floods the catcher, whenever the pumps go out" (drawn: Drawn) {
+  given = study_of(drawn)
+  for tried in planner.search(given).ranked {
+    expect highest_level(given, tried) <= F64(given.catcher.free_volume_l) + 0.01
+  }
+}
