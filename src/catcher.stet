@@ -28,6 +28,8 @@ pub Catcher is Json
 // The time in which a slug may be coming in, with both ends included.
 pub data Arrival { start: Moment, end: Moment } where start <= end
 
+pub spec fn Arrival.has(self, moment: Moment) -> Bool { @start <= moment <= @end }
+
 // The rate is that of the last change to have begun, or the usual one if none has.
 pub spec fn Catcher.drains_at(self, moment: Moment, drain: DrainRate) -> Bool {
   (drain == @drain_l_per_min and every change in @drain_changes { moment < change.from.moment })
@@ -48,8 +50,22 @@ pub fn Catcher.drain_at(self, moment: Moment) -> DrainRate {
 }
 
 fn Catcher.lowest_drain(self, arrival: Arrival) -> DrainRate {
+  claim every moment: Moment {
+    if arrival.has(moment) { result <= @drain_at(moment) }
+  }
+
+  claim any moment: Moment { arrival.has(moment) and result == @drain_at(moment) }
+
   var lowest = @drain_at(arrival.start)
-  for change in @drain_changes[@count_begun_by(arrival.start)..@count_begun_by(arrival.end)] {
+  first = @count_begun_by(arrival.start)
+  for index in first..@count_begun_by(arrival.end) {
+    invariant lowest <= @drain_at(arrival.start)
+    invariant every done in first..index { lowest <= @drain_changes[done].drain_l_per_min }
+    invariant any moment: Moment { arrival.has(moment) and lowest == @drain_at(moment) }
+
+    change = @drain_changes[index]
+    prove arrival.has(change.from.moment)
+      and @drain_at(change.from.moment) == change.drain_l_per_min
     lowest = min(lowest, change.drain_l_per_min)
   }
 
@@ -119,8 +135,14 @@ pub proof fn smaller_and_slower_fits(
   }
 }
 
-pub proof fn more_leaves_less_room(slug: Liters, larger: Liters, inflow: Inflow, drain: DrainRate) {
-  require slug <= larger
+pub proof fn more_leaves_less_room(
+  slug: Liters,
+  larger: Liters,
+  inflow: Inflow,
+  drain: DrainRate,
+  lower: DrainRate,
+) {
+  require slug <= larger and lower <= drain
 
-  claim min(larger, larger * drain / inflow) - larger <= min(slug, slug * drain / inflow) - slug
+  claim min(larger, larger * lower / inflow) - larger <= min(slug, slug * drain / inflow) - slug
 }

@@ -1,6 +1,7 @@
 // Proves that a more cautious study never makes a plan look better. That's one with a longer
-// settling time, more left by the last pig, an earlier launch of it, or no last pig.
-import ./catcher
+// settling time, more left by the last pig, an earlier launch of it, no last pig, or a lower
+// drain rate.
+import ./catcher { Catcher }
 import ./history { History }
 import ./history_spec
 import ./holdup { Liquid }
@@ -14,18 +15,28 @@ import ./trial { Trial }
 import ./trial_spec
 import ./window { Plan }
 
-// The studies differ only in their settling times and last pigs, and `long` has let the line
-// settle and fill for at least as long as `short`.
+// The studies differ only in their settling times, last pigs and drain rates. `long` has let the
+// line settle and fill for at least as long as `short`, and drains no faster.
 spec fn is_more_cautious(long: Study, short: Study) -> Bool {
   identical(long.line, short.line)
     and identical(long.gas, short.gas)
     and identical(long.liquids, short.liquids)
-    and long.catcher == short.catcher
+    and drains_no_faster(long.catcher, short.catcher)
     and long.window == short.window
     and has_fuller_history(long, short)
     and long.inlet_pressure.step_bar == short.inlet_pressure.step_bar
     and long.inlet_pressure.forecast == short.inlet_pressure.forecast
     and (long.inlet_pressure.settle_min else 0) >= (short.inlet_pressure.settle_min else 0)
+}
+
+spec fn drains_no_faster(slow: Catcher, fast: Catcher) -> Bool {
+  slow.free_volume_l == fast.free_volume_l
+    and slow.drain_l_per_min <= fast.drain_l_per_min
+    and slow.drain_changes.size == fast.drain_changes.size
+    and every index, change in slow.drain_changes {
+      change.from.moment == fast.drain_changes[index].from.moment
+        and change.drain_l_per_min <= fast.drain_changes[index].drain_l_per_min
+    }
 }
 
 spec fn has_fuller_history(long: Study, short: Study) -> Bool {
@@ -52,7 +63,10 @@ pub proof fn caution_never_gives_more_room(long: Study, short: Study, later: Tri
   prove trial_spec.is_right(long, later) and trial_spec.is_right(short, sooner)
 
   worst_case_is_no_better(long, short, later, sooner)
-  catcher.more_leaves_less_room(sooner.slug.total, later.slug.total, later.inflow, later.drain)
+  drain_is_no_higher(long, short, later, sooner)
+  catcher.more_leaves_less_room(
+    sooner.slug.total, later.slug.total, later.inflow, sooner.drain, later.drain,
+  )
 }
 
 // The histories have to be the same here, since a launch needn't wait for a last pig that's left
@@ -81,6 +95,7 @@ proof fn worst_case_is_no_better(long: Study, short: Study, later: Trial, sooner
   require trial_spec.is_worst_case(long, later) and trial_spec.is_worst_case(short, sooner)
 
   claim sooner.slug.total <= later.slug.total and sooner.inflow == later.inflow
+  claim sooner.duration == later.duration
 
   periods_agree(long, short, later.plan)
   if long.history is some(fuller) and short.history is some(emptier) {
@@ -88,6 +103,48 @@ proof fn worst_case_is_no_better(long: Study, short: Study, later: Trial, sooner
     states_agree(long, short, fuller, emptier, later.plan)
     if fuller.last_pig is not none { refill_is_no_less(long, short, later.plan.launch.moment) }
     lesser_is_no_less(long, short, fuller, emptier, later.plan, later.slug, sooner.slug)
+  }
+}
+
+// A larger slug may begin to arrive sooner, so it meets all the drain rates that a smaller one
+// does.
+proof fn drain_is_no_higher(long: Study, short: Study, later: Trial, sooner: Trial) {
+  require is_more_cautious(long, short) and later.plan == sooner.plan
+  require trial_spec.has_right_drain(long, later) and trial_spec.has_right_drain(short, sooner)
+  require sooner.slug.total <= later.slug.total and sooner.inflow == later.inflow
+  require sooner.duration == later.duration
+
+  claim later.drain <= sooner.drain
+
+  prove every moment: Moment {
+    if trial_spec.drain_counts(short, sooner, moment) {
+      trial_spec.drain_counts(long, later, moment)
+    }
+  }
+
+  prove every moment: Moment {
+    long.catcher.drain_at(moment) <= short.catcher.drain_at(moment)
+  }
+
+  if trial_spec.fits_throughout(long, later) {
+    prove every moment: Moment {
+      if trial_spec.drain_counts(short, sooner, moment) {
+        catcher.fits(
+          short.catcher,
+          sooner.slug.total,
+          sooner.inflow,
+          short.catcher.drain_at(moment),
+        )
+      }
+    } by {
+      catcher.more_leaves_less_room(
+        sooner.slug.total,
+        later.slug.total,
+        later.inflow,
+        short.catcher.drain_at(moment),
+        long.catcher.drain_at(moment),
+      )
+    }
   }
 }
 

@@ -66,6 +66,9 @@ pub fn search(given: Study, cache_capacity: Size = usual_cache_capacity) -> Outc
     if rejection is :floods(tried) { not fits(tried, given) }
   }
 
+  // A ranked plan's slug also fits at each drain rate that it may meet.
+  claim every tried in result.ranked { trial_spec.fits_throughout(given, tried) }
+
   // Each plan's figures are its own worst case, and one is left untried only for a real obstacle.
   claim every tried in result.ranked { trial_spec.is_right(given, tried) }
   claim every rejection in result.rejected {
@@ -155,12 +158,26 @@ pub proof fn slugs_leave_no_liquid_out(given: Study, tried: Trial, index: Int) {
   }
 }
 
+pub proof fn no_changes_leave_the_usual_drain(given: Study, tried: Trial) {
+  require given.catcher.drain_changes.is_empty()
+  require search(given).ranked.has(tried) or search(given).rejected.has(:floods(tried))
+
+  claim tried.drain == given.catcher.drain_l_per_min
+}
+
 // The harm that the tool is there to prevent. Take any ranked plan with no history, a forecast
 // period that touches its trip, and one that touches its trip or the settling time before it, which
 // may be the same one. The pig keeps to its bounds at the first one's pressure, and the liquid that
 // gathers at the second doesn't overflow the catcher at any point if it arrives as fast as the
-// first would push it.
-pub proof fn ranked_plans_are_safe(given: Study, tried: Trial, gathering: Int, arriving: Int) {
+// first would push it. That's so at the drain rate of the launch, and of any moment when the slug
+// may be arriving.
+pub proof fn ranked_plans_are_safe(
+  given: Study,
+  tried: Trial,
+  gathering: Int,
+  arriving: Int,
+  draining: Moment,
+) {
   spec launch = tried.plan.launch.moment
   spec pressures = given.inlet_pressure
 
@@ -171,12 +188,14 @@ pub proof fn ranked_plans_are_safe(given: Study, tried: Trial, gathering: Int, a
     launch + tried.duration,
   )
   require pressures.holds_during(arriving, launch, launch + tried.duration)
+  require trial_spec.drain_counts(given, tried, draining)
 
   claim trial_spec.trip_at(given, tried.plan, arriving) is some(push)
     and pig.keeps_to_bounds(push, given.line)
     and trial_spec.slug_at(given, tried.plan.rate, gathering) is some(slug)
     and every arrived in 0..=slug.total {
-      (arrived - given.catcher.free_volume_l) * push.inflow <= arrived * tried.drain
+      (arrived - given.catcher.free_volume_l) * push.inflow
+        <= arrived * given.catcher.drain_at(draining)
     }
 
   slugs_leave_no_liquid_out(given, tried, gathering)
@@ -184,7 +203,12 @@ pub proof fn ranked_plans_are_safe(given: Study, tried: Trial, gathering: Int, a
   if trial_spec.trip_at(given, tried.plan, arriving) is some(push)
       and trial_spec.slug_at(given, tried.plan.rate, gathering) is some(slug) {
     catcher.smaller_and_slower_fits(
-      given.catcher, tried.slug.total, tried.inflow, tried.drain, slug.total, push.inflow,
+      given.catcher,
+      tried.slug.total,
+      tried.inflow,
+      given.catcher.drain_at(draining),
+      slug.total,
+      push.inflow,
     )
   }
 }
@@ -204,7 +228,7 @@ pub proof fn slugs_are_the_lesser(given: Study, running: History, tried: Trial, 
 // The same harm, with a history. Take any ranked plan, and any amount of liquid that the line held
 // at some moment of its settling time, and that can have gathered since the last pig. That pig is
 // cleared, this one keeps to its bounds, and the liquid doesn't overflow the catcher at any point
-// if it arrives as fast as a pressure during the trip would push it.
+// if it arrives as fast as a pressure during the trip would push it, at any of those drain rates.
 pub proof fn ranked_plans_are_safe_with_a_history(
   given: Study,
   running: History,
@@ -212,6 +236,7 @@ pub proof fn ranked_plans_are_safe_with_a_history(
   moment: Moment,
   liters: Liters,
   arriving: Int,
+  draining: Moment,
 ) {
   spec launch = tried.plan.launch.moment
   spec pressures = given.inlet_pressure
@@ -221,19 +246,26 @@ pub proof fn ranked_plans_are_safe_with_a_history(
   require history_spec.held_at(given, running, moment) is some(held) and liters <= held.total
   require running.last_pig is none or liters <= refill_spec.total(given, launch)
   require pressures.holds_during(arriving, launch, launch + tried.duration)
+  require trial_spec.drain_counts(given, tried, draining)
 
   claim if running.last_pig is some(last) { last.cleared.moment <= launch }
   claim trial_spec.trip_at(given, tried.plan, arriving) is some(push)
     and pig.keeps_to_bounds(push, given.line)
     and every arrived in 0..=liters {
-      (arrived - given.catcher.free_volume_l) * push.inflow <= arrived * tried.drain
+      (arrived - given.catcher.free_volume_l) * push.inflow
+        <= arrived * given.catcher.drain_at(draining)
     }
 
   prove history_spec.counts(given, tried.plan, moment)
   trial_spec.allows_for_period(given, tried, arriving)
   if trial_spec.trip_at(given, tried.plan, arriving) is some(push) {
     catcher.smaller_and_slower_fits(
-      given.catcher, tried.slug.total, tried.inflow, tried.drain, liters, push.inflow,
+      given.catcher,
+      tried.slug.total,
+      tried.inflow,
+      given.catcher.drain_at(draining),
+      liters,
+      push.inflow,
     )
   }
 }
