@@ -28,6 +28,24 @@ expect_exit 0 "$PROGRAM" pigged.json
 expect_text out 'of 2,000,000 plans, best first'
 expect_text out 'Latest accepted launch: 2027-01-12T09:19:00Z'
 
+# The same again, with a drain change for each second, and no pumps from 06:00 on the 12th. The
+# catcher is too small for any slug unless it drains.
+sed 's/"free_volume_l": 460000/"free_volume_l": 1/' pigged.json | awk '/^"catcher"/ {
+  sub(/},$/, ", \"drain_changes\": [")
+  print
+  for (i = 0; i < 2 * 86400; i++) {
+    printf "%s{\"from\": \"2027-01-%02d", i ? "," : "", 11 + int(i / 86400)
+    printf "T%02d:%02d:%02dZ\",", int(i / 3600) % 24, int(i / 60) % 60, i % 60
+    printf " \"drain_l_per_min\": %d}\n", i < 30 * 3600 ? 1000000 + i % 7 : 0
+  }
+  print "]},"
+  next
+} { print }' > serviced.json
+expect_exit 0 "$PROGRAM" serviced.json
+expect_text out 'of 2,000,000 plans, best first'
+expect_text out 'Latest accepted launch: 2027-01-12T05:59:00Z'
+expect_text out 'draining at 0 L/min'
+
 expect_exit 2 "$PROGRAM" missing
 expect_text err 'no such file or folder'
 
