@@ -98,6 +98,8 @@
 - The number of running rates has no limit either. That week takes no longer with hourly rates than
   without a history. Each gas rate still looks up each state, so 10,000 gas rates on 17,000 states
   take about 12 seconds.
+- Each plan looks at the drain changes that come while its slug may be arriving. With one every second,
+  2,000,000 plans on the example's line take about 3 seconds, against 1 with none.
 - A segment's holdup is computed at most once for each rate and forecast period, or with a history,
   once for each state. The cache keeps the latest 100,000. Without a history, it keeps all those of
   the pressures that one pig meets if that's more.

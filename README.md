@@ -30,7 +30,7 @@ Pressures are absolute, a standard cubic meter (SmÂ³) is at 1.01325 bar and 15 Â
 | `line` | The pig's lowest and highest allowed speed, and the segments from launcher to catcher. Each has a name, a length along the pipe, an inside diameter, and its elevation at each end. |
 | `gas` | Its specific gravity (air is 1), temperature, compressibility factor Z and Darcy friction factor. |
 | `liquids` | For `oil`, `water` and `condensate`, how much comes with the gas and its density. Leave out any that isn't there. Also the surface tension of the mix. |
-| `catcher` | The free volume and the drain rate, in whole liters. |
+| `catcher` | The free volume and the usual drain rate, in whole liters, and perhaps `drain_changes`. See [below](#giving-an-outage-of-the-drain-pumps). |
 | `inlet_pressure` | A forecast of the pressure at the launcher, each entry of which holds until the next. `step_bar` is the size of the pressure steps at which holdup is worked out. `settle_min` is the settling time, in whole minutes from 0 to 1,000,000. It may be left out only if the forecast has one entry, and any history has one rate. |
 | `window` | The first and last launch and the minutes between launches, and the lowest and highest gas rate and the step between rates. It can have up to 2,000,000 plans. |
 | `history` | Optional. The gas rates that the line runs at until a launch, and perhaps the last pig. See [below](#planning-from-the-lines-history). |
@@ -84,6 +84,36 @@ That's the latest in the window, with its best plan. Some earlier launches may s
 - The liquid loadings are constant, so the refill misses a spell in which the gas was wetter.
 - A rate can't be 0, so give a shut-in as the rate before it. The line then keeps that rate's liquid,
   and the refill counts gas that didn't flow, which errs toward a larger slug.
+
+### Giving an outage of the drain pumps
+Give the catcher a change for when the pumps go out, and another for when they're back:
+
+    "catcher": {
+      "free_volume_l": 135000,
+      "drain_l_per_min": 2500,
+      "drain_changes": [
+        { "from": "2027-01-12T12:00:00+01:00", "drain_l_per_min": 0 },
+        { "from": "2027-01-13T00:00:00+01:00", "drain_l_per_min": 2500 }
+      ]
+    }
+
+The usual rate holds until the first change, and each change until the next. There may be any number,
+in strict time order. A rate is from 0 to 1,000,000,000, and may be above the usual one, as with a
+hired pump.
+
+A plan takes the drain rate in force at its launch. But its slug arrives at the end of the trip, so if
+it would flood at a lower rate that's in force while the slug may be arriving, it's rejected, at the
+lowest of them. A flood's reason names any rate but the usual one. With this outage, the history
+example's launch at 15:00 on the 12th gets:
+
+    floods the catcher by 25,162 L: slug 160,162 L > 135,000 L free + 0 L drained, draining at 0 L/min
+
+- A plan that fits at the lower rate too still shows the Drained and Spare of the rate at its launch,
+  and is ranked by them. So it has less room than it shows. To see the least that it has, start the
+  outage a trip's length early.
+- A slug may be arriving from when the pig could first have pushed it to the catcher until the pig is
+  in. Those times have no margin, so give an outage one at each end.
+- Pumps that come back after a launch don't count toward its plan.
 
 ## The model
 - The pig seals the pipe and moves with the gas behind it, whose pressure changes with friction and
@@ -140,15 +170,21 @@ computes.
   any pressure in force from the settling time before its launch until its pig is in. Either way, its
   oil, water and condensate add up to its total.
 - **The worst case.** A plan's arrival rate and trip time are each the largest among the pressures
-  that its pig meets, and its range of speeds covers them all. Drained and Spare follow from its slug
-  and that arrival rate.
+  that its pig meets, and its range of speeds covers them all. Drained and Spare follow from its slug,
+  its drain rate and that arrival rate.
+- **The drain rate.** The rate in force is that of the last change to have begun, or else the usual
+  one. A plan has the rate at its launch if its slug fits at that, and at each rate in force while it
+  may be arriving. If not, it has the lowest of them. With no changes, it has the usual rate.
 - **Caution.** A longer settling time never gives a plan more spare room, or gets a rejected plan
   accepted. Nor does a larger `left_l`, an earlier `launched` or no last pig give it more room.
+  Nor does lowering the usual drain rate, or that of any change.
 - **The catcher.** A plan is ranked only if its slug is no more than the free volume plus what drains
-  while it arrives, and is said to flood only if it's more. Take what the line holds at any pressure in
-  force during a ranked plan's trip or the settling time before it. With a history, take what it holds
-  in any of the plan's states instead, or the refill if that's less. Arriving at the steady rate of
-  any pressure in force during the trip, that doesn't overflow the catcher at any point.
+  while it arrives, at the plan's drain rate, and is said to flood only if it's more. Take what the
+  line holds at any pressure in force during a ranked plan's trip or the settling time before it. With
+  a history, take what it holds in any of the plan's states instead, or the refill if that's less.
+  Arriving at the steady rate of any pressure in force during the trip, and draining at any one rate in
+  force at the launch or while the slug may be arriving, that doesn't overflow the catcher at any
+  point.
 - **The order.** Plans are ranked by spare room, then the smaller slug, the earlier launch and the
   lower rate. Rejected plans are in order of rate and then of launch. The plan that's picked for the
   latest accepted launch is the best ranked of that launch, and no ranked plan launches later.
@@ -157,6 +193,9 @@ Only tested:
 - The gas physics. Pressures, speeds, trip times and arrival rates are compared with a separate
   model that goes down generated lines in short pieces. That model also checks that a pig which
   runs through changing pressures stays within its plan's speeds, time and arrival rate.
+- The line's volume, and that a slug really comes in during the time when it's taken to be arriving.
+  The same model follows accepted plans' slugs into the catcher as the pressure and the drain rate
+  change, and checks that none floods.
 - The holdup in one segment, against worked values and the limits between flow patterns.
 - Reading the study, printing the report and the exit codes.
 - The count of holdups on the report's last line, and that they do get reused from one launch to the
