@@ -139,27 +139,34 @@ data. It's known to come out low in these cases:
   example, and by about 5% at 500 m³ per million Sm³.
 
 ## What's proved, and what's only tested
-These are proved of the search's outcome for every input, in any run that finishes. They take the
-physics as given, so a pressure, speed, holdup, trip time or arrival rate is the one that the model
-computes.
+These are proved of the search's outcome for every input, in any run that finishes. Two limits apply
+throughout:
+- They take your estimates and the physics as given. A pressure, speed, holdup, trip time or arrival
+  rate is the one that the model computes, and the catcher has its whole free volume for every slug,
+  even after the pumps have been out.
+- *Spare room* is the Spare that the report shows. If the drain rate falls after a launch, the plan can
+  have less room than that, and can be ranked above one that really leaves more.
+
+The rules:
 - **The window.** Each launch time at each gas rate is either ranked or rejected, exactly once, and
   no other plan is.
 - **The pressures.** A pig meets the forecast pressure at its launch, and each later one that begins
-  by the time that the longest of its trips so far would end. Without a history, a plan is judged at
-  those and at its earlier pressures, and at no others. With a settling time of 0, it has no earlier
-  pressures.
+  by the time that it's in. That time is the latest that any pressure met so far would give. Without a
+  history, a plan is judged at those pressures and at its earlier ones, and at no others. With a
+  settling time of 0, it has no earlier pressures.
 - **The states.** With a history, a plan's states are those in force at any moment from the settling
   time before its launch until the launch, and no others.
 - **The speeds.** No slug is worked out for a plan unless, at each pressure that its pig meets, the
   pig's speed is within the bounds at both ends of every segment.
 - **The last pig.** No plan is tried that launches before the last pig is cleared.
-- **Untried plans.** A plan is left untried only if the last pig isn't cleared, or failing that, if a
-  pressure that its pig meets breaks a bound or gives out, or failing that, if an earlier pressure
-  gives out. With a history, the states take the place of the earlier pressures. The reason names the
-  first segment where it happens, and of earlier pressures or states, the earliest.
-- **What the line holds.** It's the sum of every segment's holdup, each at the lowest pressure step
-  that's at or above its inlet pressure, taken to 0.001 bar and as at most 10¹⁵ bar. Its oil, water and
-  condensate are each that sum's, rounded up to a liter.
+- **Untried plans.** A plan is left untried only for one of these reasons, and gets the first that
+  applies. A reason about speed or pressure names the first segment where it happens.
+  1. The last pig isn't cleared.
+  2. At a pressure that its pig meets, the pig breaks a speed bound or the pressure gives out.
+  3. An earlier pressure gives out, or with a history, one of its states does. The earliest is named.
+- **What the line holds.** It's the sum of every segment's holdup, with the oil, water and condensate
+  each rounded up to a liter. A segment is judged at its inlet pressure, taken to the nearest 0.001 bar
+  (and as at most 10¹⁵ bar) and then rounded up to a step.
 - **The refill.** Each liquid is exactly its share of `left_l` plus what came with the gas at the
   running rates since the last pig's launch, rounded up to a liter.
 - **The caches.** A reused holdup is identical to a fresh calculation for the same segment, rate and
@@ -175,16 +182,15 @@ computes.
 - **The drain rate.** The rate in force is that of the last change to have begun, or else the usual
   one. A plan has the rate at its launch if its slug fits at that, and at each rate in force while it
   may be arriving. If not, it has the lowest of them. With no changes, it has the usual rate.
-- **Caution.** A longer settling time never gives a plan more spare room, or gets a rejected plan
-  accepted. Nor does a larger `left_l`, an earlier `launched` or no last pig give it more room.
-  Nor does lowering the usual drain rate, or that of any change.
+- **Caution.** None of these ever gives a plan more spare room: a longer settling time, a lower drain
+  rate (the usual one or a change's), a larger `left_l`, an earlier `launched`, or leaving out the last
+  pig. The first two never get a rejected plan accepted, either.
 - **The catcher.** A plan is ranked only if its slug is no more than the free volume plus what drains
-  while it arrives, at the plan's drain rate, and is said to flood only if it's more. Take what the
-  line holds at any pressure in force during a ranked plan's trip or the settling time before it. With
-  a history, take what it holds in any of the plan's states instead, or the refill if that's less.
-  Arriving at the steady rate of any pressure in force during the trip, and draining at any one rate in
-  force at the launch or while the slug may be arriving, that doesn't overflow the catcher at any
-  point.
+  while it arrives, at the plan's drain rate, and is said to flood only if it's more.
+- **No overflow.** A ranked plan's slug, or any smaller one, doesn't overflow the catcher at any point
+  as it comes in. That's proved for a steady arrival, at any one pressure in force during the trip, and
+  a steady drain, at any one rate in force at the launch or while the slug may be arriving. A pressure
+  or drain rate that changes as the slug comes in is only tested.
 - **The order.** Plans are ranked by spare room, then the smaller slug, the earlier launch and the
   lower rate. Rejected plans are in order of rate and then of launch. The plan that's picked for the
   latest accepted launch is the best ranked of that launch, and no ranked plan launches later.
