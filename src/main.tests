@@ -631,3 +631,57 @@ test "a flood at the usual rate names no rate, though a hired pump ran at the la
       .contains("by 11,497 L: slug 160,162 L > 135,000 L free + 13,665 L drained\n")
   })
 }
+
+// The offshore example with 175,000 L free, and no pumps from a time in January.
+fn offshore_without_pumps(from: Str) -> Text {
+  with_drain_changes(offshore_with("150000", "175000"), [(in_january(from), 0)])
+}
+
+test "a plan that fits without the pumps is ranked by the room that it then has" with scenarios {
+  report = """
+    Accepted 9 of 12 plans, best first. Volumes are in liters.
+    Rank  Launch                       Sm3/h    Pig m/s   Trip     Oil   Water  Condensate     Slug  Drained   Spare
+       1  2027-01-11T06:00:00+01:00  160,000  3.97-4.51  1h40m  13,956  37,215     116,296  167,467   13,648  21,181
+       2  2027-01-13T06:00:00+01:00  130,000  3.81-4.31  1h45m  12,994  34,651     108,282  155,927        0  19,073
+       3  2027-01-11T06:00:00+01:00  130,000  3.23-3.59  2h04m  14,514  38,704     120,949  174,167   17,869  18,702
+       4  2027-01-11T06:00:00+01:00  100,000  2.48-2.71  2h43m  15,210  40,559     126,747  182,516   24,764  17,248
+       5  2027-01-12T06:00:00+01:00  130,000  3.81-4.31  1h45m  14,514  38,704     120,949  174,167   14,860  15,693
+       6  2027-01-12T06:00:00+01:00  100,000  2.93-3.24  2h17m  15,210  40,559     126,747  182,516   20,750  13,234
+       7  2027-01-12T06:00:00+01:00   70,000  2.05-2.23  3h18m  16,190  43,173     134,913  194,276   32,109  12,833
+       8  2027-01-13T06:00:00+01:00  100,000  2.93-3.24  2h17m  13,650  36,398     113,744  163,792        0  11,208
+       9  2027-01-13T06:00:00+01:00   70,000  2.05-2.23  3h18m  14,537  38,765     121,138  174,440        0     560
+
+    Rejected 3:
+    2027-01-11T06:00:00+01:00 at 70,000 Sm3/h not tried: pig too slow (1.73 < 2.00 m/s) in segment 1 (riser), with 78 bar at the launcher
+    2027-01-12T06:00:00+01:00 at 160,000 Sm3/h not tried: pig too fast (5.15 > 5.00 m/s) in segment 3 (shelf), with 66 bar at the launcher
+    2027-01-13T06:00:00+01:00 at 160,000 Sm3/h not tried: pig too fast (5.15 > 5.00 m/s) in segment 3 (shelf), with 66 bar at the launcher
+
+    Segment holdups: 28 computed, 20 reused.
+    """
+  input = offshore_without_pumps("13T07:00")
+  expect_report(input, 0, report)
+}
+
+test "an outage counts toward the slugs that arrive in it, and no others" with scenarios {
+  report = """
+    Accepted 5 of 10 plans, best first. Volumes are in liters.
+    Rank  Launch                       Sm3/h    Pig m/s   Trip     Oil   Water  Condensate     Slug  Drained   Spare
+       1  2027-01-11T15:00:00+01:00  130,000  3.81-4.31  1h45m   5,877  15,672      48,973   70,522    6,017  70,495
+       2  2027-01-11T15:00:00+01:00   70,000  2.05-2.23  3h18m   5,877  15,672      48,973   70,522        0  64,478
+       3  2027-01-12T03:00:00+01:00   70,000  2.05-2.23  3h18m   9,747  25,992      81,223  116,962   19,331  37,369
+       4  2027-01-12T03:00:00+01:00  130,000  3.81-4.31  1h45m   9,747  25,992      81,223  116,962    9,979  28,017
+       5  2027-01-12T15:00:00+01:00   70,000  2.05-2.23  3h18m  13,347  35,592     111,223  160,162   26,471   1,309
+    Latest accepted launch: 2027-01-12T15:00:00+01:00 at 70,000 Sm3/h, with 1,309 L spare.
+
+    Rejected 5:
+    2027-01-11T03:00:00+01:00 at 70,000 Sm3/h not tried: the last pig isn't cleared until 2027-01-11T04:30:00+01:00
+    2027-01-13T03:00:00+01:00 at 70,000 Sm3/h floods the catcher by 1,721 L: slug 163,792 L > 135,000 L free + 27,071 L drained
+    2027-01-11T03:00:00+01:00 at 130,000 Sm3/h not tried: the last pig isn't cleared until 2027-01-11T04:30:00+01:00
+    2027-01-12T15:00:00+01:00 at 130,000 Sm3/h floods the catcher by 11,497 L: slug 160,162 L > 135,000 L free + 13,665 L drained
+    2027-01-13T03:00:00+01:00 at 130,000 Sm3/h floods the catcher by 14,817 L: slug 163,792 L > 135,000 L free + 13,975 L drained
+
+    Segment holdups: 12 computed, 68 reused.
+    """
+  input = drain_study([(in_january("11T17:00"), 0), (in_january("12T00:00"), 2500)])
+  expect_report(input, 0, report)
+}
