@@ -153,9 +153,10 @@ fn highest_level(given: Study, tried: Trial) -> F64 {
   highest
 }
 
-test "an accepted plan's slug never floods the catcher, whenever the pumps go out" (drawn: Drawn) {
+test "an accepted plan leaves the room that it shows, whenever the pumps go out" (drawn: Drawn) {
   given = study_of(drawn)
   for tried in planner.search(given).ranked {
-    expect highest_level(given, tried) <= F64(given.catcher.free_volume_l) + 0.01
+    expect tried.spare >= 0
+    expect highest_level(given, tried) <= F64(given.catcher.free_volume_l - tried.spare) + 0.01
   }
 }

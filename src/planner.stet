@@ -69,6 +69,9 @@ pub fn search(given: Study, cache_capacity: Size = usual_cache_capacity) -> Outc
   // A ranked plan's slug also fits at each drain rate that it may meet.
   claim every tried in result.ranked { trial_spec.fits_throughout(given, tried) }
 
+  // The room that it shows is the least that any of those rates leaves.
+  claim every tried in result.ranked { trial_spec.shows_its_least_room(given, tried) }
+
   // Each plan's figures are its own worst case, and one is left untried only for a real obstacle.
   claim every tried in result.ranked { trial_spec.is_right(given, tried) }
   claim every rejection in result.rejected {

@@ -46,6 +46,22 @@ pub spec fn fits_throughout(given: Study, tried: Trial) -> Bool {
   }
 }
 
+pub spec fn shows_its_least_room(given: Study, tried: Trial) -> Bool {
+  every moment: Moment {
+    if may_be_arriving(given, tried, moment) { tried.spare <= room_at(given, tried, moment) }
+  }
+    and any moment: Moment {
+      may_be_arriving(given, tried, moment) and tried.spare == room_at(given, tried, moment)
+    }
+}
+
+// What's left of the catcher if the slug comes in at the drain rate of this moment.
+spec fn room_at(given: Study, tried: Trial, moment: Moment) -> Int {
+  slug = tried.slug.total
+  drained = min(slug, slug * given.catcher.drain_at(moment) / tried.inflow)
+  given.catcher.free_volume_l + drained - slug
+}
+
 pub spec fn drain_counts(given: Study, tried: Trial, moment: Moment) -> Bool {
   moment == tried.plan.launch.moment or may_be_arriving(given, tried, moment)
 }
