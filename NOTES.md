@@ -1,19 +1,12 @@
 # Notes
 
 ## Open questions about the spec
-- **What if the drain rate falls after a launch, but before the slug is in?** The ticket on drain
-  pumps gives a plan the rate at its launch. But the slug arrives hours later, so a launch just before
-  an outage would be accepted, and then flood, against rule 1 and SPEC.md. So rule 1 is kept: a plan
-  that floods at the lowest rate while its slug may be arriving is rejected at that rate. Every other
-  plan takes the rate at its launch, as the ticket says.
-- **Should an accepted plan take that lowest rate too?** Today, one that fits either way shows the
-  Drained and Spare of the rate at its launch, and is ranked by them. So it can have less room than it
-  shows, though never less than none.
+None.
 
 ## Rules that must always hold
 1. An accepted plan never floods the catcher: its slug, in whole liters, is no more than the free
-   volume plus what drains while the slug arrives. That holds even if the drain rate falls after its
-   launch.
+   volume plus what drains while the slug arrives. That holds at every drain rate that its slug may
+   meet.
 2. A reused holdup is the same as a fresh calculation for that segment, rate step and inlet pressure
    step.
 3. No gas rate is tried that takes the pig outside the line's speed bounds.
@@ -64,9 +57,7 @@
 - The catcher's free volume is the same for every launch.
 - The catcher's usual drain rate holds until the first of its `drain_changes`, and each of those until
   the next. They have to be in strict time order, and their number has no limit.
-- A plan takes the drain rate in force at its launch, which may begin just then. But if it floods at
-  the lowest rate in force then or while its slug may be arriving, it takes that one. It does so even
-  if it floods at both, or lowering the rate at its launch could make it flood by less (rule 13).
+- A plan takes the lowest drain rate in force while its slug may be arriving.
 - A slug *may be arriving* from when its pig could first have pushed it to the catcher until the pig
   is in, both included. The first is the line's volume less the slug, over the plan's arrival rate, in
   whole minutes rounded down. A rate that holds for any part of that time is taken for all of it.

@@ -101,19 +101,15 @@ The usual rate holds until the first change, and each change until the next. The
 in strict time order. A rate is from 0 to 1,000,000,000, and may be above the usual one, as with a
 hired pump.
 
-A plan takes the drain rate in force at its launch. But its slug arrives at the end of the trip, so if
-it would flood at a lower rate that's in force while the slug may be arriving, it's rejected, at the
-lowest of them. A flood's reason names any rate but the usual one. With this outage, the history
-example's launch at 15:00 on the 12th gets:
+A plan takes the lowest drain rate in force while its slug may be arriving, which is at the end of the
+trip. So pumps that go out after its launch count against it, and those that are back in time count
+toward it. A flood's reason names any rate but the usual one. With this outage, the history example's
+launch at 15:00 on the 12th gets:
 
     floods the catcher by 25,162 L: slug 160,162 L > 135,000 L free + 0 L drained, draining at 0 L/min
 
-- A plan that fits at the lower rate too still shows the Drained and Spare of the rate at its launch,
-  and is ranked by them. So it has less room than it shows. To see the least that it has, start the
-  outage a trip's length early.
 - A slug may be arriving from when the pig could first have pushed it to the catcher until the pig is
   in. Those times have no margin, so give an outage one at each end.
-- Pumps that come back after a launch don't count toward its plan.
 
 ## The model
 - The pig seals the pipe and moves with the gas behind it, whose pressure changes with friction and
@@ -139,13 +135,10 @@ data. It's known to come out low in these cases:
   example, and by about 5% at 500 m³ per million Sm³.
 
 ## What's proved, and what's only tested
-These are proved of the search's outcome for every input, in any run that finishes. Two limits apply
-throughout:
-- They take your estimates and the physics as given. A pressure, speed, holdup, trip time or arrival
-  rate is the one that the model computes, and the catcher has its whole free volume for every slug,
-  even after the pumps have been out.
-- *Spare room* is the Spare that the report shows. If the drain rate falls after a launch, the plan can
-  have less room than that, and can be ranked above one that really leaves more.
+These are proved of the search's outcome for every input, in any run that finishes. They take your
+estimates and the physics as given. A pressure, speed, holdup, trip time or arrival rate is the one that
+the model computes, and the catcher has its whole free volume for every slug, even after the pumps have
+been out.
 
 The rules:
 - **The window.** Each launch time at each gas rate is either ranked or rejected, exactly once, and
@@ -180,8 +173,8 @@ The rules:
   that its pig meets, and its range of speeds covers them all. Drained and Spare follow from its slug,
   its drain rate and that arrival rate.
 - **The drain rate.** The rate in force is that of the last change to have begun, or else the usual
-  one. A plan has the rate at its launch if its slug fits at that, and at each rate in force while it
-  may be arriving. If not, it has the lowest of them. With no changes, it has the usual rate.
+  one. A plan has the lowest that's in force while its slug may be arriving, so a ranked plan's Spare is
+  the least room that any of them leaves. With no changes, it has the usual rate.
 - **Caution.** None of these ever gives a plan more spare room: a longer settling time, a lower drain
   rate (the usual one or a change's), a larger `left_l`, an earlier `launched`, or leaving out the last
   pig. The first two never get a rejected plan accepted, either.
@@ -189,7 +182,7 @@ The rules:
   while it arrives, at the plan's drain rate, and is said to flood only if it's more.
 - **No overflow.** A ranked plan's slug, or any smaller one, doesn't overflow the catcher at any point
   as it comes in. That's proved for a steady arrival, at any one pressure in force during the trip, and
-  a steady drain, at any one rate in force at the launch or while the slug may be arriving. A pressure
+  a steady drain, at any one rate in force while the slug may be arriving. A pressure
   or drain rate that changes as the slug comes in is only tested.
 - **The order.** Plans are ranked by spare room, then the smaller slug, the earlier launch and the
   lower rate. Rejected plans are in order of rate and then of launch. The plan that's picked for the
@@ -201,7 +194,7 @@ Only tested:
   runs through changing pressures stays within its plan's speeds, time and arrival rate.
 - The line's volume, and that a slug really comes in during the time when it's taken to be arriving.
   The same model follows accepted plans' slugs into the catcher as the pressure and the drain rate
-  change, and checks that none floods.
+  change, and checks that each leaves the room that it shows.
 - The holdup in one segment, against worked values and the limits between flow patterns.
 - Reading the study, printing the report and the exit codes.
 - The count of holdups on the report's last line, and that they do get reused from one launch to the

@@ -49,7 +49,9 @@ pub fn Catcher.drain_at(self, moment: Moment) -> DrainRate {
   if begun == 0 { @drain_l_per_min } else { @drain_changes[begun - 1].drain_l_per_min }
 }
 
-fn Catcher.lowest_drain(self, arrival: Arrival) -> DrainRate {
+// Returns the rate that a plan is judged at. One that holds for any part of the arrival is taken
+// for all of it.
+pub fn Catcher.lowest_drain(self, arrival: Arrival) -> DrainRate {
   claim every moment: Moment {
     if arrival.has(moment) { result <= @drain_at(moment) }
   }
@@ -70,21 +72,6 @@ fn Catcher.lowest_drain(self, arrival: Arrival) -> DrainRate {
   }
 
   lowest
-}
-
-// Returns the rate that a plan is judged at. That's the one at its launch, unless the slug floods
-// at a lower one that it may meet. Then it's the lowest, even if the slug floods at both, or a
-// lower rate at the launch could make a flood look smaller.
-pub fn Catcher.drain_for(
-  self,
-  launch: Moment,
-  arrival: Arrival,
-  slug: Liters,
-  inflow: Inflow,
-) -> DrainRate {
-  at_launch = @drain_at(launch)
-  lowest = min(at_launch, @lowest_drain(arrival))
-  if @spare(slug, inflow, lowest) < 0 { lowest } else { at_launch }
 }
 
 fn Catcher.count_begun_by(self, moment: Moment) -> Size {

@@ -38,23 +38,17 @@ test "the usual rate holds until the first change, and each change until the nex
   expect serviced().drain_at(each(at(10), at(60_000_000)).moment) == 70
 }
 
-// The slug comes in at 500 liters a minute, from `start` to `end`.
-fn drain_for(launch: Time, start: Time, end: Time, slug: Liters) -> DrainRate {
-  arrival = Arrival { start: start.moment, end: end.moment }
-  serviced().drain_for(launch.moment, arrival, slug, 500)
+fn lowest_during(start: Time, end: Time) -> DrainRate {
+  serviced().lowest_drain(Arrival { start: start.moment, end: end.moment })
 }
 
-test "a slug that floods in an outage is judged by it, if it may be arriving for any of it" {
-  expect drain_for(at(6), at(7), at(7, 59), 901) == 50
-  expect drain_for(at(6), at(7), each(at(8), at(11)), each(901, 5000)) == 0
-  expect drain_for(at(6), at(9, 59), at(11), 901) == 0
-  expect drain_for(at(6), at(10), at(11), each(901, 5000)) == 50
+test "a slug is judged by an outage if it may be arriving for any of it" {
+  expect lowest_during(at(7), at(7, 59)) == 50
+  expect lowest_during(at(7), each(at(8), at(11))) == 0
+  expect lowest_during(at(8), at(9)) == 0
+  expect lowest_during(at(9, 59), at(11)) == 0
 }
 
-test "a slug that fits in an outage keeps the rate at its launch" {
-  expect drain_for(at(6), at(8), at(9), 900) == 50
-}
-
-test "pumps that are back before the slug arrives don't count" {
-  expect drain_for(at(9), at(11), at(12), each(900, 901)) == 0
+test "pumps that are back before the slug arrives count" {
+  expect lowest_during(each(at(10), at(11)), at(12)) == 70
 }

@@ -117,34 +117,13 @@ proof fn drain_is_no_higher(long: Study, short: Study, later: Trial, sooner: Tri
   claim later.drain <= sooner.drain
 
   prove every moment: Moment {
-    if trial_spec.drain_counts(short, sooner, moment) {
-      trial_spec.drain_counts(long, later, moment)
+    if trial_spec.may_be_arriving(short, sooner, moment) {
+      trial_spec.may_be_arriving(long, later, moment)
     }
   }
 
   prove every moment: Moment {
     long.catcher.drain_at(moment) <= short.catcher.drain_at(moment)
-  }
-
-  if trial_spec.fits_throughout(long, later) {
-    prove every moment: Moment {
-      if trial_spec.drain_counts(short, sooner, moment) {
-        catcher.fits(
-          short.catcher,
-          sooner.slug.total,
-          sooner.inflow,
-          short.catcher.drain_at(moment),
-        )
-      }
-    } by {
-      catcher.more_leaves_less_room(
-        sooner.slug.total,
-        later.slug.total,
-        later.inflow,
-        short.catcher.drain_at(moment),
-        long.catcher.drain_at(moment),
-      )
-    }
   }
 }
 

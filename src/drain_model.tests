@@ -76,15 +76,14 @@ fn judged_at(given: Study, tried: Trial, drain: DrainRate) -> Trial {
 fn plain_verdict(given: Study, usual: Verdict) -> Verdict {
   :tried(own) = usual else return usual
   volume = given.line.segments.sum(segment => plain_volume(segment)).floor()
-  at_launch = judged_at(given, own, plain_drain(given, own.plan.launch.moment))
-  var worst = at_launch
+  var lowest = plain_drain(given, own.plan.launch.moment + own.duration)
   for minute in 0..=own.duration / 1m {
     is_arriving = F64((minute + 1) * own.inflow + own.slug.total) > volume
     drain = plain_drain(given, own.plan.launch.moment + 1m * minute)
-    if is_arriving and drain < worst.drain { worst = judged_at(given, own, drain) }
+    if is_arriving { lowest = min(lowest, drain) }
   }
 
-  :tried(if worst.spare < 0 { worst } else { at_launch })
+  :tried(judged_at(given, own, lowest))
 }
 
 fn without_changes(take given: Study) -> Study {

@@ -613,14 +613,23 @@ test "a launch isn't accepted if the pumps go out before its slug is in, and it 
   expect_report(last_launch_with([("17:00", 0)]), 1, report)
 }
 
-test "a lower rate changes nothing if it misses the slug, or the slug fits at it" with scenarios {
+test "a lower rate changes nothing if it misses the slug" with scenarios {
   with_tool(() => {
     usual = run_command("", input: last_launch_with([]))
     expect run_command("", input: last_launch_with([("17:00", 0), ("18:03", 2500)])) == usual
     expect run_command("", input: last_launch_with([("18:18", 0)])) == usual
-    expect run_command("", input: last_launch_with([("17:00", 2400)])) == usual
     expect run_command("", input: last_launch_with([("17:00", 0), ("18:04", 2500)])).exit_code == 1
     expect run_command("", input: last_launch_with([("18:17", 0)])).exit_code == 1
+  })
+}
+
+test "a lower rate that the slug meets takes from its room, and a hired pump adds to it"
+    with scenarios {
+  with_tool(() => {
+    expect run_command("", input: last_launch_with([("17:00", 2400)])).stdout
+      .contains("at 70,000 Sm3/h, with 250 L spare.")
+    expect run_command("", input: last_launch_with([("17:00", 5000)])).stdout
+      .contains("at 70,000 Sm3/h, with 27,780 L spare.")
   })
 }
 

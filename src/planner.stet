@@ -69,9 +69,6 @@ pub fn search(given: Study, cache_capacity: Size = usual_cache_capacity) -> Outc
   // A ranked plan's slug also fits at each drain rate that it may meet.
   claim every tried in result.ranked { trial_spec.fits_throughout(given, tried) }
 
-  // The room that it shows is the least that any of those rates leaves.
-  claim every tried in result.ranked { trial_spec.shows_its_least_room(given, tried) }
-
   // Each plan's figures are its own worst case, and one is left untried only for a real obstacle.
   claim every tried in result.ranked { trial_spec.is_right(given, tried) }
   claim every rejection in result.rejected {
@@ -161,6 +158,15 @@ pub proof fn slugs_leave_no_liquid_out(given: Study, tried: Trial, index: Int) {
   }
 }
 
+// The room that a ranked plan shows is the least that it has at any drain rate that it may meet.
+pub proof fn ranked_plans_have_their_room(given: Study, tried: Trial) {
+  require search(given).ranked.has(tried)
+
+  claim trial_spec.shows_its_least_room(given, tried)
+
+  trial_spec.lowest_drain_leaves_least(given, tried)
+}
+
 pub proof fn no_changes_leave_the_usual_drain(given: Study, tried: Trial) {
   require given.catcher.drain_changes.is_empty()
   require search(given).ranked.has(tried) or search(given).rejected.has(:floods(tried))
@@ -172,8 +178,7 @@ pub proof fn no_changes_leave_the_usual_drain(given: Study, tried: Trial) {
 // period that touches its trip, and one that touches its trip or the settling time before it, which
 // may be the same one. The pig keeps to its bounds at the first one's pressure, and the liquid that
 // gathers at the second doesn't overflow the catcher at any point if it arrives as fast as the
-// first would push it. That's so at the drain rate of the launch, and of any moment when the slug
-// may be arriving.
+// first would push it. That's so at the drain rate of any moment when the slug may be arriving.
 pub proof fn ranked_plans_are_safe(
   given: Study,
   tried: Trial,
@@ -191,7 +196,7 @@ pub proof fn ranked_plans_are_safe(
     launch + tried.duration,
   )
   require pressures.holds_during(arriving, launch, launch + tried.duration)
-  require trial_spec.drain_counts(given, tried, draining)
+  require trial_spec.may_be_arriving(given, tried, draining)
 
   claim trial_spec.trip_at(given, tried.plan, arriving) is some(push)
     and pig.keeps_to_bounds(push, given.line)
@@ -249,7 +254,7 @@ pub proof fn ranked_plans_are_safe_with_a_history(
   require history_spec.held_at(given, running, moment) is some(held) and liters <= held.total
   require running.last_pig is none or liters <= refill_spec.total(given, launch)
   require pressures.holds_during(arriving, launch, launch + tried.duration)
-  require trial_spec.drain_counts(given, tried, draining)
+  require trial_spec.may_be_arriving(given, tried, draining)
 
   claim if running.last_pig is some(last) { last.cleared.moment <= launch }
   claim trial_spec.trip_at(given, tried.plan, arriving) is some(push)

@@ -93,7 +93,7 @@ pub fn run(given: Study, edit cache: Cache, plan: Plan) -> Trial {
   }
 
   arrival = arrival_of(plan.launch.moment, duration, cache.line_volume - slug.total, inflow)
-  drain = given.catcher.drain_for(plan.launch.moment, arrival, slug.total, inflow)
+  drain = given.catcher.lowest_drain(arrival)
   drained = catcher.drained(slug.total, inflow, drain)
   spare = given.catcher.spare(slug.total, inflow, drain)
   Trial { plan, slowest, fastest, duration, slug, inflow, drain, drained, spare }

@@ -23,24 +23,19 @@ pub spec fn is_right(given: Study, tried: Trial) -> Bool {
     and tried.spare == given.catcher.free_volume_l + tried.drained - slug
 }
 
-// If the slug fits at every drain rate that counts, the trial has the one at its launch. If not, it
-// has the lowest of them.
+// The trial has the lowest drain rate that's in force while its slug may be arriving.
 pub spec fn has_right_drain(given: Study, tried: Trial) -> Bool {
-  if fits_throughout(given, tried) {
-    return tried.drain == given.catcher.drain_at(tried.plan.launch.moment)
-  }
-
   every moment: Moment {
-    if drain_counts(given, tried, moment) { tried.drain <= given.catcher.drain_at(moment) }
+    if may_be_arriving(given, tried, moment) { tried.drain <= given.catcher.drain_at(moment) }
   }
     and any moment: Moment {
-      drain_counts(given, tried, moment) and tried.drain == given.catcher.drain_at(moment)
+      may_be_arriving(given, tried, moment) and tried.drain == given.catcher.drain_at(moment)
     }
 }
 
 pub spec fn fits_throughout(given: Study, tried: Trial) -> Bool {
   every moment: Moment {
-    if drain_counts(given, tried, moment) {
+    if may_be_arriving(given, tried, moment) {
       catcher.fits(given.catcher, tried.slug.total, tried.inflow, given.catcher.drain_at(moment))
     }
   }
@@ -60,10 +55,6 @@ spec fn room_at(given: Study, tried: Trial, moment: Moment) -> Int {
   slug = tried.slug.total
   drained = min(slug, slug * given.catcher.drain_at(moment) / tried.inflow)
   given.catcher.free_volume_l + drained - slug
-}
-
-pub spec fn drain_counts(given: Study, tried: Trial, moment: Moment) -> Bool {
-  moment == tried.plan.launch.moment or may_be_arriving(given, tried, moment)
 }
 
 // The pig isn't in yet, and has had the whole minutes that it takes to displace all of the line but
@@ -279,6 +270,26 @@ pub spec fn course_of(given: Study, rate: Rate, line_pressure: Bar) -> Course {
 pub spec fn is_real_trip(given: Study, trip: Trip) -> Bool {
   course = course_of(given, trip.rate, trip.line_pressure)
   course.carries_rate() and every index, leg in trip.legs { course.leg(index) == leg }
+}
+
+pub proof fn lowest_drain_leaves_least(given: Study, tried: Trial) {
+  spec slug = tried.slug.total
+
+  require is_right(given, tried)
+
+  claim shows_its_least_room(given, tried)
+
+  prove every moment: Moment {
+    if may_be_arriving(given, tried, moment) { tried.spare <= room_at(given, tried, moment) }
+  } by {
+    catcher.more_leaves_less_room(
+      slug,
+      slug,
+      tried.inflow,
+      given.catcher.drain_at(moment),
+      tried.drain,
+    )
+  }
 }
 
 // A trial allows for every period that's in force between its launch and its arrival.
