@@ -485,10 +485,10 @@ test "a launch during an outage counts on no draining" with scenarios {
 
     Rejected 6:
     2027-01-11T03:00:00+01:00 at 70,000 Sm3/h not tried: the last pig isn't cleared until 2027-01-11T04:30:00+01:00
-    2027-01-12T15:00:00+01:00 at 70,000 Sm3/h floods the catcher by 25,162 L: slug 160,162 L > 135,000 L free + 0 L drained, draining at 0 L/min
+    2027-01-12T15:00:00+01:00 at 70,000 Sm3/h floods the catcher by 35,962 L: slug 160,162 L + 10,800 L backlog > 135,000 L free + 0 L drained, draining at 0 L/min
     2027-01-13T03:00:00+01:00 at 70,000 Sm3/h floods the catcher by 1,721 L: slug 163,792 L > 135,000 L free + 27,071 L drained
     2027-01-11T03:00:00+01:00 at 130,000 Sm3/h not tried: the last pig isn't cleared until 2027-01-11T04:30:00+01:00
-    2027-01-12T15:00:00+01:00 at 130,000 Sm3/h floods the catcher by 25,162 L: slug 160,162 L > 135,000 L free + 0 L drained, draining at 0 L/min
+    2027-01-12T15:00:00+01:00 at 130,000 Sm3/h floods the catcher by 35,962 L: slug 160,162 L + 10,800 L backlog > 135,000 L free + 0 L drained, draining at 0 L/min
     2027-01-13T03:00:00+01:00 at 130,000 Sm3/h floods the catcher by 14,817 L: slug 163,792 L > 135,000 L free + 13,975 L drained
 
     Segment holdups: 12 computed, 68 reused.
@@ -517,21 +517,19 @@ test "a drain change that begins just at a launch counts toward it" with scenari
 
 test "a drain change may come before the window, or be above the usual rate" with scenarios {
   report = """
-    Accepted 1 of 4 plans, best first. Volumes are in liters.
-    Rank  Launch                      Sm3/h    Pig m/s   Trip     Oil   Water  Condensate     Slug  Drained   Spare
-       1  2027-01-13T03:00:00+01:00  70,000  2.05-2.23  3h18m  13,650  36,398     113,744  163,792   54,142  25,350
-    Latest accepted launch: 2027-01-13T03:00:00+01:00 at 70,000 Sm3/h, with 25,350 L spare.
+    Accepted 0 of 4 plans.
 
-    Rejected 3:
-    2027-01-12T15:00:00+01:00 at 70,000 Sm3/h floods the catcher by 25,162 L: slug 160,162 L > 135,000 L free + 0 L drained, draining at 0 L/min
-    2027-01-12T15:00:00+01:00 at 130,000 Sm3/h floods the catcher by 25,162 L: slug 160,162 L > 135,000 L free + 0 L drained, draining at 0 L/min
-    2027-01-13T03:00:00+01:00 at 130,000 Sm3/h floods the catcher by 842 L: slug 163,792 L > 135,000 L free + 27,950 L drained, draining at 5,000 L/min
+    Rejected 4:
+    2027-01-12T15:00:00+01:00 at 70,000 Sm3/h floods the catcher by 1,308,202 L: slug 160,162 L + 1,283,040 L backlog > 135,000 L free + 0 L drained, draining at 0 L/min
+    2027-01-13T03:00:00+01:00 at 70,000 Sm3/h floods the catcher by 400,890 L: slug 163,792 L + 426,240 L backlog > 135,000 L free + 54,142 L drained, draining at 5,000 L/min
+    2027-01-12T15:00:00+01:00 at 130,000 Sm3/h floods the catcher by 1,308,202 L: slug 160,162 L + 1,283,040 L backlog > 135,000 L free + 0 L drained, draining at 0 L/min
+    2027-01-13T03:00:00+01:00 at 130,000 Sm3/h floods the catcher by 427,082 L: slug 163,792 L + 426,240 L backlog > 135,000 L free + 27,950 L drained, draining at 5,000 L/min
 
     Segment holdups: 12 computed, 28 reused.
     """
   changes = [(in_january("01T00:00"), 0), (in_january("13T00:00"), 5000)]
   input = drain_study(changes, ("12T15:00", "13T03:00"))
-  expect_report(input, 0, report)
+  expect_report(input, 1, report)
 }
 
 test "drain changes count without a history too" with scenarios {
@@ -558,12 +556,12 @@ test "the largest drain takes the slug and no more, and a change may come after 
     with scenarios {
   report = """
     Accepted 4 of 4 plans, best first. Volumes are in liters.
-    Rank  Launch                       Sm3/h    Pig m/s   Trip    Oil   Water  Condensate     Slug  Drained    Spare
-       1  2027-01-11T15:00:00+01:00   70,000  2.05-2.23  3h18m  5,877  15,672      48,973   70,522   70,522  135,000
-       2  2027-01-11T15:00:00+01:00  130,000  3.81-4.31  1h45m  5,877  15,672      48,973   70,522   70,522  135,000
-       3  2027-01-12T03:00:00+01:00   70,000  2.05-2.23  3h18m  9,747  25,992      81,223  116,962        0   18,038
-       4  2027-01-12T03:00:00+01:00  130,000  3.81-4.31  1h45m  9,747  25,992      81,223  116,962        0   18,038
-    Latest accepted launch: 2027-01-12T03:00:00+01:00 at 70,000 Sm3/h, with 18,038 L spare.
+    Rank  Launch                       Sm3/h    Pig m/s   Trip    Oil   Water  Condensate     Slug  Backlog  Drained    Spare
+       1  2027-01-11T15:00:00+01:00   70,000  2.05-2.23  3h18m  5,877  15,672      48,973   70,522        0   70,522  135,000
+       2  2027-01-11T15:00:00+01:00  130,000  3.81-4.31  1h45m  5,877  15,672      48,973   70,522        0   70,522  135,000
+       3  2027-01-12T03:00:00+01:00   70,000  2.05-2.23  3h18m  9,747  25,992      81,223  116,962   10,800        0    7,238
+       4  2027-01-12T03:00:00+01:00  130,000  3.81-4.31  1h45m  9,747  25,992      81,223  116,962   10,800        0    7,238
+    Latest accepted launch: 2027-01-12T03:00:00+01:00 at 70,000 Sm3/h, with 7,238 L spare.
 
     Segment holdups: 12 computed, 28 reused.
     """
@@ -692,5 +690,90 @@ test "an outage counts toward the slugs that arrive in it, and no others" with s
     Segment holdups: 12 computed, 68 reused.
     """
   input = drain_study([(in_january("11T17:00"), 0), (in_january("12T00:00"), 2500)])
+  expect_report(input, 0, report)
+}
+
+test "what comes in while the pumps are out takes up room, at each plan's own rate" with scenarios {
+  report = """
+    Accepted 4 of 12 plans, best first. Volumes are in liters.
+    Rank  Launch                       Sm3/h    Pig m/s   Trip     Oil   Water  Condensate     Slug  Drained   Spare
+       1  2027-01-11T06:00:00+01:00  160,000  3.97-4.51  1h40m  13,956  37,215     116,296  167,467   13,648  21,181
+       2  2027-01-11T06:00:00+01:00  130,000  3.23-3.59  2h04m  14,514  38,704     120,949  174,167   17,869  18,702
+       3  2027-01-11T06:00:00+01:00  100,000  2.48-2.71  2h43m  15,210  40,559     126,747  182,516   24,764  17,248
+       4  2027-01-12T06:00:00+01:00  130,000  3.81-4.31  1h45m  14,514  38,704     120,949  174,167        0     833
+
+    Rejected 8:
+    2027-01-11T06:00:00+01:00 at 70,000 Sm3/h not tried: pig too slow (1.73 < 2.00 m/s) in segment 1 (riser), with 78 bar at the launcher
+    2027-01-12T06:00:00+01:00 at 70,000 Sm3/h floods the catcher by 19,276 L: slug 194,276 L > 175,000 L free + 0 L drained, draining at 0 L/min
+    2027-01-13T06:00:00+01:00 at 70,000 Sm3/h floods the catcher by 59,920 L: slug 174,440 L + 60,480 L backlog > 175,000 L free + 0 L drained, draining at 0 L/min
+    2027-01-12T06:00:00+01:00 at 100,000 Sm3/h floods the catcher by 7,516 L: slug 182,516 L > 175,000 L free + 0 L drained, draining at 0 L/min
+    2027-01-13T06:00:00+01:00 at 100,000 Sm3/h floods the catcher by 75,192 L: slug 163,792 L + 86,400 L backlog > 175,000 L free + 0 L drained, draining at 0 L/min
+    2027-01-13T06:00:00+01:00 at 130,000 Sm3/h floods the catcher by 93,247 L: slug 155,927 L + 112,320 L backlog > 175,000 L free + 0 L drained, draining at 0 L/min
+    2027-01-12T06:00:00+01:00 at 160,000 Sm3/h not tried: pig too fast (5.15 > 5.00 m/s) in segment 3 (shelf), with 66 bar at the launcher
+    2027-01-13T06:00:00+01:00 at 160,000 Sm3/h not tried: pig too fast (5.15 > 5.00 m/s) in segment 3 (shelf), with 66 bar at the launcher
+
+    Segment holdups: 28 computed, 20 reused.
+    """
+  input = offshore_without_pumps("12T06:00")
+  expect_report(input, 0, report)
+}
+
+test "pumps that are back before the slug arrives drain it, but not its backlog" with scenarios {
+  report = """
+    Accepted 2 of 2 plans, best first. Volumes are in liters.
+    Rank  Launch                       Sm3/h    Pig m/s   Trip    Oil   Water  Condensate     Slug  Backlog  Drained   Spare
+       1  2027-01-12T03:00:00+01:00   70,000  2.05-2.23  3h18m  9,747  25,992      81,223  116,962    3,600   19,331  33,769
+       2  2027-01-12T03:00:00+01:00  130,000  3.81-4.31  1h45m  9,747  25,992      81,223  116,962    3,600        0  14,438
+    Latest accepted launch: 2027-01-12T03:00:00+01:00 at 70,000 Sm3/h, with 33,769 L spare.
+
+    Segment holdups: 12 computed, 12 reused.
+    """
+  changes = [(in_january("12T02:00"), 0), (in_january("12T04:50"), 2500)]
+  input = drain_study(changes, ("12T03:00", "12T03:00"))
+  expect_report(input, 0, report)
+}
+
+test "a backlog follows the running rates and the drain rates, and stops at 0" with scenarios {
+  report = """
+    Accepted 3 of 3 plans, best first. Volumes are in liters.
+    Rank  Launch                      Sm3/h    Pig m/s   Trip    Oil   Water  Condensate     Slug  Backlog  Drained   Spare
+       1  2027-01-12T03:05:00+01:00  70,000  2.05-2.23  3h18m  9,772  26,058      81,431  117,261    3,954   19,380  33,165
+       2  2027-01-12T03:00:00+01:00  70,000  2.05-2.23  3h18m  9,747  25,992      81,223  116,962   16,154   19,331  21,215
+       3  2027-01-12T02:55:00+01:00  70,000  2.05-2.23  3h18m  9,722  25,925      81,014  116,661   28,354   19,281   9,266
+    Latest accepted launch: 2027-01-12T03:05:00+01:00 at 70,000 Sm3/h, with 33,165 L spare.
+
+    Segment holdups: 12 computed, 24 reused.
+    """
+  changes = [
+    (in_january("11T12:00"), 100),
+    ("2027-01-11T16:00:07+01:00", 20),
+    (in_january("12T02:55"), 2500),
+  ]
+  input = drain_study(changes, ("12T02:55", "12T03:05"))
+    .replace(`"step_min": 720`, `"step_min": 5`)
+    .replace(`"max": 130000`, `"max": 70000`)
+  expect_report(input, 0, report)
+}
+
+test "a backlog above the free volume floods, however fast the slug would drain" with scenarios {
+  report = """
+    Accepted 1 of 2 plans, best first. Volumes are in liters.
+    Rank  Launch                       Sm3/h    Pig m/s   Trip     Oil   Water  Condensate     Slug  Backlog  Drained  Spare
+       1  2027-01-13T06:00:00+01:00  130,000  3.81-4.31  1h45m  12,994  34,651     108,282  155,927    4,680  155,927      0
+
+    Rejected 1:
+    2027-01-13T06:01:00+01:00 at 130,000 Sm3/h floods the catcher by 78 L: slug 155,927 L + 4,758 L backlog > 4,680 L free + 155,927 L drained, draining at 100,000 L/min
+
+    Segment holdups: 4 computed, 4 reused.
+    """
+  planned = january_study(
+    [("11T00:00", 78), ("11T10:00", 66)],
+    2160,
+    ("13T06:00", "13T06:01", 1),
+    (130_000, 130_000, 30_000),
+    free_volume_l: 4680,
+  )
+  changes = [(in_january("13T05:00"), 0), (in_january("13T06:30"), 100_000)]
+  input = with_drain_changes(planned, changes)
   expect_report(input, 0, report)
 }
