@@ -2,6 +2,7 @@
 // catcher to see that it doesn't flood.
 import math { pi }
 import ./catcher { DrainChange, DrainRate, FreeVolume }
+import ./gas { Rate }
 import ./history { History, LastPig }
 import ./plain_model { Digit, Terrain }
 import ./planner
@@ -10,6 +11,7 @@ import ./settling_model { Spells, Verdict, verdicts }
 import ./study { Study }
 import ./trial { Trial }
 import ./line
+import ./window { Plan }
 
 // Each is a change's wait after the one before, and its level.
 type Changes = List<(Digit, Digit)> where it.size <= 30
@@ -23,8 +25,9 @@ data Drawn {
   room: Digit,
 }
 
-// The two highest outrun most slugs.
-const levels: [DrainRate] = [0, 0, 1, 500, 2000, 2000, 4000, 8000, 30_000, 1_000_000_000]
+// The two highest outrun most slugs. At 150, a backlog grows at some gas rates and shrinks at
+// others.
+const levels: [DrainRate] = [0, 0, 1, 500, 2000, 150, 4000, 8000, 30_000, 1_000_000_000]
 
 // There's a launch every 10 minutes for two hours, and a change every 1 to 10 from just before. The
 // catcher has room for 55% to 100% of the first slug, so that draining decides many plans.
@@ -33,7 +36,8 @@ fn study_of(drawn: Drawn) -> Study {
   given.window.launch.last = at(2)
   if drawn.has_history {
     last_pig = LastPig { launched: at(-4), cleared: at(0, 10), left_l: 100 }
-    given.history = History { ..samples.running([(-5, 100_000)]), last_pig }
+    rates: List<(Int, Rate)> = [(-5, 100_000), (0, 70_001), (1, 130_000)]
+    given.history = History { ..samples.running(rates), last_pig }
   }
 
   slug = trials(given).first()?.slug.total else 0
@@ -61,6 +65,19 @@ fn plain_drain(given: Study, moment: Moment) -> DrainRate {
   }
 
   drain
+}
+
+// Returns 600ths of a liter. Each Sm³ brings a tenth of a liter, and all times are whole minutes.
+fn plain_backlog(given: Study, plan: Plan) -> Int {
+  first = given.catcher.drain_changes.first() else return 0
+  var backlog = 0, now = first.from.moment
+  while now < plan.launch.moment {
+    running = given.history?.rates.last_where(entry => entry.from.moment <= now)
+    backlog = max(backlog + (running?.sm3_h else plan.rate) - 600 * plain_drain(given, now), 0)
+    now += 1m
+  }
+
+  backlog
 }
 
 fn plain_volume(segment: line.Segment) -> F64 {
@@ -127,14 +144,16 @@ test "lower drain rates never leave more room" (drawn: Drawn, cuts: List<Digit>)
 }
 
 // Follows a pig a piece of pipe at a time, at the pressure and the drain rate of each moment, and
-// returns the most that the catcher has to hold. The slug fills the pipe just ahead of the pig.
+// returns the most that the catcher has to hold. The slug fills the pipe just ahead of the pig, and
+// finds the catcher as it was at the launch.
 fn highest_level(given: Study, tried: Trial) -> F64 {
   periods = given.inlet_pressure.forecast
   marches = periods.map(
     period => plain_model.march(given.line, given.gas, tried.plan.rate, F64(period.bar))
   )
   var gas_ahead = given.line.segments.sum(segment => plain_volume(segment)) - F64(tried.slug.total)
-  var now = tried.plan.launch.moment, level = 0.0, highest = 0.0
+  var now = tried.plan.launch.moment, level = F64(plain_backlog(given, tried.plan)) / 600.0
+  var highest = level
   for segment, pieces in marches[0] {
     liters = plain_volume(given.line.segments[segment]) / F64(pieces.size)
     for index in 0..pieces.size {

@@ -162,7 +162,7 @@ pub proof fn slugs_leave_no_liquid_out(given: Study, tried: Trial, index: Int) {
 pub proof fn ranked_plans_have_their_room(given: Study, tried: Trial) {
   require search(given).ranked.has(tried)
 
-  claim trial_spec.shows_its_least_room(given, tried)
+  claim tried.spare >= 0 and trial_spec.shows_its_least_room(given, tried)
 
   trial_spec.lowest_drain_leaves_least(given, tried)
 }

@@ -1,6 +1,7 @@
 // What trying a plan has to give, stated apart from the code that tries it and with no cache. Only
 // claims use this. An optional here is none if a calculation would fail or panic, so that no claim
 // can hold of a figure that couldn't be worked out.
+import ./backlog_spec
 import ./catcher
 import ./gas { Bar, Rate }
 import ./history_spec
@@ -50,11 +51,11 @@ pub spec fn shows_its_least_room(given: Study, tried: Trial) -> Bool {
     }
 }
 
-// What's left of the catcher if the slug comes in at the drain rate of this moment.
+// What's left of the catcher if the slug comes in on top of the backlog, at this moment's drain rate.
 spec fn room_at(given: Study, tried: Trial, moment: Moment) -> Int {
   slug = tried.slug.total
   drained = min(slug, slug * given.catcher.drain_at(moment) / tried.inflow)
-  given.catcher.free_volume_l + drained - slug
+  given.catcher.free_volume_l - backlog_spec.liters(given, tried.plan) + drained - slug
 }
 
 // The pig isn't in yet, and has had the whole minutes that it takes to displace all of the line but
