@@ -1,12 +1,18 @@
 # Notes
 
 ## Open questions about the spec
-None.
+- **Should a backlog go on growing after the launch?** The ticket takes it at the launch. If the pumps
+  are out then, and back before the slug arrives, what comes in between is counted only as part of the
+  slug, and is credited with draining. One of the ticket's cases accepts a launch with the catcher just
+  full and the pumps out for 30 more minutes, in which another 2,340 L would come. The program follows
+  the ticket, and README.md gives the limit.
+- **Should the report warn of a backlog that overflows the catcher before a launch?** A backlog has no
+  upper limit. Once the pumps have cleared it, later plans are accepted and nothing mentions it.
 
 ## Rules that must always hold
-1. An accepted plan never floods the catcher: its slug, in whole liters, is no more than the free
-   volume plus what drains while the slug arrives. That holds at every drain rate that its slug may
-   meet.
+1. An accepted plan never floods the catcher: its slug and its backlog, in whole liters, are no more
+   than the free volume plus what drains while the slug arrives. That holds at every drain rate that
+   its slug may meet.
 2. A reused holdup is the same as a fresh calculation for that segment, rate step and inlet pressure
    step.
 3. No gas rate is tried that takes the pig outside the line's speed bounds.
@@ -26,6 +32,7 @@ None.
     line holds in its states.
 12. A larger `left_l`, an earlier `launched` or no last pig never gives a plan more spare room.
 13. Lowering the usual drain rate, or that of any change, never gives a plan more spare room.
+14. Without `drain_changes`, there's no backlog, and every plan has the usual drain rate.
 
 ## Other rules that a user would notice
 - A forecast pressure ends when the next entry begins. Without a history, it's an *earlier pressure*
@@ -54,7 +61,8 @@ None.
   doesn't cut up a long one.
 - Only the gas pushes the pig.
 - Without a history, the line is taken to be full and to have been running at the plan's rate.
-- The catcher's free volume is the same for every launch.
+- The backlog begins with the first drain change, even one that leaves the rate as it was. Before that
+  it's 0, even if the usual rate can't keep up. It's rounded up once, and not for each liquid.
 - The catcher's usual drain rate holds until the first of its `drain_changes`, and each of those until
   the next. They have to be in strict time order, and their number has no limit.
 - A plan takes the lowest drain rate in force while its slug may be arriving.
@@ -68,8 +76,8 @@ None.
   Rejected plans are listed by rate and then by launch.
 - Each liquid is rounded up to a whole liter and the total is their sum, so it can be up to 3 liters
   high. The arrival rate is rounded up to a whole liter a minute, and what drains is rounded down.
-- What drains is never counted as more than the slug, so the spare room is at most the free volume.
-  That doesn't change which plans are accepted.
+- What drains is never counted as more than the slug, so the spare room is at most the free volume less
+  the backlog. A backlog above the free volume floods at any drain rate.
 - A speed exactly on a bound is allowed. Speeds are rounded outward to 0.01 m/s, and a rejection
   names the first segment that breaks a bound, which may not be the worst.
 - A plan is also rejected, untried, if the pressure would fall below one atmosphere.
@@ -90,7 +98,9 @@ None.
   without a history. Each gas rate still looks up each state, so 10,000 gas rates on 17,000 states
   take about 12 seconds.
 - Each plan looks at the drain changes that come while its slug may be arriving. With one every second,
-  2,000,000 plans on the example's line take about 3 seconds, against 1 with none.
+  2,000,000 plans on the example's line take about 3 seconds, against 1 with none. Without a
+  history, each gas rate also goes once through the changes before its last launch, for its backlogs.
+  That adds about a second for 1,000 rates and 120,000 changes.
 - A segment's holdup is computed at most once for each rate and forecast period, or with a history,
   once for each state. The cache keeps the latest 100,000. Without a history, it keeps all those of
   the pressures that one pig meets if that's more.

@@ -14,8 +14,8 @@ which begins:
     Rank  Launch                       Sm3/h    Pig m/s   Trip     Oil   Water  Condensate     Slug  Drained  Spare
        1  2027-01-13T06:00:00+01:00  130,000  3.81-4.31  1h45m  12,994  34,651     108,282  155,927   13,304  7,377
 
-Spare is the catcher's free volume, plus what drains while the slug arrives, less the slug. A plan is
-accepted if that's 0 or more, and the plan with the most comes first.
+Spare is the catcher's free volume, plus what drains while the slug arrives, less the slug and any
+[backlog](#the-backlog). A plan is accepted if that's 0 or more, and the plan with the most comes first.
 
 The exit code is 0 if a plan was accepted, 1 if none was, 2 for input that can't be used, and 3 if
 the output couldn't be written. A closed pipe, as with `| head`, ends it quietly with 141.
@@ -106,10 +106,26 @@ trip. So pumps that go out after its launch count against it, and those that are
 toward it. A flood's reason names any rate but the usual one. With this outage, the history example's
 launch at 15:00 on the 12th gets:
 
-    floods the catcher by 25,162 L: slug 160,162 L > 135,000 L free + 0 L drained, draining at 0 L/min
+    floods the catcher by 35,962 L: slug 160,162 L + 10,800 L backlog > 135,000 L free + 0 L drained, draining at 0 L/min
 
-- A slug may be arriving from when the pig could first have pushed it to the catcher until the pig is
-  in. Those times have no margin, so give an outage one at each end.
+A slug may be arriving from when the pig could first have pushed it to the catcher until the pig is in.
+Those times have no margin, so give an outage one at each end.
+
+### The backlog
+Until a launch, liquid reaches the catcher as fast as it comes with the gas: at the running rates, or
+without a history at the plan's rate. The *backlog* is 0 until the first drain change. From then it
+grows by what comes in and shrinks by the drain rate in force. It never goes below 0, and has no upper
+limit. So give `free_volume_l` as it is before that first change.
+
+A plan takes the backlog at its launch, rounded up to a liter, and its Spare is less by that. A flood's
+reason names a backlog if there is one. If any ranked plan has one, the ranking has a Backlog column.
+
+- It errs toward less room just after a pig, when the line is refilling and passes on less liquid. A
+  last pig makes no difference to it.
+- It also errs toward less room where the pumps clear the backlog during the trip.
+- It errs toward more room if the pumps are out after the launch, and back before the slug arrives.
+  What comes in between isn't added to it. If the catcher is nearly full, give the outage as lasting
+  until the pig is in.
 
 ## The model
 - The pig seals the pipe and moves with the gas behind it, whose pressure changes with friction and
@@ -137,8 +153,7 @@ data. It's known to come out low in these cases:
 ## What's proved, and what's only tested
 These are proved of the search's outcome for every input, in any run that finishes. They take your
 estimates and the physics as given. A pressure, speed, holdup, trip time or arrival rate is the one that
-the model computes, and the catcher has its whole free volume for every slug, even after the pumps have
-been out.
+the model computes, and a slug finds the catcher as it was at the launch.
 
 The rules:
 - **The window.** Each launch time at each gas rate is either ranked or rejected, exactly once, and
@@ -171,19 +186,22 @@ The rules:
   oil, water and condensate add up to its total.
 - **The worst case.** A plan's arrival rate and trip time are each the largest among the pressures
   that its pig meets, and its range of speeds covers them all. Drained and Spare follow from its slug,
-  its drain rate and that arrival rate.
+  its backlog, its drain rate and that arrival rate.
 - **The drain rate.** The rate in force is that of the last change to have begun, or else the usual
   one. A plan has the lowest that's in force while its slug may be arriving, so a ranked plan's Spare is
   the least room that any of them leaves. With no changes, it has the usual rate.
+- **The backlog.** It's exactly what the rule above gives, taken a microsecond at a time from the first
+  drain change to the launch, and rounded up to a liter. With no changes, it's 0.
 - **Caution.** None of these ever gives a plan more spare room: a longer settling time, a lower drain
   rate (the usual one or a change's), a larger `left_l`, an earlier `launched`, or leaving out the last
   pig. The first two never get a rejected plan accepted, either.
-- **The catcher.** A plan is ranked only if its slug is no more than the free volume plus what drains
-  while it arrives, at the plan's drain rate, and is said to flood only if it's more.
+- **The catcher.** A plan is ranked only if its backlog is no more than the free volume, and its slug is
+  no more than the rest plus what drains while it arrives, at the plan's drain rate. It's said to flood
+  only if one of them is more.
 - **No overflow.** A ranked plan's slug, or any smaller one, doesn't overflow the catcher at any point
-  as it comes in. That's proved for a steady arrival, at any one pressure in force during the trip, and
-  a steady drain, at any one rate in force while the slug may be arriving. A pressure
-  or drain rate that changes as the slug comes in is only tested.
+  as it comes in on top of the backlog. That's proved for a steady arrival, at any one pressure in force
+  during the trip, and a steady drain, at any one rate in force while the slug may be arriving. A
+  pressure or drain rate that changes as the slug comes in is only tested.
 - **The order.** Plans are ranked by spare room, then the smaller slug, the earlier launch and the
   lower rate. Rejected plans are in order of rate and then of launch. The plan that's picked for the
   latest accepted launch is the best ranked of that launch, and no ranked plan launches later.

@@ -28,3 +28,32 @@ pub spec fn gain(given: Study, planned: Rate, moment: Moment) -> Int {
   rate = if given.history is some(running) { running.rate_at(moment) } else { planned }
   refill_spec.all_loadings(given) * rate - given.catcher.drain_at(moment) * 60 * 1_000_000
 }
+
+// While the gain stays the same, the microseconds can be taken all at once.
+pub proof fn steady(given: Study, planned: Rate, start: Moment, end: Moment, each_gain: Int) {
+  require given.catcher.drain_changes.first() is some(first) and first.from.moment <= start <= end
+  require every moment: Moment {
+    if start <= moment < end { gain(given, planned, moment) == each_gain }
+  }
+
+  decreases end.micros() - start.micros()
+
+  claim level(given, planned, end)
+    == max(level(given, planned, start) + each_gain * (end.micros() - start.micros()), 0)
+
+  if start < end { steady(given, planned, start, end - 1us, each_gain) }
+}
+
+// If one study gains no less than another at every moment, its backlog is never the smaller.
+pub proof fn is_no_less(more: Study, high: Rate, less: Study, low: Rate, until: Moment) {
+  require more.catcher.drain_changes.first()?.from.moment
+    == less.catcher.drain_changes.first()?.from.moment
+  require every moment: Moment { gain(less, low, moment) <= gain(more, high, moment) }
+  decreases until.micros() + (1 << 59)
+
+  claim level(less, low, until) <= level(more, high, until)
+
+  if more.catcher.drain_changes.first() is some(first) and first.from.moment < until {
+    is_no_less(more, high, less, low, until - 1us)
+  }
+}

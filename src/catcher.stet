@@ -87,23 +87,33 @@ pub fn drained(slug: Liters, inflow: Inflow, drain: DrainRate) -> Liters {
   slug.mul_div(min(drain, inflow), inflow, :floor) else never
 }
 
-// Returns the free liters that are left once the whole slug is in. If the slug doesn't fit, this is
-// negative, and says by how much.
-pub fn Catcher.spare(self, slug: Liters, inflow: Inflow, drain: DrainRate) -> Int {
-  claim result == @free_volume_l + drained(slug, inflow, drain) - slug
-  claim (result >= 0) == fits(self, slug, inflow, drain)
+// Returns the free liters that are left once the whole slug is in, on top of the backlog. If they
+// don't fit, this is negative, and says by how much.
+pub fn Catcher.spare(self, slug: Liters, inflow: Inflow, drain: DrainRate, backlog: Liters) -> Int {
+  claim result == @free_volume_l - backlog + drained(slug, inflow, drain) - slug
+  claim (result >= 0) == fits(self, slug, inflow, drain, backlog)
 
   // If there's room at the end, the catcher hasn't overflowed at any point on the way.
   claim if result >= 0 {
-    every arrived in 0..=slug { (arrived - @free_volume_l) * inflow <= arrived * drain }
+    every arrived in 0..=slug {
+      (backlog + arrived - @free_volume_l) * inflow <= arrived * drain
+    }
   }
 
-  @free_volume_l - (slug - drained(slug, inflow, drain))
+  @free_volume_l - backlog - (slug - drained(slug, inflow, drain))
 }
 
-// The slug is no more than the free volume plus what drains while it arrives.
-pub spec fn fits(catcher: Catcher, slug: Liters, inflow: Inflow, drain: DrainRate) -> Bool {
-  slug <= catcher.free_volume_l + slug * drain / inflow
+// The backlog fits, and the slug is no more than the rest of the free volume plus what drains while
+// it arrives.
+pub spec fn fits(
+  catcher: Catcher,
+  slug: Liters,
+  inflow: Inflow,
+  drain: DrainRate,
+  backlog: Liters,
+) -> Bool {
+  backlog <= catcher.free_volume_l
+    and backlog + slug <= catcher.free_volume_l + slug * drain / inflow
 }
 
 // If a slug fits, then no part of it overflows the catcher at any inflow that's no faster.
@@ -112,13 +122,14 @@ pub proof fn smaller_and_slower_fits(
   slug: Liters,
   inflow: Inflow,
   drain: DrainRate,
+  backlog: Liters,
   smaller: Liters,
   slower: Inflow,
 ) {
-  require fits(catcher, slug, inflow, drain), smaller <= slug, slower <= inflow
+  require fits(catcher, slug, inflow, drain, backlog), smaller <= slug, slower <= inflow
 
   claim every arrived in 0..=smaller {
-    (arrived - catcher.free_volume_l) * slower <= arrived * drain
+    (backlog + arrived - catcher.free_volume_l) * slower <= arrived * drain
   }
 }
 

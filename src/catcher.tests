@@ -5,25 +5,31 @@ const small = Catcher { free_volume_l: 900, drain_l_per_min: 50 }
 test "a slug that fills the catcher exactly fits, and one more liter doesn't" {
   // 1,000 liters take 2 minutes to arrive, in which 100 drain.
   expect drained(1000, 500, 50) == 100
-  expect small.spare(1000, 500, 50) == 0
-  expect small.spare(1001, 500, 50) == -1
+  expect small.spare(1000, 500, 50, 0) == 0
+  expect small.spare(1001, 500, 50, 0) == -1
 }
 
 test "part of a liter doesn't count as drained" { expect drained(999, 500, 50) == 99 }
 
 test "with the drain shut, only the free volume counts" {
-  expect small.spare(900, 1, 0) == 0
-  expect small.spare(901, 1, 0) == -1
+  expect small.spare(900, 1, 0, 0) == 0
+  expect small.spare(901, 1, 0, 0) == -1
 }
 
 test "a drain that keeps up takes any slug, but makes no extra room" (slug: Liters) {
-  expect small.spare(slug, each(1, 49, 50), 50) == 900
+  expect small.spare(slug, each(1, 49, 50), 50, 0) == 900
+}
+
+test "a backlog takes its own volume from the room, however fast the drain" {
+  expect small.spare(1000, 500, 50, 1) == -1
+  expect small.spare(1000, 50, each(50, 1_000_000), 900) == 0
+  expect small.spare(1000, 50, each(50, 1_000_000), 901) == -1
 }
 
 test "a larger or faster slug never leaves more room" (slug: u32, inflow: u16, more: u8) {
-  spare = small.spare(slug, Int(inflow) + 1, 50)
-  expect small.spare(Int(slug) + more, Int(inflow) + 1, 50) <= spare
-  expect small.spare(slug, Int(inflow) + 1 + more, 50) <= spare
+  spare = small.spare(slug, Int(inflow) + 1, 50, 0)
+  expect small.spare(Int(slug) + more, Int(inflow) + 1, 50, 0) <= spare
+  expect small.spare(slug, Int(inflow) + 1 + more, 50, 0) <= spare
 }
 
 // The pumps are out from 08:00, and a larger one runs from 10:00.

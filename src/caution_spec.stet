@@ -1,6 +1,7 @@
 // Proves that a more cautious study never makes a plan look better. That's one with a longer
 // settling time, more left by the last pig, an earlier launch of it, no last pig, or a lower
 // drain rate.
+import ./backlog_spec
 import ./catcher { Catcher }
 import ./history { History }
 import ./history_spec
@@ -64,6 +65,7 @@ pub proof fn caution_never_gives_more_room(long: Study, short: Study, later: Tri
 
   worst_case_is_no_better(long, short, later, sooner)
   drain_is_no_higher(long, short, later, sooner)
+  backlog_is_no_less(long, short, later.plan)
   catcher.more_leaves_less_room(
     sooner.slug.total, later.slug.total, later.inflow, sooner.drain, later.drain,
   )
@@ -125,6 +127,14 @@ proof fn drain_is_no_higher(long: Study, short: Study, later: Trial, sooner: Tri
   prove every moment: Moment {
     long.catcher.drain_at(moment) <= short.catcher.drain_at(moment)
   }
+}
+
+proof fn backlog_is_no_less(long: Study, short: Study, plan: Plan) {
+  require is_more_cautious(long, short)
+
+  claim backlog_spec.liters(short, plan) <= backlog_spec.liters(long, plan)
+
+  backlog_spec.is_no_less(long, plan.rate, short, plan.rate, plan.launch.moment)
 }
 
 proof fn lesser_is_no_less(

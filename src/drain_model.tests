@@ -86,7 +86,9 @@ fn plain_volume(segment: line.Segment) -> F64 {
 
 fn judged_at(given: Study, tried: Trial, drain: DrainRate) -> Trial {
   drained = min(tried.slug.total, tried.slug.total * drain / tried.inflow)
-  Trial { ..tried, drain, drained, spare: given.catcher.free_volume_l + drained - tried.slug.total }
+  backlog = plain_backlog(given, tried.plan).ceil_div(600)
+  spare = given.catcher.free_volume_l + drained - tried.slug.total - backlog
+  Trial { ..tried, backlog, drain, drained, spare }
 }
 
 // `usual` is the plan's verdict with no drain changes. Launches and changes are on whole minutes.
@@ -113,6 +115,21 @@ test "each verdict is the one that the plain model gives" (drawn: Drawn) {
   found = verdicts(given)
   for plan, usual in verdicts(without_changes(given)) {
     expect found.get(plan) == plain_verdict(given, usual)
+  }
+}
+
+// The search takes its plans in order, but nothing that's kept from one plan may depend on that.
+test "plans that are tried in any order get the same verdicts" (
+  drawn: Drawn,
+  order: List<(Digit, Bool)>,
+) {
+  given = study_of(drawn)
+  found = verdicts(given)
+  var cache = trial.new_cache(given, 1)
+  for (tens, is_fast) in order {
+    plan = Plan { launch: at(0, 10 * tens), rate: if is_fast { 130_000 } else { 80_000 } }
+    verdict = Verdict.tried(trial.run(given, edit cache, plan)) catch why { :not_tried(why) }
+    expect found.get(plan) == verdict
   }
 }
 

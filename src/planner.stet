@@ -1,4 +1,5 @@
 // Goes through every plan in the window, and ranks those whose slug fits.
+import ./backlog_spec
 import ./catcher
 import ./history { History }
 import ./history_spec
@@ -45,7 +46,7 @@ pub fn Outcome.find_latest_accepted(self) -> Size? {
 }
 
 spec fn fits(tried: Trial, given: Study) -> Bool {
-  catcher.fits(given.catcher, tried.slug.total, tried.inflow, tried.drain)
+  catcher.fits(given.catcher, tried.slug.total, tried.inflow, tried.drain, tried.backlog)
 }
 
 // More room comes first, then the smaller slug, then the earlier launch, then the lower rate.
@@ -85,7 +86,7 @@ pub fn search(given: Study, cache_capacity: Size = usual_cache_capacity) -> Outc
 
   // Plans are ranked by the room that they leave.
   claim every tried in result.ranked {
-    tried.spare == given.catcher.spare(tried.slug.total, tried.inflow, tried.drain)
+    tried.spare == given.catcher.spare(tried.slug.total, tried.inflow, tried.drain, tried.backlog)
   }
 
   claim every i in 1..result.ranked.size { result.ranked[i - 1].spare >= result.ranked[i].spare }
@@ -123,6 +124,7 @@ pub fn search(given: Study, cache_capacity: Size = usual_cache_capacity) -> Outc
       continue
     }
 
+    proof trial_spec.lowest_drain_decides(given, tried)
     if tried.spare >= 0 { ranked.push(tried) } else { rejected.push(:floods(tried)) }
   }
 
@@ -171,14 +173,15 @@ pub proof fn no_changes_leave_the_usual_drain(given: Study, tried: Trial) {
   require given.catcher.drain_changes.is_empty()
   require search(given).ranked.has(tried) or search(given).rejected.has(:floods(tried))
 
-  claim tried.drain == given.catcher.drain_l_per_min
+  claim tried.drain == given.catcher.drain_l_per_min and tried.backlog == 0
 }
 
 // The harm that the tool is there to prevent. Take any ranked plan with no history, a forecast
 // period that touches its trip, and one that touches its trip or the settling time before it, which
 // may be the same one. The pig keeps to its bounds at the first one's pressure, and the liquid that
 // gathers at the second doesn't overflow the catcher at any point if it arrives as fast as the
-// first would push it. That's so at the drain rate of any moment when the slug may be arriving.
+// first would push it. That's so on top of its backlog, and at the drain rate of any moment when
+// the slug may be arriving.
 pub proof fn ranked_plans_are_safe(
   given: Study,
   tried: Trial,
@@ -202,7 +205,7 @@ pub proof fn ranked_plans_are_safe(
     and pig.keeps_to_bounds(push, given.line)
     and trial_spec.slug_at(given, tried.plan.rate, gathering) is some(slug)
     and every arrived in 0..=slug.total {
-      (arrived - given.catcher.free_volume_l) * push.inflow
+      (backlog_spec.liters(given, tried.plan) + arrived - given.catcher.free_volume_l) * push.inflow
         <= arrived * given.catcher.drain_at(draining)
     }
 
@@ -215,6 +218,7 @@ pub proof fn ranked_plans_are_safe(
       tried.slug.total,
       tried.inflow,
       given.catcher.drain_at(draining),
+      tried.backlog,
       slug.total,
       push.inflow,
     )
@@ -236,7 +240,8 @@ pub proof fn slugs_are_the_lesser(given: Study, running: History, tried: Trial, 
 // The same harm, with a history. Take any ranked plan, and any amount of liquid that the line held
 // at some moment of its settling time, and that can have gathered since the last pig. That pig is
 // cleared, this one keeps to its bounds, and the liquid doesn't overflow the catcher at any point
-// if it arrives as fast as a pressure during the trip would push it, at any of those drain rates.
+// if it arrives as fast as a pressure during the trip would push it, on top of the backlog and at
+// any of those drain rates.
 pub proof fn ranked_plans_are_safe_with_a_history(
   given: Study,
   running: History,
@@ -260,7 +265,7 @@ pub proof fn ranked_plans_are_safe_with_a_history(
   claim trial_spec.trip_at(given, tried.plan, arriving) is some(push)
     and pig.keeps_to_bounds(push, given.line)
     and every arrived in 0..=liters {
-      (arrived - given.catcher.free_volume_l) * push.inflow
+      (backlog_spec.liters(given, tried.plan) + arrived - given.catcher.free_volume_l) * push.inflow
         <= arrived * given.catcher.drain_at(draining)
     }
 
@@ -272,6 +277,7 @@ pub proof fn ranked_plans_are_safe_with_a_history(
       tried.slug.total,
       tried.inflow,
       given.catcher.drain_at(draining),
+      tried.backlog,
       liters,
       push.inflow,
     )

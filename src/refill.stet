@@ -1,7 +1,7 @@
 // Works out the liquid that can have gathered in the line since the last pig. It's all in whole
 // numbers, since a float that's a hair over a whole liter would be rounded up to the next.
 import ./history { History, LeftBehind }
-import ./holdup { Liquid }
+import ./holdup { Liquid, Liquids }
 import ./liquid { Liters, Slug }
 import ./refill_spec
 import ./study { Study }
@@ -50,7 +50,7 @@ pub fn Meter.refill(self, given: Study, launch: Moment) -> Slug? {
   proof refill_spec.gas_so_far(running, index, last.launched.moment, launch)
 
   liquids = given.liquids
-  all = loading(liquids.oil) + loading(liquids.water) + loading(liquids.condensate)
+  all = all_loadings(liquids)
   Slug.of_liters(
     share(last.left_l, gas, loading(liquids.oil), all),
     share(last.left_l, gas, loading(liquids.water), all),
@@ -67,6 +67,10 @@ fn gas_at(running: History, index: Size, since: Moment, until: Moment) -> GasAmo
 
 // In liters per million Sm³.
 fn loading(one: Liquid?) -> Int { one?.m3_per_million_sm3.units else 0 }
+
+pub fn all_loadings(liquids: Liquids) -> Int {
+  loading(liquids.oil) + loading(liquids.water) + loading(liquids.condensate)
+}
 
 // Returns the liters of one liquid, whose loading is `part` of `all`. A liquid that doesn't come
 // with the gas has no share, even if none of them does.

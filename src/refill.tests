@@ -1,6 +1,5 @@
 import ./gas { Rate }
 import ./history { LastPig, LeftBehind, RunningRate }
-import ./holdup { Liquids }
 import ./samples { at, level_study, running }
 import ./window { Time }
 

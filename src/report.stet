@@ -18,6 +18,7 @@ table Column | title: Str   | align: unicode.Align {
   water      | "Water"      | :right
   condensate | "Condensate" | :right
   slug       | "Slug"       | :right
+  backlog    | "Backlog"    | :right
   drained    | "Drained"    | :right
   spare      | "Spare"      | :right
 }
@@ -52,12 +53,14 @@ pub fn text(given: Study, outcome: Outcome) -> Text {
 }
 
 fn ranking(ranked: [Trial]) -> Text {
-  var rows: List<List<Text>> = [Column.all.map(column => Text(column.title))]
+  has_backlog = ranked.any(tried => tried.backlog > 0)
+  columns = Column.all.filter(column => column != :backlog or has_backlog)
+  var rows: List<List<Text>> = [columns.map(column => Text(column.title))]
   for index, tried in ranked {
-    rows.push(Column.all.map(column => cell(column, index + 1, tried)))
+    rows.push(columns.map(column => cell(column, index + 1, tried)))
   }
 
-  unicode.format_table(rows, Column.all.map(column => column.align))
+  unicode.format_table(rows, columns.map(column => column.align))
 }
 
 fn latest_launch(tried: Trial) -> Text {
@@ -76,6 +79,7 @@ fn cell(column: Column, rank: Int, tried: Trial) -> Text {
     :water => tried.slug.water.with_commas()
     :condensate => tried.slug.condensate.with_commas()
     :slug => tried.slug.total.with_commas()
+    :backlog => tried.backlog.with_commas()
     :drained => tried.drained.with_commas()
     :spare => tried.spare.with_commas()
   }
@@ -89,9 +93,10 @@ fn hours_and_minutes(duration: Duration) -> Text {
 fn verdict(given: Study, rejection: Rejection) -> Text {
   match rejection {
     :floods(tried) => {
+      var load = "slug {liters(tried.slug.total)}"
+      if tried.backlog > 0 { load.add(" + {liters(tried.backlog)} backlog") }
       room = "{liters(given.catcher.free_volume_l)} free + {liters(tried.drained)} drained"
-      flood =
-        "floods the catcher by {liters(-tried.spare)}: slug {liters(tried.slug.total)} > {room}"
+      flood = "floods the catcher by {liters(-tried.spare)}: {load} > {room}"
       if tried.drain == given.catcher.drain_l_per_min { return flood }
       "{flood}, draining at {tried.drain.with_commas()} L/min"
     }

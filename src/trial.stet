@@ -1,4 +1,5 @@
 // Tries one launch time and gas rate, and works out the slug that reaches the catcher.
+import ./backlog { Gauge }
 import ./catcher { Arrival, DrainRate, Inflow }
 import ./holdup_cache { HoldupCache }
 import ./inventory { has_holdups_of }
@@ -23,6 +24,7 @@ pub data Trial {
   fastest: Speed,
   duration: Duration,
   slug: Slug,
+  backlog: Liters,
   inflow: Inflow,
   drain: DrainRate,
   drained: Liters,
@@ -35,6 +37,7 @@ pub data Cache {
   trips: TripCache,
   earlier: Settling,
   meter: Meter,
+  gauge: Gauge,
   line_volume: Liters,
 }
 
@@ -49,7 +52,8 @@ pub fn run(given: Study, edit cache: Cache, plan: Plan) -> Trial {
   claim if fails why { trial_spec.is_stopped_by(given, plan, why) }
   claim if fails { identical(cache.holdups, old cache.holdups) }
   claim if succeeds {
-    result.spare == given.catcher.spare(result.slug.total, result.inflow, result.drain)
+    result.spare
+      == given.catcher.spare(result.slug.total, result.inflow, result.drain, result.backlog)
   }
 
   claim if succeeds {
@@ -95,8 +99,9 @@ pub fn run(given: Study, edit cache: Cache, plan: Plan) -> Trial {
   arrival = arrival_of(plan.launch.moment, duration, cache.line_volume - slug.total, inflow)
   drain = given.catcher.lowest_drain(arrival)
   drained = catcher.drained(slug.total, inflow, drain)
-  spare = given.catcher.spare(slug.total, inflow, drain)
-  Trial { plan, slowest, fastest, duration, slug, inflow, drain, drained, spare }
+  backlog = cache.gauge.backlog(given, plan)
+  spare = given.catcher.spare(slug.total, inflow, drain, backlog)
+  Trial { plan, slowest, fastest, duration, slug, backlog, inflow, drain, drained, spare }
 }
 
 // A slug's front can't reach the catcher until the pig has displaced the rest of the line, which is
@@ -213,6 +218,7 @@ pub fn new_cache(given: Study, holdup_capacity: Size) -> Cache {
     trips: TripCache(given.line, given.gas),
     earlier: Settling(given),
     meter: Meter(given),
+    gauge: Gauge(given),
     line_volume: given.line.volume_l(),
   }
 }
@@ -222,6 +228,7 @@ spec fn is_cache_for(cache: Cache, given: Study) -> Bool {
     and has_trips_of(cache.trips, given)
     and cache.earlier.is_true_of(given)
     and cache.meter.is_true_of(given)
+    and cache.gauge.is_true_of(given)
     and given.line.volume_l() returns _
     and cache.line_volume == given.line.volume_l()
 }

@@ -18,6 +18,7 @@ test "a plan worked by hand" {
     fastest: 2.72,
     duration: 1471s,
     slug: Slug.of(liquid.Volumes { oil: 4503.0, water: 9005.0, condensate: 31_517.0 }),
+    backlog: 0,
     inflow: 20_507,
     drain: 2000,
     drained: 4391,

@@ -20,8 +20,9 @@ pub spec fn is_right(given: Study, tried: Trial) -> Bool {
   history_spec.is_cleared_for(given, tried.plan)
     and is_worst_case(given, tried)
     and has_right_drain(given, tried)
+    and tried.backlog == backlog_spec.liters(given, tried.plan)
     and tried.drained == min(slug, slug * tried.drain / tried.inflow)
-    and tried.spare == given.catcher.free_volume_l + tried.drained - slug
+    and tried.spare == given.catcher.free_volume_l - tried.backlog + tried.drained - slug
 }
 
 // The trial has the lowest drain rate that's in force while its slug may be arriving.
@@ -37,7 +38,13 @@ pub spec fn has_right_drain(given: Study, tried: Trial) -> Bool {
 pub spec fn fits_throughout(given: Study, tried: Trial) -> Bool {
   every moment: Moment {
     if may_be_arriving(given, tried, moment) {
-      catcher.fits(given.catcher, tried.slug.total, tried.inflow, given.catcher.drain_at(moment))
+      catcher.fits(
+        given.catcher,
+        tried.slug.total,
+        tried.inflow,
+        given.catcher.drain_at(moment),
+        tried.backlog,
+      )
     }
   }
 }
@@ -51,7 +58,8 @@ pub spec fn shows_its_least_room(given: Study, tried: Trial) -> Bool {
     }
 }
 
-// What's left of the catcher if the slug comes in on top of the backlog, at this moment's drain rate.
+// What's left of the catcher if the slug comes in on top of the backlog, at this moment's drain
+// rate.
 spec fn room_at(given: Study, tried: Trial, moment: Moment) -> Int {
   slug = tried.slug.total
   drained = min(slug, slug * given.catcher.drain_at(moment) / tried.inflow)
@@ -271,6 +279,14 @@ pub spec fn course_of(given: Study, rate: Rate, line_pressure: Bar) -> Course {
 pub spec fn is_real_trip(given: Study, trip: Trip) -> Bool {
   course = course_of(given, trip.rate, trip.line_pressure)
   course.carries_rate() and every index, leg in trip.legs { course.leg(index) == leg }
+}
+
+pub proof fn lowest_drain_decides(given: Study, tried: Trial) {
+  require is_right(given, tried)
+
+  claim if tried.spare >= 0 { fits_throughout(given, tried) }
+
+  lowest_drain_leaves_least(given, tried)
 }
 
 pub proof fn lowest_drain_leaves_least(given: Study, tried: Trial) {

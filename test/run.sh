@@ -46,6 +46,14 @@ expect_text out 'of 2,000,000 plans, best first'
 expect_text out 'Latest accepted launch: 2027-01-12T05:59:00Z'
 expect_text out 'draining at 0 L/min'
 
+# And without the history, so that each gas rate has its own backlogs. At 200,000 Sm3/h, 100 L
+# come in each of the 199 minutes from 06:00 to the last launch.
+sed '/^"history"/,/^]},$/d' serviced.json > unrecorded.json
+expect_exit 0 "$PROGRAM" unrecorded.json
+expect_text out 'of 2,000,000 plans, best first'
+grep '12T09:19:00Z at 200,000 ' out > last
+expect_text last ' + 19,900 L backlog > 1 L free'
+
 expect_exit 2 "$PROGRAM" missing
 expect_text err 'no such file or folder'
 
