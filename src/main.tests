@@ -777,3 +777,31 @@ test "a backlog above the free volume floods, however fast the slug would drain"
   input = with_drain_changes(planned, changes)
   expect_report(input, 0, report)
 }
+
+// The line runs at 70,000 Sm³/h, and at 130,000 for an hour before it's shut in at 01:00 on the
+// 12th. The shut-in is given as README.md advises, and the launch is on restarting.
+fn launch_after_shut_in(restart: Str, _shut_in_min: Int) -> Text {
+  planned =
+    january_study([("11T00:00", 66)], 2160, (restart, restart, 1440), (130_000, 130_000, 30_000))
+  with_history(planned, [("11T00:00", 70_000), ("12T00:00", 130_000)])
+}
+
+test "a launch on restarting floods as one did at the shut-in" with scenarios {
+  report = """
+    Accepted 0 of 1 plan.
+
+    Rejected 1:
+    2027-01-14T00:00:00+01:00 at 130,000 Sm3/h floods the catcher by 9,557 L: slug 174,440 L > 150,000 L free + 14,883 L drained
+
+    Segment holdups: 8 computed, 0 reused.
+    """
+  input = launch_after_shut_in("14T00:00", 47 * 60)
+  expect_report(input, 1, report)
+}
+
+test "a launch just as the line is shut in floods" with scenarios {
+  with_tool(() => {
+    expect run_command("", input: launch_after_shut_in("12T01:00", 0)).stdout
+      .contains("floods the catcher by 9,557 L")
+  })
+}
