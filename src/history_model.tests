@@ -178,6 +178,45 @@ test "a more cautious history never leaves more room" (
   }
 }
 
+// Gives a shut-in that ends at `restart` as README.md advises. All that went before it was that
+// much longer ago.
+fn with_shut_in(take given: Study, restart: Moment, minutes: Int) -> Study {
+  for edit period in given.inlet_pressure.forecast {
+    if period.from.moment <= restart { period.from.moment -= 1m * minutes }
+  }
+
+  if edit given.history is some(running) {
+    for edit entry in running.rates {
+      if entry.from.moment <= restart { entry.from.moment -= 1m * minutes }
+    }
+
+    if edit running.last_pig is some(last) {
+      if last.launched.moment <= restart { last.launched.moment -= 1m * minutes }
+      if last.cleared.moment <= restart { last.cleared.moment -= 1m * minutes }
+    }
+  }
+
+  given
+}
+
+// Nothing leaves a line while it's shut in, so a later plan is no better off for the wait.
+test "a shut-in that's given as advised never leaves more room" (
+  drawn: Drawn,
+  has_history: Bool,
+  hour: Digit,
+  length: Digit,
+) {
+  var given = study_of(drawn)
+  if not has_history { given.history = none }
+  restart = at(hour).moment
+  unbroken = verdicts(given)
+  for plan, verdict in verdicts(with_shut_in(given, restart, 1 + 35 * length * length)) {
+    if plan.launch.moment >= restart and verdict is :tried(waited) {
+      expect unbroken.get(plan) is some(:tried(prompt)) and waited.spare <= prompt.spare
+    }
+  }
+}
+
 // The search takes its plans in order, but nothing that's kept from one plan may depend on that.
 test "plans that are tried in any order get the same verdicts" (
   drawn: Drawn,
