@@ -46,6 +46,9 @@ example allows 36. A lower gas rate takes longer, and one time serves for the wh
 
 - The time is your estimate. The tool doesn't check it, and one that's too short can accept a plan
   that floods. An earlier pressure counts in full until the time is up, and then not at all.
+- A line doesn't settle while it's shut in, since no gas flows to carry its liquid out. The tool counts
+  those minutes like any others, so add them to `settle_min`, with or without a history. After a shut-in
+  of 47 hours, the example's 2,160 becomes 4,980. Without that, a plan that floods can be accepted.
 - The line is taken as settled at the forecast's first pressure. So start the forecast at least the
   settling time before the first launch, unless the pressure was steady until then.
 
@@ -82,8 +85,9 @@ That's the latest in the window, with its best plan. Some earlier launches may s
 - `left_l` is your estimate. The tool doesn't check it, and one that's too low can accept a plan that
   floods.
 - The liquid loadings are constant, so the refill misses a spell in which the gas was wetter.
-- A rate can't be 0, so give a shut-in as the rate before it. The line then keeps that rate's liquid,
-  and the refill counts gas that didn't flow, which errs toward a larger slug.
+- A rate can't be 0, so give a shut-in as the rate before it, and add its length to `settle_min`, since
+  [a line doesn't settle while it's shut in](#choosing-the-settling-time). The refill and the backlog
+  then count gas that didn't flow, which errs toward less room.
 
 ### Giving an outage of the drain pumps
 Give the catcher a change for when the pumps go out, and another for when they're back:
@@ -213,6 +217,7 @@ Only tested:
 - The line's volume, and that a slug really comes in during the time when it's taken to be arriving.
   The same model follows accepted plans' slugs into the catcher as the pressure and the drain rate
   change, and checks that each leaves the room that it shows.
+- That a shut-in which is given as advised never leaves a later plan more room.
 - The holdup in one segment, against worked values and the limits between flow patterns.
 - Reading the study, printing the report and the exit codes.
 - The count of holdups on the report's last line, and that they do get reused from one launch to the

@@ -196,6 +196,8 @@ fn with_shut_in(take given: Study, restart: Moment, minutes: Int) -> Study {
     }
   }
 
+  given.inlet_pressure.settle_min =
+    SettlingMinutes((given.inlet_pressure.settle_min else 0) + minutes)
   given
 }
 

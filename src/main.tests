@@ -780,9 +780,13 @@ test "a backlog above the free volume floods, however fast the slug would drain"
 
 // The line runs at 70,000 Sm³/h, and at 130,000 for an hour before it's shut in at 01:00 on the
 // 12th. The shut-in is given as README.md advises, and the launch is on restarting.
-fn launch_after_shut_in(restart: Str, _shut_in_min: Int) -> Text {
-  planned =
-    january_study([("11T00:00", 66)], 2160, (restart, restart, 1440), (130_000, 130_000, 30_000))
+fn launch_after_shut_in(restart: Str, shut_in_min: Int) -> Text {
+  planned = january_study(
+    [("11T00:00", 66)],
+    2160 + shut_in_min,
+    (restart, restart, 1440),
+    (130_000, 130_000, 30_000),
+  )
   with_history(planned, [("11T00:00", 70_000), ("12T00:00", 130_000)])
 }
 
