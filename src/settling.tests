@@ -3,6 +3,7 @@ import ./gas { Rate }
 import ./holdup
 import ./line
 import ./pig { Obstacle }
+import ./plain_model { Digit }
 import ./samples { at, level_study }
 import ./trial
 
@@ -21,6 +22,26 @@ test "of two earlier pressures that give out, the earlier is named" {
     line_pressure: 3,
     ..,
   })
+}
+
+// The cache of holdups keeps just one here, so each pass down the line is counted as computed.
+test "the line is gone down once for each state, however often it comes" (
+  levels: List<Digit>,
+  has_history: Bool,
+) {
+  var given = level_study()
+  if has_history { given.history = samples.running([(0, 100_000)]) }
+  pressures = levels.map(level => Pressure(60 + level)) + [Pressure(60), Pressure(60)]
+  given.inlet_pressure.settle_min = 1_000_000
+  given.inlet_pressure.forecast =
+    List.filled_by(pressures.size, minute => Period { from: at(0, minute), bar: pressures[minute] })
+
+  var cache = trial.new_cache(given, 1).holdups, earlier = Settling(given)
+  for minute in 0..pressures.size {
+    _ = earlier.largest_slug(given, edit cache, Plan { launch: at(0, minute), rate: 100_000 })
+  }
+
+  expect cache.computed == Set.of(pressures).size * given.line.segments.size
 }
 
 // No speed bound keeps an earlier pressure's flow within reason.
