@@ -43,6 +43,7 @@ pub fn Settling.largest_slug(edit self, given: Study, edit cache: HoldupCache, p
   claim if fails reason { trial_spec.gives_out_before(given, plan, reason) }
   claim if fails { identical(cache, old cache) }
 
+  // Without a history, a state belongs to one gas rate, so none is kept for the next.
   if @timeline is :forecast_at(rate) and rate != plan.rate {
     self = Settling { timeline: :forecast_at(plan.rate) }
   }

@@ -44,6 +44,16 @@ test "the line is gone down once for each state, however often it comes" (
   expect cache.computed == Set.of(pressures).size * given.line.segments.size
 }
 
+test "without a history, one gas rate's states aren't kept for the next" {
+  var given = level_study()
+  given.inlet_pressure.settle_min = 60
+  var cache = trial.new_cache(given, 10).holdups, earlier = Settling(given)
+  _ = earlier.largest_slug(given, edit cache, Plan { launch: at(9), rate: 100_000 })
+  expect earlier.known != StateCache()
+  _ = earlier.largest_slug(given, edit cache, Plan { launch: at(8), rate: 140_000 })
+  expect earlier.known == StateCache()
+}
+
 // No speed bound keeps an earlier pressure's flow within reason.
 test "any earlier pressure, line and fluid within the ranges gives a slug or gives out" (
   segment: line.Segment,

@@ -1,5 +1,5 @@
-// Remembers what each of a history's states comes to, since the plans at every gas rate go through
-// the same ones. Without a history, a state belongs to one gas rate and nothing is kept.
+// Remembers what each state comes to, since a forecast may give the same pressure many times. With
+// a history, the plans at every gas rate also go through the same states.
 import ./holdup_cache { HoldupCache }
 import ./inventory { has_holdups_of }
 import ./liquid { Slug }
@@ -27,7 +27,7 @@ pub fn StateCache.obstacle(edit self, given: Study, state: State) -> Obstacle? {
 
   var found: Obstacle? = none
   _ = profile_of(given, state) catch obstacle { found = obstacle }
-  if given.history is not none { @obstacles[state] = found }
+  @obstacles[state] = found
   found
 }
 
@@ -45,7 +45,7 @@ pub fn StateCache.slug(edit self, given: Study, edit holdups: HoldupCache, state
 
   profile = profile_of(given, state) catch _ { panic("the state carries its rate") }
   fresh = inventory.total(given, edit holdups, profile)
-  if given.history is not none { @slugs[state] = fresh }
+  @slugs[state] = fresh
   fresh
 }
 

@@ -25,11 +25,3 @@ test "a state gives out each time, or never" {
       == Obstacle { segment: 0, line_pressure: 3, problem: :no_pressure }
   }
 }
-
-test "without a history, nothing is kept" {
-  given = level_study()
-  var cache = StateCache(), holdups = trial.new_cache(given, 1).holdups
-  _ = cache.obstacle(given, usual)
-  _ = cache.slug(given, edit holdups, usual)
-  expect cache.obstacles.is_empty() and cache.slugs.is_empty()
-}
