@@ -809,3 +809,25 @@ test "a launch just as the line is shut in floods" with scenarios {
       .contains("floods the catcher by 9,557 L")
   })
 }
+
+test "each entry of a by-the-minute forecast counts, though most repeat a pressure" with scenarios {
+  report = """
+    Accepted 3 of 4 plans, best first. Volumes are in liters.
+    Rank  Launch                       Sm3/h    Pig m/s   Trip     Oil   Water  Condensate     Slug  Drained  Spare
+       1  2027-01-13T06:00:00+01:00  130,000  3.76-4.31  1h46m  13,122  34,992     109,348  157,462   13,435  5,973
+       2  2027-01-13T06:00:00+01:00  100,000  2.89-3.24  2h20m  13,783  36,754     114,854  165,391   18,803  3,412
+       3  2027-01-13T06:00:00+01:00   70,000  2.02-2.23  3h21m  14,679  39,142     122,318  176,139   29,111  2,972
+
+    Rejected 1:
+    2027-01-13T06:00:00+01:00 at 160,000 Sm3/h not tried: pig too fast (5.15 > 5.00 m/s) in segment 3 (shelf), with 66 bar at the launcher
+
+    Segment holdups: 24 computed, 276 reused.
+    """
+  pressures = List.filled_by(30, index => {
+    minute = 345 + index
+    ("13T0{minute / 60}:{(minute % 60).zero_pad(2)}", if index % 3 == 2 { 67 } else { 66 })
+  })
+
+  input = january_study(pressures, 10, ("13T06:00", "13T06:00", 1440), (70_000, 160_000, 30_000))
+  expect_report(input, 0, report)
+}

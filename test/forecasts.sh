@@ -4,9 +4,10 @@ set -eu
 
 . "$(dirname "$0")/helpers.sh"
 
-# Runs the study on standard input. Going down the line for each entry would take minutes.
+# Runs the study on standard input, and expects the exit code $1, or else 0. Going down the line for
+# each entry would take minutes.
 expect_quick() {
-  expect_exit 0 timeout 30 "$PROGRAM"
+  expect_exit "${1:-0}" timeout 30 "$PROGRAM"
 }
 
 # The report in the file out is the one in the file $1, but for the count of holdups on its last line.
@@ -23,3 +24,14 @@ mv out unsettled
 large_study 1 10080 | sed -E "$steady; $one_launch" | expect_quick
 expect_plans_of unsettled
 expect_text out 'Segment holdups: 133,000 computed, 1,340,507,000 reused.'
+
+# The week of 27,552 plans, at a steady pressure and then going round five.
+large_study 10080 2160 | expect_quick
+mv out once
+large_study 1 2160 | sed -E "$steady" | expect_quick
+expect_plans_of once
+expect_text out 'Segment holdups: 26,000 computed, 38,238,420,000 reused.'
+
+large_study 1 2160 | expect_quick 1
+expect_text out 'Accepted 0 of 27,552 plans.'
+expect_text out 'Segment holdups: 110,000 computed, 32,758,616,000 reused.'
