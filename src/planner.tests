@@ -200,7 +200,7 @@ test "a pig that runs through changes in pressure stays within its plan's figure
   expect seconds <= tried.duration.float_seconds() + 0.1
 }
 
-test "however small the cache starts, a holdup is computed at most once for a rate and a period" (
+test "however small the cache starts, a holdup is computed at most once for a rate and a pressure" (
   terrain: Terrain,
   start: Digit,
   changes: Changes,
@@ -216,7 +216,8 @@ test "however small the cache starts, a holdup is computed at most once for a ra
 
   outcome = search(given, cache_capacity: capacity)
   expect outcome.ranked.size == 50
-  expect outcome.holdups_computed <= 2 * terrain.size * given.inlet_pressure.forecast.size
+  pressures = Set.of(given.inlet_pressure.forecast.map(period => period.bar))
+  expect outcome.holdups_computed <= 2 * terrain.size * pressures.size
 }
 
 test "a tie in room and slug goes to the earlier launch, and then to the lower rate" {

@@ -15,6 +15,11 @@ expect_plans_of() {
   [ "$(sed '$d' out)" = "$(sed '$d' "$1")" ] || { echo "the plans differ from those in $1"; exit 1; }
 }
 
+# Has the study on standard input go round $1 pressures, which are 0.01 bar apart.
+going_round() {
+  awk -v count="$1" '{ sub(/"bar": [0-9]+/, "\"bar\": " 66 + NR % count / 100); print }'
+}
+
 steady='s/"bar": [0-9]+/"bar": 66/'
 one_launch='s/"first": "[^"]*"/"first": "2027-01-17T23:45:00Z"/; s/"step": 5000/"step": 1000/'
 
@@ -35,3 +40,14 @@ expect_text out 'Segment holdups: 26,000 computed, 38,238,420,000 reused.'
 large_study 1 2160 | expect_quick 1
 expect_text out 'Accepted 0 of 27,552 plans.'
 expect_text out 'Segment holdups: 110,000 computed, 32,758,616,000 reused.'
+
+# Nor may any other mix of pressures, settling time and history be slow. 401 are more than a pig meets.
+for pressures in 2 401; do
+  for settle in 0 1000000; do
+    for history in cat with_hourly_rates; do
+      large_study 1 "$settle" | going_round "$pressures" | $history > mixed.json
+      sed -e 's/460000/900000/' -e 's/"step": 5000/"step": 10000/' mixed.json | expect_quick
+      expect_text out 'of 14,112 plans, best first'
+    done
+  done
+done
