@@ -8,6 +8,9 @@
   the ticket, and README.md gives the limit.
 - **Should the report warn of a backlog that overflows the catcher before a launch?** A backlog has no
   upper limit. Once the pumps have cleared it, later plans are accepted and nothing mentions it.
+- **Is the count of computed holdups one of the answers that must stay as before?** It's taken to report
+  the work that was done. So if one gas rate needs more holdups than the cache keeps, the last line can
+  split the same total differently between computed and reused than it used to.
 
 ## Rules that must always hold
 1. An accepted plan never floods the catcher: its slug and its backlog, in whole liters, are no more
@@ -90,10 +93,10 @@
 - A name that the study doesn't have is refused, and so is a number outside its generous physical
   range, which the message gives. Lengths, elevations, pressures and liquid loadings take up to three
   decimal places, and speed bounds two.
-- The numbers of segments and forecast pressures have no limit. Time grows with the plans, times the
-  segments, times the pressures that one trip meets. So 27,552 plans on 1,000 segments take about a
-  second if the forecast changes every 6 hours, and about 40 if it changes every 5 minutes. An earlier
-  pressure is worked out once for each rate, so a long settling time adds little.
+- The numbers of segments and forecast pressures have no limit. Each gas rate works out each different
+  pressure once, on every segment, and each plan then only looks up those that its pig meets. So 27,552
+  plans on 1,000 segments take under a second with an entry for each minute, if a few pressures repeat.
+  They take about 5 with 800 different pressures, and 30 with 5,000. A long settling time adds little.
 - The number of running rates has no limit either. That week takes no longer with hourly rates than
   without a history. Each gas rate still looks up each state, so 10,000 gas rates on 17,000 states
   take about 12 seconds.
@@ -101,6 +104,7 @@
   2,000,000 plans on the example's line take about 3 seconds, against 1 with none. Without a
   history, each gas rate also goes once through the changes before its last launch, for its backlogs.
   That adds about a second for 1,000 rates and 120,000 changes.
-- A segment's holdup is computed at most once for each rate and forecast period, or with a history,
-  once for each state. The cache keeps the latest 100,000. Without a history, it keeps all those of
-  the pressures that one pig meets if that's more.
+- A segment's holdup is computed at most once for each gas rate and different pressure, or with a
+  history, once for each different state. Those on the same step share it while it's in the cache, which
+  keeps the latest 100,000. Without a history, it has room for all those of the forecast entries that one
+  pig meets if that's more.

@@ -222,8 +222,9 @@ Only tested:
 - Reading the study, printing the report and the exit codes.
 - The count of holdups on the report's last line, and that they do get reused from one launch to the
   next.
-- That the program doesn't panic, that a long settling time doesn't make it much slower, and that
-  hourly rates don't make a week's plans slower.
+- That the program doesn't panic, that a long settling time doesn't make it much slower, that hourly
+  rates don't make a week's plans slower, and that a by-the-minute forecast whose pressures repeat takes
+  seconds.
 
 Checked as it runs: the input's ranges and order and the window's size, as they're read, and that no
 slug or trip time comes out negative or infinite.

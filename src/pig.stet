@@ -19,13 +19,41 @@ pub data Trip {
   inflow: Inflow,
 } where duration >= 0s
 
+// All that a plan needs of a trip. It has no legs, so it's as quick to use on a line of any length.
+pub data Summary {
+  rate: Rate,
+  line_pressure: Bar,
+  slowest: Speed,
+  fastest: Speed,
+  duration: Duration,
+  inflow: Inflow,
+} where duration >= 0s
+
+pub fn Trip.summary(self) -> Summary {
+  claim result.is_of(self)
+
+  slowest = @legs.min_by(leg => leg.slowest)?.slowest else panic("a line has a segment")
+  fastest = @legs.max_by(leg => leg.fastest)?.fastest else panic("a line has a segment")
+  Summary {
+    rate: @rate,
+    line_pressure: @line_pressure,
+    slowest,
+    fastest,
+    duration: @duration,
+    inflow: @inflow,
+  }
+}
+
+pub spec fn Summary.is_of(self, trip: Trip) -> Bool {
+  (@rate, @line_pressure) == (trip.rate, trip.line_pressure)
+    and (@duration, @inflow) == (trip.duration, trip.inflow)
+    and every leg in trip.legs { @slowest <= leg.slowest and leg.fastest <= @fastest }
+    and any leg in trip.legs { leg.slowest == @slowest }
+    and any leg in trip.legs { leg.fastest == @fastest }
+}
+
 // The pressure at each segment's inlet, in steady flow with the line's inlet at `line_pressure`.
 pub data Profile { rate: Rate, line_pressure: Bar, inlets: List<Bar> }
-
-pub fn Trip.profile(self) -> Profile {
-  inlets = @legs.map(leg => leg.inlet_pressure)
-  Profile { rate: @rate, line_pressure: @line_pressure, inlets }
-}
 
 // Why a trip can't be made: the first segment that has a problem, when the line's inlet is at
 // `line_pressure`.

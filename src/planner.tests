@@ -56,13 +56,13 @@ test "of plans that leave the same room, the smaller slug comes first" {
 }
 
 test "the cache changes how much is computed, and nothing else" {
-  // Each launch meets one pressure, and the last goes back to the first's. The second is tried at
-  // every rate, so a cache that holds just one plan has lost the first's holdups by then.
+  // Each launch meets one pressure, and the last is on the same steps as the first's. The second is
+  // tried at every rate, so a cache that holds just one plan has lost the first's holdups by then.
   var given = study.read(offshore_json)
   given.inlet_pressure.forecast = [
     forecast.Period { from: at(5), bar: 78 },
     forecast.Period { from: at(10), bar: 66 },
-    forecast.Period { from: at(15), bar: 78 },
+    forecast.Period { from: at(15), bar: 77.999 },
   ]
   given.inlet_pressure.settle_min = 0
   given.window.launch = window.Launches { first: at(5), last: at(15), step_min: 300 }

@@ -72,6 +72,18 @@ pub fn Settling.largest_slug(edit self, given: Study, edit cache: HoldupCache, p
   largest
 }
 
+// Returns what the line holds in any state that carries its rate. A pressure that a pig meets is a
+// later launch's earlier one, so they're kept together.
+pub fn Settling.held_in(edit self, given: Study, edit cache: HoldupCache, state: State) -> Slug {
+  proved require @is_true_of(given) and has_holdups_of(cache, given)
+  proved require trial_spec.course_of(given, state.rate, state.line_pressure).carries_rate()
+
+  claim @is_true_of(given) and has_holdups_of(cache, given)
+  claim trial_spec.line_holds(given, state.rate, state.line_pressure) == result
+
+  @known.slug(given, edit cache, state)
+}
+
 fn Settling.start_over(edit self) {
   @first = 0
   @measured = 0

@@ -5,10 +5,11 @@ import ./holdup_cache { HoldupCache }
 import ./inventory { has_holdups_of }
 import ./line { Speed }
 import ./liquid { Liters, Slug }
-import ./pig { Trip }
+import ./pig { Summary }
 import ./reason { Reason }
 import ./refill { Meter }
 import ./settling { Settling }
+import ./states { State }
 import ./study { Study }
 import ./trial_spec
 import ./trip_cache { TripCache }
@@ -71,7 +72,7 @@ pub fn run(given: Study, edit cache: Cache, plan: Plan) -> Trial {
 
   var slug = cache.earlier.largest_slug(given, edit cache.holdups, plan)
   if given.history is none {
-    swept = largest_swept(given, edit cache.holdups, trips)
+    swept = largest_swept(given, edit cache.earlier, edit cache.holdups, trips)
     if swept.total >= slug.total { slug = swept }
   } else if cache.meter.refill(given, plan.launch.moment) is some(gathered) {
     if gathered.total < slug.total { slug = gathered }
@@ -81,19 +82,14 @@ pub fn run(given: Study, edit cache: Cache, plan: Plan) -> Trial {
   var slowest: Speed = given.line.max_pig_speed_m_s, fastest: Speed = given.line.min_pig_speed_m_s
   for at, trip in trips {
     invariant every done in trips[..at] { done.inflow <= inflow and done.duration <= duration }
-    invariant every done in trips[..at] {
-      every leg in done.legs { slowest <= leg.slowest and leg.fastest <= fastest }
-    }
-
+    invariant every done in trips[..at] { slowest <= done.slowest and done.fastest <= fastest }
     invariant (at == 0 and inflow == 1) or any done in trips[..at] { done.inflow == inflow }
     invariant (at == 0 and duration == 0s) or any done in trips[..at] { done.duration == duration }
 
     inflow = max(inflow, trip.inflow)
     duration = max(duration, trip.duration)
-    for leg in trip.legs {
-      slowest = min(slowest, leg.slowest)
-      fastest = max(fastest, leg.fastest)
-    }
+    slowest = min(slowest, trip.slowest)
+    fastest = max(fastest, trip.fastest)
   }
 
   arrival = arrival_of(plan.launch.moment, duration, cache.line_volume - slug.total, inflow)
@@ -111,8 +107,8 @@ fn arrival_of(launch: Moment, duration: Duration, gas_ahead: Int, inflow: Inflow
   Arrival { start: launch + min(soonest, duration), end: launch + duration }
 }
 
-// Returns a whole trip for each forecast pressure that the pig may meet before it's in.
-fn trips_during(given: Study, edit cache: TripCache, plan: Plan) -> List<Trip> {
+// Sums up a whole trip for each forecast pressure that the pig may meet before it's in.
+fn trips_during(given: Study, edit cache: TripCache, plan: Plan) -> List<Summary> {
   proved require has_trips_of(cache, given)
 
   claim has_trips_of(cache, given)
@@ -122,8 +118,9 @@ fn trips_during(given: Study, edit cache: TripCache, plan: Plan) -> List<Trip> {
   claim if succeeds {
     every trip in result {
       trip.rate == plan.rate
-        and pig.keeps_to_bounds(trip, given.line)
-        and trial_spec.is_real_trip(given, trip)
+        and given.line.min_pig_speed_m_s <= trip.slowest
+        and trip.fastest <= given.line.max_pig_speed_m_s
+        and trial_spec.course_of(given, trip.rate, trip.line_pressure).carries_rate()
     }
   }
 
@@ -132,12 +129,12 @@ fn trips_during(given: Study, edit cache: TripCache, plan: Plan) -> List<Trip> {
 
   periods = given.inlet_pressure.periods_from(plan.launch.moment)
   spec first = given.inlet_pressure.forecast.size - periods.size
-  var trips = List<Trip>(), latest_arrival = plan.launch.moment
+  var trips = List<Summary>(), latest_arrival = plan.launch.moment
   for at, period in periods {
     invariant trips.size == at
     invariant every i in 0..at {
       trial_spec.may_meet(given, plan, first + i)
-        and trial_spec.trip_at(given, plan, first + i) == trips[i]
+        and trial_spec.is_trip_at(given, plan, first + i, trips[i])
         and plan.launch.moment + trips[i].duration <= latest_arrival
     }
 
@@ -146,7 +143,6 @@ fn trips_during(given: Study, edit cache: TripCache, plan: Plan) -> List<Trip> {
 
     if period.from.moment > latest_arrival { break }
     prove trial_spec.may_meet(given, plan, first + at)
-    cache.make_room_for(at + 1)
     trip = cache.travel(plan.rate, period.bar)
     latest_arrival = max(latest_arrival, plan.launch.moment + trip.duration)
     trips.push(trip)
@@ -161,20 +157,25 @@ fn trips_during(given: Study, edit cache: TripCache, plan: Plan) -> List<Trip> {
   trips
 }
 
-fn largest_swept(given: Study, edit cache: HoldupCache, trips: [Trip]) -> Slug {
-  proved require trips.size > 0 and has_holdups_of(cache, given)
+// The pig is taken to push all the liquid in each segment ahead of it, and to let none past.
+fn largest_swept(
+  given: Study,
+  edit earlier: Settling,
+  edit cache: HoldupCache,
+  trips: [Summary],
+) -> Slug {
+  proved require trips.size > 0 and earlier.is_true_of(given) and has_holdups_of(cache, given)
   proved require every trip in trips {
-    pig.keeps_to_bounds(trip, given.line) and trial_spec.is_real_trip(given, trip)
+    trial_spec.course_of(given, trip.rate, trip.line_pressure).carries_rate()
   }
 
-  claim has_holdups_of(cache, given)
+  claim earlier.is_true_of(given) and has_holdups_of(cache, given)
   claim any trip in trips { trial_spec.slug_of(given, trip) == result }
   claim every trip in trips {
     trial_spec.slug_of(given, trip) is some(its) and its.total <= result.total
   }
 
-  // The next launch asks for these holdups in the same order. If they didn't all fit, each would be
-  // evicted just before it's needed.
+  // Pressures that are close share holdups, so there's room for all those that one pig meets.
   cache.make_room_for(trips.size * given.line.segments.size)
 
   var slug = Slug.of(liquid.no_liquid)
@@ -186,22 +187,15 @@ fn largest_swept(given: Study, edit cache: HoldupCache, trips: [Trip]) -> Slug {
     invariant (at == 0 and slug.total == 0)
       or any done in trips[..at] { trial_spec.slug_of(given, done) == slug }
 
-    swept = sweep(given, edit cache, trip)
+    swept = earlier.held_in(given, edit cache, State {
+      rate: trip.rate,
+      line_pressure: trip.line_pressure,
+    })
+
     if swept.total > slug.total { slug = swept }
   }
 
   slug
-}
-
-// The pig is taken to push all the liquid in each segment ahead of it, and to let none past.
-fn sweep(given: Study, edit cache: HoldupCache, trip: Trip) -> Slug {
-  proved require pig.keeps_to_bounds(trip, given.line)
-  proved require trial_spec.is_real_trip(given, trip)
-  proved require has_holdups_of(cache, given)
-
-  claim trial_spec.slug_of(given, trip) == result
-
-  inventory.total(given, edit cache, trip.profile())
 }
 
 pub fn new_cache(given: Study, holdup_capacity: Size) -> Cache {
@@ -215,7 +209,7 @@ pub fn new_cache(given: Study, holdup_capacity: Size) -> Cache {
 
   Cache {
     holdups: HoldupCache(model, holdup_capacity),
-    trips: TripCache(given.line, given.gas),
+    trips: TripCache(given.line, given.gas, capacity: given.inlet_pressure.forecast.size),
     earlier: Settling(given),
     meter: Meter(given),
     gauge: Gauge(given),

@@ -49,7 +49,7 @@ fn durations_with(changes: [(Duration, forecast.Pressure)]) -> List<Duration> {
     bar,
   })
 
-  var cache = TripCache(given.line, given.gas)
+  var cache = TripCache(given.line, given.gas, 1)
   trips_during(given, edit cache, Plan { launch: at(6), rate: 100_000 }).map(trip => trip.duration)
 }
 

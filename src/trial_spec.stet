@@ -7,7 +7,7 @@ import ./gas { Bar, Rate }
 import ./history_spec
 import ./holdup
 import ./liquid { Slug, Volumes }
-import ./pig { Obstacle, Trip }
+import ./pig { Obstacle, Summary, Trip }
 import ./pig_spec { Course }
 import ./reason { Reason }
 import ./study { Study }
@@ -137,6 +137,10 @@ pub spec fn trip_at(given: Study, plan: Plan, index: Int) -> Trip? {
   course_of(given, plan.rate, period.bar).trip()
 }
 
+pub spec fn is_trip_at(given: Study, plan: Plan, index: Int, summary: Summary) -> Bool {
+  trip_at(given, plan, index) is some(trip) and summary.is_of(trip)
+}
+
 // The pig meets the period that it's launched in. It may meet a later one if the trip at a pressure
 // that it may meet wouldn't be over before then.
 pub spec fn may_meet(given: Study, plan: Plan, index: Int) -> Bool {
@@ -228,15 +232,15 @@ pub spec fn obstacle_at(given: Study, plan: Plan, index: Int) -> Obstacle? {
 }
 
 // These are the trips at all the pressures that the pig may meet, and at no others.
-pub spec fn are_trips_of(given: Study, plan: Plan, trips: [Trip]) -> Bool {
+pub spec fn are_trips_of(given: Study, plan: Plan, trips: [Summary]) -> Bool {
   every index in 0..given.inlet_pressure.forecast.size {
     if may_meet(given, plan, index) {
-      any trip in trips { trip_at(given, plan, index) == trip }
+      any trip in trips { is_trip_at(given, plan, index, trip) }
     }
   }
     and every trip in trips {
       any index in 0..given.inlet_pressure.forecast.size {
-        may_meet(given, plan, index) and trip_at(given, plan, index) == trip
+        may_meet(given, plan, index) and is_trip_at(given, plan, index, trip)
       }
     }
 }
@@ -246,7 +250,7 @@ pub spec fn slug_at(given: Study, rate: Rate, index: Int) -> Slug? {
   line_holds(given, rate, period.bar)
 }
 
-pub spec fn slug_of(given: Study, trip: Trip) -> Slug? {
+pub spec fn slug_of(given: Study, trip: Summary) -> Slug? {
   line_holds(given, trip.rate, trip.line_pressure)
 }
 
@@ -274,11 +278,6 @@ pub spec fn held_in_first(count: Int, given: Study, course: Course) -> Volumes? 
 
 pub spec fn course_of(given: Study, rate: Rate, line_pressure: Bar) -> Course {
   Course { pipeline: given.line, carrier: given.gas, rate, line_pressure }
-}
-
-pub spec fn is_real_trip(given: Study, trip: Trip) -> Bool {
-  course = course_of(given, trip.rate, trip.line_pressure)
-  course.carries_rate() and every index, leg in trip.legs { course.leg(index) == leg }
 }
 
 pub proof fn lowest_drain_decides(given: Study, tried: Trial) {
@@ -339,7 +338,7 @@ pub proof fn meets_no_other(
   given: Study,
   plan: Plan,
   first: Int,
-  trips: [Trip],
+  trips: [Summary],
   over: Moment,
   index: Int,
 ) {
@@ -349,7 +348,7 @@ pub proof fn meets_no_other(
 
   require given.inlet_pressure.holds_during(first, launch, launch) and first < end <= periods.size
   require every i, trip in trips {
-    trip_at(given, plan, first + i) == trip and launch + trip.duration <= over
+    is_trip_at(given, plan, first + i, trip) and launch + trip.duration <= over
   }
 
   require end == periods.size or over < periods[end].from.moment
@@ -360,7 +359,7 @@ pub proof fn meets_no_other(
 
   prove every earlier in 0..index {
     if may_meet(given, plan, earlier) {
-      first <= earlier < end and trip_at(given, plan, earlier) == trips[earlier - first]
+      first <= earlier < end and is_trip_at(given, plan, earlier, trips[earlier - first])
     }
   } by {
     meets_no_other(given, plan, first, trips, over, earlier)

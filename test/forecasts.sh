@@ -41,6 +41,9 @@ large_study 1 2160 | expect_quick 1
 expect_text out 'Accepted 0 of 27,552 plans.'
 expect_text out 'Segment holdups: 110,000 computed, 32,758,616,000 reused.'
 
+large_study 5 2160 | sed 's/460000/900000/' | expect_quick
+expect_text out 'of 27,552 plans, best first'
+
 # Nor may any other mix of pressures, settling time and history be slow. 401 are more than a pig meets.
 for pressures in 2 401; do
   for settle in 0 1000000; do

@@ -14,7 +14,7 @@ seconds_for() {
   echo $(($(date +%s) - start))
 }
 
-# Working out each plan's earlier pressures anew would take some 30 times as long.
+# Going down the line for each plan's earlier pressures would take far longer.
 unsettled=$(seconds_for 0)
 longest=$(seconds_for 1000000)
 if [ "$longest" -gt $((3 * unsettled + 5)) ]; then
