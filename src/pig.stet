@@ -7,7 +7,7 @@ import ./pig_spec { Course }
 
 // The pig's way through one segment. Its speeds are rounded outward, so that rounding can't bring
 // one within the bounds.
-pub data Leg { inlet_pressure: Bar, slowest: Speed, fastest: Speed }
+pub data Leg { slowest: Speed, fastest: Speed }
 
 // `legs` has one for each segment. The slug arrives as fast as the pig displaces it, and `inflow`
 // is the highest such rate on the trip, which leaves the catcher the least time to drain.
@@ -99,7 +99,6 @@ pub fn travel(pipeline: Line, carrier: Gas, rate: Rate, line_pressure: Bar) -> T
 
     // Converting these with `from_float` would double the time that a long search takes.
     leg = Leg {
-      inlet_pressure: in_bar(inlet),
       slowest: Speed.units(whole((slowest * 100.0).floor())),
       fastest: Speed.units(whole((fastest * 100.0).ceil())),
     }

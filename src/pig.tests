@@ -11,9 +11,11 @@ fn line_of(segments: Segments, low: SpeedBound = 1, high: SpeedBound = 5) -> Lin
 fn trip_in(pipeline: Line) -> Trip { travel(pipeline, ideal_gas, 100_000, 70) }
 
 test "a level trip, worked by hand" {
-  trip = trip_in(line_of([pipe(1000, 400.0), pipe(3000, 400.0)]))
-  leg = Leg { inlet_pressure: 70, slowest: 3.19, fastest: 3.2 }
+  level = line_of([pipe(1000, 400.0), pipe(3000, 400.0)])
+  trip = trip_in(level)
+  leg = Leg { slowest: 3.19, fastest: 3.2 }
   expect trip.legs == [leg, leg]
+  expect profile(level, ideal_gas, 100_000, 70).inlets == [70, 70]
   expect trip.duration == 1251s
   expect trip.inflow == 24_125
 }
@@ -42,9 +44,10 @@ test "the pig speeds up as the gas expands, and the far end counts" {
 
 test "cutting a segment in two doesn't change the trip" {
   whole = travel(line_of([pipe(60_000, 400.0)], 1, 9), real_gas, 170_000, 70)
-  halves = travel(line_of([pipe(30_000, 400.0), pipe(30_000, 400.0)], 1, 9), real_gas, 170_000, 70)
+  cut = line_of([pipe(30_000, 400.0), pipe(30_000, 400.0)], 1, 9)
+  halves = travel(cut, real_gas, 170_000, 70)
   expect (halves.duration, halves.inflow) == (whole.duration, whole.inflow)
-  expect halves.legs[1].inlet_pressure < 70
+  expect profile(cut, real_gas, 170_000, 70).inlets[1] < 70
 }
 
 test "a rate that the line can't carry" {
@@ -69,6 +72,7 @@ fn expect_plain_trip(
   carrier = plain_model.gas_like(heavy, warm, rough)
   (rate, bar) = (40_000 + 12_000 * fast, 55 + 8 * high)
   trip = travel(pipeline, carrier, rate, Bar(bar))
+  inlets = profile(pipeline, carrier, rate, Bar(bar)).inlets
   marched = plain_model.march(pipeline, carrier, rate, F64(bar))
   slack = 1e-4
 
@@ -85,7 +89,7 @@ fn expect_plain_trip(
       }
     }
 
-    expect F64(leg.inlet_pressure).is_near(pieces[0].start.pascals / 1e5, 0.0005 + slack)
+    expect F64(inlets[index]).is_near(pieces[0].start.pascals / 1e5, 0.0005 + slack)
     expect -slack <= slowest - F64(leg.slowest) <= 0.01 + slack
     expect -slack <= F64(leg.fastest) - fastest <= 0.01 + slack
   }

@@ -72,7 +72,6 @@ pub spec fn Course.leg(self, index: Int) -> Leg? {
   slowest = @carrier.flow(@rate, max(inlet, outlet)) / segment.area_m2()
   fastest = @carrier.flow(@rate, min(inlet, outlet)) / segment.area_m2()
   Leg {
-    inlet_pressure: try @inlet_pressure(index),
     slowest: Speed.units(try (slowest * 100.0).floor().to_int()),
     fastest: Speed.units(try (fastest * 100.0).ceil().to_int()),
   }
