@@ -151,13 +151,4 @@ proof fn nothing_changes(starts: [Moment], given: Study, index: Int, moment: Mom
   claim given.history?.rate_at(moment) == given.history?.rate_at(starts[index])
 
   prove every start in starts { (start <= moment) == (start <= starts[index]) }
-  prove every change in given.catcher.drain_changes {
-    (change.from.moment <= moment) == (change.from.moment <= starts[index])
-  }
-
-  if given.history is some(running) {
-    prove every entry in running.rates {
-      (entry.from.moment <= moment) == (entry.from.moment <= starts[index])
-    }
-  }
 }

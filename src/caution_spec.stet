@@ -119,12 +119,6 @@ proof fn drain_is_no_higher(long: Study, short: Study, later: Trial, sooner: Tri
   claim later.drain <= sooner.drain
 
   prove every moment: Moment {
-    if trial_spec.may_be_arriving(short, sooner, moment) {
-      trial_spec.may_be_arriving(long, later, moment)
-    }
-  }
-
-  prove every moment: Moment {
     long.catcher.drain_at(moment) <= short.catcher.drain_at(moment)
   }
 }
@@ -213,6 +207,8 @@ proof fn refill_is_no_less(long: Study, short: Study, launch: Moment) {
   // Each liquid is rounded on its own.
   liquid_is_no_less(long, short, launch, long.liquids.oil)
   liquid_is_no_less(long, short, launch, long.liquids.water)
+
+  // The prover can do without this last one, but it's no different from the others.
   liquid_is_no_less(long, short, launch, long.liquids.condensate)
 }
 

@@ -166,7 +166,7 @@ pub proof fn ranked_plans_have_their_room(given: Study, tried: Trial) {
 
   claim tried.spare >= 0 and trial_spec.shows_its_least_room(given, tried)
 
-  trial_spec.lowest_drain_leaves_least(given, tried)
+  trial_spec.lowest_drain_decides(given, tried)
 }
 
 pub proof fn no_changes_leave_the_usual_drain(given: Study, tried: Trial) {

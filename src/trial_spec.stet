@@ -280,32 +280,12 @@ pub spec fn course_of(given: Study, rate: Rate, line_pressure: Bar) -> Course {
   Course { pipeline: given.line, carrier: given.gas, rate, line_pressure }
 }
 
+// What holds at the lowest drain rate that a slug may meet holds at the others.
 pub proof fn lowest_drain_decides(given: Study, tried: Trial) {
   require is_right(given, tried)
 
   claim if tried.spare >= 0 { fits_throughout(given, tried) }
-
-  lowest_drain_leaves_least(given, tried)
-}
-
-pub proof fn lowest_drain_leaves_least(given: Study, tried: Trial) {
-  spec slug = tried.slug.total
-
-  require is_right(given, tried)
-
   claim shows_its_least_room(given, tried)
-
-  prove every moment: Moment {
-    if may_be_arriving(given, tried, moment) { tried.spare <= room_at(given, tried, moment) }
-  } by {
-    catcher.more_leaves_less_room(
-      slug,
-      slug,
-      tried.inflow,
-      given.catcher.drain_at(moment),
-      tried.drain,
-    )
-  }
 }
 
 // A trial allows for every period that's in force between its launch and its arrival.
