@@ -96,7 +96,8 @@
 - The numbers of segments and forecast pressures have no limit. Each gas rate works out each different
   pressure once, on every segment, and each plan then only looks up those that its pig meets. So 27,552
   plans on 1,000 segments take under a second with an entry for each minute, if a few pressures repeat.
-  They take about 5 with 800 different pressures, and 30 with 5,000. A long settling time adds little.
+  They take about 5 with 800 different pressures, and a minute if none repeats. A long settling time
+  adds little.
 - The number of running rates has no limit either. That week takes no longer with hourly rates than
   without a history. Each gas rate still looks up each state, so 10,000 gas rates on 17,000 states
   take about 12 seconds.

@@ -217,7 +217,7 @@ Only tested:
 - The line's volume, and that a slug really comes in during the time when it's taken to be arriving.
   The same model follows accepted plans' slugs into the catcher as the pressure and the drain rate
   change, and checks that each leaves the room that it shows.
-- That a shut-in which is given as advised never leaves a later plan more room.
+- That a shut-in which is given as advised never leaves a later plan more room, with no drain changes.
 - The holdup in one segment, against worked values and the limits between flow patterns.
 - Reading the study, printing the report and the exit codes.
 - The count of holdups on the report's last line, and that they do get reused from one launch to the
