@@ -1,11 +1,11 @@
 // These tests run the real main on a simulated machine.
 import server/scenarios { CommandResult, run_command, start_command }
-import ./samples {
-  in_january, last_pig_json, offshore_json, offshore_with, with_drain_changes, with_history,
+import ./samples { history_json, offshore_json, offshore_with, with_part }
+import ./study_file {
+  LastPig, StudyFile, Time, fall_at_ten, history_example, jan, offshore_example,
 }
 
 const offshore_report: [u8] = embed "../examples/offshore.out"
-const history_json: [u8] = embed "../examples/history.json"
 const history_report: [u8] = embed "../examples/history.out"
 
 fn with_tool(scene: fn()) {
@@ -15,6 +15,21 @@ fn with_tool(scene: fn()) {
     files: [("offshore.json", offshore_json.utf8_lossy())],
     scene,
   )
+}
+
+fn run_on(study: StudyFile) -> CommandResult { run_command("", input: study.json()) }
+
+fn expect_report(study: StudyFile, exit_code: u8, report: Str) {
+  with_tool(() => {
+    expect run_on(study) == CommandResult { exit_code, stdout: "{report}\n" }
+  })
+}
+
+fn expect_refusal(study: StudyFile, name: Str) {
+  with_tool(() => {
+    result = run_on(study)
+    expect result.exit_code == 2 and result.stdout == "" and result.stderr.contains(name)
+  })
 }
 
 test "the example, from a file or standard input" with scenarios {
@@ -35,7 +50,7 @@ test "the example with a history" with scenarios {
 
 test "if no plan fits, it says why for each and exits with 1" with scenarios {
   with_tool(() => {
-    result = run_command("", input: offshore_with("150000", "0"))
+    result = run_on(StudyFile { ..offshore_example, free_volume_l: 0 })
     expect result.exit_code == 1
     expect result.stdout.starts_with("Accepted 0 of 12 plans.\n\nRejected 12:\n")
     expect result.stdout.count("floods the catcher") == 9
@@ -45,10 +60,8 @@ test "if no plan fits, it says why for each and exits with 1" with scenarios {
 
 test "if every plan fits, none is listed as rejected" with scenarios {
   with_tool(() => {
-    input = offshore_with("150000", "900000")
-      .replace(`_m_s": 2`, `_m_s": 1`)
-      .replace(`_m_s": 5`, `_m_s": 9`)
-    result = run_command("", input: input)
+    result =
+      run_on(StudyFile { ..offshore_example, pig_speeds: (1.0, 9.0), free_volume_l: 900_000 })
     expect result.stdout.starts_with("Accepted 12 of 12 plans, best first.")
     expect not result.stdout.contains("Rejected")
   })
@@ -56,8 +69,8 @@ test "if every plan fits, none is listed as rejected" with scenarios {
 
 test "a line that can't carry the gas, with a name that would upset a terminal" with scenarios {
   with_tool(() => {
-    input = offshore_with(`110, "diameter_mm": 390`, `110, "diameter_mm": 20`)
-      .replace("riser", `a\nb\u001b`)
+    narrow = offshore_with(`110, "diameter_mm": 390`, `110, "diameter_mm": 20`)
+    input = with_part(narrow, "riser", `a\nb\u001b`)
     expect run_command("", input: input).stdout.lines()[3]
       == "2027-01-11T06:00:00+01:00 at 70,000 Sm3/h not tried: pressure falls below one atmosphere in segment 1 (a�b�), with 78 bar at the launcher"
   })
@@ -67,7 +80,7 @@ test "input that can't be used exits with 2" with scenarios {
   with_tool(() => {
     expect run_command("x")
       == CommandResult { exit_code: 2, stderr: "pigplan: \"x\": no such file or folder\n" }
-    expect run_command("", input: offshore_with("150000", "-1")) == CommandResult {
+    expect run_on(StudyFile { ..offshore_example, free_volume_l: -1 }) == CommandResult {
       exit_code: 2,
       stderr: "pigplan: \"catcher.free_volume_l\": must be 0 to 1000000000\n",
     }
@@ -84,59 +97,13 @@ test "a reader that goes away ends the tool with 141" with scenarios {
   })
 }
 
-// The example's line and fluids. Each pressure is a time in January and the bar from then, and
-// `launches` and `rates` are each a first, a last and a step.
-fn january_study(
-  pressures: [(Text, Int)],
-  settle_min: Int?,
-  launches: (Str, Str, Int),
-  rates: (Int, Int, Int),
-  free_volume_l: Int = 150_000,
-) -> Text {
-  example = offshore_json.utf8_lossy()
-  (line_and_fluids, _) = example.cut_text(`"catcher"`)
-  periods = pressures.map(((from, bar)) => "\{\"from\": \"{in_january(from)}\", \"bar\": {bar}}")
-  settling = if settle_min is some(minutes) { ", \"settle_min\": {minutes}" } else { "" }
-  (first, last) = (in_january(launches.0), in_january(launches.1))
-  """
-    {line_and_fluids}
-    "catcher": \{"free_volume_l": {free_volume_l}, "drain_l_per_min": 2500},
-    "inlet_pressure": \{"step_bar": 0.5, "forecast": [{periods.join(", ")}]{settling}},
-    "window": \{
-      "launch": \{"first": "{first}", "last": "{last}", "step_min": {launches.2}},
-      "gas_rate_sm3_h": \{"min": {rates.0}, "max": {rates.1}, "step": {rates.2}}}}
-    """
-}
-
-// The same, with each time a time of day on the 11th.
-fn day_study(
-  pressures: [(Str, Int)],
-  settle_min: Int?,
-  launches: (Str, Str, Int),
-  rates: (Int, Int, Int) = (130_000, 130_000, 1000),
-  free_volume_l: Int = 150_000,
-) -> Text {
-  dated = pressures.map(((from, bar)) => ("11T{from}", bar))
-  (first, last) = ("11T{launches.0}", "11T{launches.1}")
-  january_study(dated, settle_min, (first, last, launches.2), rates, free_volume_l)
-}
-
-const fall_at_ten: [(Str, Int)] = [("00:00", 78), ("10:00", 66)]
-
-fn expect_report(input: Str, exit_code: u8, report: Str) {
-  with_tool(() => {
-    expect run_command("", input: input) == CommandResult { exit_code, stdout: "{report}\n" }
-  })
-}
-
-fn expect_refusal(input: Str, name: Str) {
-  with_tool(() => {
-    result = run_command("", input: input)
-    expect result.exit_code == 2 and result.stdout == "" and result.stderr.contains(name)
-  })
-}
-
 test "a launch as the pressure falls floods like one a minute before" with scenarios {
+  study = StudyFile {
+    pressures: fall_at_ten,
+    settle_min: 2160,
+    launches: (jan(11, "09:59"), jan(11, "10:00"), 1),
+  }
+
   report = """
     Accepted 0 of 2 plans.
 
@@ -146,11 +113,16 @@ test "a launch as the pressure falls floods like one a minute before" with scena
 
     Segment holdups: 8 computed, 8 reused.
     """
-  input = day_study(fall_at_ten, 2160, ("09:59", "10:00", 1))
-  expect_report(input, 1, report)
+  expect_report(study, 1, report)
 }
 
 test "a pressure that ended exactly the settling time ago doesn't count" with scenarios {
+  study = StudyFile {
+    pressures: fall_at_ten,
+    settle_min: 120,
+    launches: (jan(11, "11:59"), jan(11, "12:00"), 1),
+  }
+
   report = """
     Accepted 1 of 2 plans, best first. Volumes are in liters.
     Rank  Launch                       Sm3/h    Pig m/s   Trip     Oil   Water  Condensate     Slug  Drained  Spare
@@ -161,11 +133,16 @@ test "a pressure that ended exactly the settling time ago doesn't count" with sc
 
     Segment holdups: 8 computed, 4 reused.
     """
-  input = day_study(fall_at_ten, 120, ("11:59", "12:00", 1))
-  expect_report(input, 0, report)
+  expect_report(study, 0, report)
 }
 
 test "with no settling time, a pressure stops counting as it ends" with scenarios {
+  study = StudyFile {
+    pressures: fall_at_ten,
+    settle_min: 0,
+    launches: (jan(11, "09:59"), jan(11, "10:00"), 1),
+  }
+
   report = """
     Accepted 1 of 2 plans, best first. Volumes are in liters.
     Rank  Launch                       Sm3/h    Pig m/s   Trip     Oil   Water  Condensate     Slug  Drained  Spare
@@ -176,11 +153,18 @@ test "with no settling time, a pressure stops counting as it ends" with scenario
 
     Segment holdups: 8 computed, 4 reused.
     """
-  input = day_study(fall_at_ten, 0, ("09:59", "10:00", 1))
-  expect_report(input, 0, report)
+  expect_report(study, 0, report)
 }
 
 test "an earlier pressure counts though a pig would have been too slow at it" with scenarios {
+  study = StudyFile {
+    free_volume_l: 175_000,
+    pressures: fall_at_ten,
+    settle_min: 600,
+    launches: (jan(11, "12:00"), jan(11, "12:00"), 60),
+    gas_rates: (70_000, 70_000, 1000),
+  }
+
   report = """
     Accepted 1 of 1 plan, best first. Volumes are in liters.
     Rank  Launch                      Sm3/h    Pig m/s   Trip     Oil   Water  Condensate     Slug  Drained   Spare
@@ -188,11 +172,23 @@ test "an earlier pressure counts though a pig would have been too slow at it" wi
 
     Segment holdups: 8 computed, 0 reused.
     """
-  input = day_study(fall_at_ten, 600, ("12:00", "12:00", 60), (70_000, 70_000, 1000), 175_000)
-  expect_report(input, 0, report)
+  expect_report(study, 0, report)
 }
 
 test "the slug is the largest of all the earlier pressures" with scenarios {
+  study = StudyFile {
+    free_volume_l: 170_000,
+    pressures: [
+      (jan(11, "00:00"), 60),
+      (jan(11, "02:00"), 85),
+      (jan(11, "03:00"), 58),
+      (jan(11, "05:00"), 74),
+      (jan(11, "07:00"), 66),
+    ],
+    settle_min: 360,
+    launches: (jan(11, "08:00"), jan(11, "14:00"), 120),
+  }
+
   report = """
     Accepted 4 of 4 plans, best first. Volumes are in liters.
     Rank  Launch                       Sm3/h    Pig m/s   Trip     Oil   Water  Condensate     Slug  Drained   Spare
@@ -203,17 +199,18 @@ test "the slug is the largest of all the earlier pressures" with scenarios {
 
     Segment holdups: 16 computed, 24 reused.
     """
-  input = day_study(
-    [("00:00", 60), ("02:00", 85), ("03:00", 58), ("05:00", 74), ("07:00", 66)],
-    360,
-    ("08:00", "14:00", 120),
-    free_volume_l: 170_000,
-  )
-  expect_report(input, 0, report)
+  expect_report(study, 0, report)
 }
 
 test "an earlier pressure that gives out stops a plan, unless its pig's trip does first"
     with scenarios {
+  study = StudyFile {
+    pressures: [(jan(11, "00:00"), 66), (jan(11, "06:00"), 8), (jan(11, "08:00"), 66)],
+    settle_min: 240,
+    launches: (jan(11, "10:00"), jan(11, "14:00"), 240),
+    gas_rates: (130_000, 160_000, 30_000),
+  }
+
   report = """
     Accepted 1 of 4 plans, best first. Volumes are in liters.
     Rank  Launch                       Sm3/h    Pig m/s   Trip     Oil   Water  Condensate     Slug  Drained  Spare
@@ -226,16 +223,16 @@ test "an earlier pressure that gives out stops a plan, unless its pig's trip doe
 
     Segment holdups: 4 computed, 0 reused.
     """
-  input = day_study(
-    [("00:00", 66), ("06:00", 8), ("08:00", 66)],
-    240,
-    ("10:00", "14:00", 240),
-    (130_000, 160_000, 30_000),
-  )
-  expect_report(input, 0, report)
+  expect_report(study, 0, report)
 }
 
 test "one pressure needs no settling time" with scenarios {
+  study = StudyFile {
+    pressures: [(jan(11, "00:00"), 66)],
+    settle_min: none,
+    launches: (jan(11, "12:00"), jan(11, "12:00"), 60),
+  }
+
   report = """
     Accepted 1 of 1 plan, best first. Volumes are in liters.
     Rank  Launch                       Sm3/h    Pig m/s   Trip     Oil   Water  Condensate     Slug  Drained  Spare
@@ -243,15 +240,27 @@ test "one pressure needs no settling time" with scenarios {
 
     Segment holdups: 4 computed, 0 reused.
     """
-  input = day_study([("00:00", 66)], none, ("12:00", "12:00", 60))
-  expect_report(input, 0, report)
+  expect_report(study, 0, report)
 }
 
 test "several pressures with no settling time are refused" with scenarios {
-  expect_refusal(day_study(fall_at_ten, none, ("12:00", "12:00", 60)), "settle_min")
+  study = StudyFile {
+    pressures: fall_at_ten,
+    settle_min: none,
+    launches: (jan(11, "12:00"), jan(11, "12:00"), 60),
+  }
+
+  expect_refusal(study, "settle_min")
 }
 
 test "with no settling time, a morning's plans are judged by their own trips alone" with scenarios {
+  study = StudyFile {
+    pressures: fall_at_ten,
+    settle_min: 0,
+    launches: (jan(11, "06:00"), jan(11, "12:00"), 180),
+    gas_rates: (70_000, 160_000, 30_000),
+  }
+
   report = """
     Accepted 3 of 12 plans, best first. Volumes are in liters.
     Rank  Launch                       Sm3/h    Pig m/s   Trip     Oil   Water  Condensate     Slug  Drained  Spare
@@ -272,11 +281,16 @@ test "with no settling time, a morning's plans are judged by their own trips alo
 
     Segment holdups: 24 computed, 16 reused.
     """
-  input = day_study(fall_at_ten, 0, ("06:00", "12:00", 180), (70_000, 160_000, 30_000))
-  expect_report(input, 0, report)
+  expect_report(study, 0, report)
 }
 
 test "every plan sweeps up what the line gathered at its running rate" with scenarios {
+  study = StudyFile {
+    running_rates: [(jan(11, "00:00"), 70_000)],
+    launches: (jan(13, "06:00"), jan(13, "06:00"), 60),
+    gas_rates: (70_000, 160_000, 30_000),
+  }
+
   report = """
     Accepted 1 of 4 plans, best first. Volumes are in liters.
     Rank  Launch                      Sm3/h    Pig m/s   Trip     Oil   Water  Condensate     Slug  Drained  Spare
@@ -289,13 +303,21 @@ test "every plan sweeps up what the line gathered at its running rate" with scen
 
     Segment holdups: 4 computed, 8 reused.
     """
-  planned =
-    january_study([("11T00:00", 66)], none, ("13T06:00", "13T06:00", 60), (70_000, 160_000, 30_000))
-  input = with_history(planned, [("11T00:00", 70_000)])
-  expect_report(input, 0, report)
+  expect_report(study, 0, report)
 }
 
 test "a running rate counts from when it begins until it has settled" with scenarios {
+  study = StudyFile {
+    settle_min: 2160,
+    running_rates: [
+      (jan(10, "00:00"), 40_000),
+      (jan(11, "10:00"), 130_000),
+      (jan(12, "22:01"), 100_000),
+    ],
+    launches: (jan(12, "21:59"), jan(12, "22:01"), 1),
+    gas_rates: (70_000, 130_000, 60_000),
+  }
+
   report = """
     Accepted 4 of 6 plans, best first. Volumes are in liters.
     Rank  Launch                       Sm3/h    Pig m/s   Trip     Oil   Water  Condensate     Slug  Drained   Spare
@@ -310,14 +332,22 @@ test "a running rate counts from when it begins until it has settled" with scena
 
     Segment holdups: 12 computed, 28 reused.
     """
-  planned =
-    january_study([("11T00:00", 66)], 2160, ("12T21:59", "12T22:01", 1), (70_000, 130_000, 60_000))
-  input =
-    with_history(planned, [("10T00:00", 40_000), ("11T10:00", 130_000), ("12T22:01", 100_000)])
-  expect_report(input, 0, report)
+  expect_report(study, 0, report)
 }
 
 test "a rate and a pressure count together only if they were in force together" with scenarios {
+  study = StudyFile {
+    pressures: fall_at_ten,
+    settle_min: 2160,
+    running_rates: [
+      (jan(10, "00:00"), 150_000),
+      (jan(10, "18:00"), 160_000),
+      (jan(11, "10:00"), 70_000),
+    ],
+    launches: (jan(11, "09:00"), jan(11, "11:00"), 60),
+    gas_rates: (100_000, 100_000, 1),
+  }
+
   report = """
     Accepted 0 of 3 plans.
 
@@ -328,18 +358,18 @@ test "a rate and a pressure count together only if they were in force together" 
 
     Segment holdups: 12 computed, 20 reused.
     """
-  planned = january_study(
-    [("11T00:00", 78), ("11T10:00", 66)],
-    2160,
-    ("11T09:00", "11T11:00", 60),
-    (100_000, 100_000, 1),
-  )
-  input =
-    with_history(planned, [("10T00:00", 150_000), ("10T18:00", 160_000), ("11T10:00", 70_000)])
-  expect_report(input, 1, report)
+  expect_report(study, 1, report)
 }
 
 test "a state that gives out stops a plan, unless its pig's trip does first" with scenarios {
+  study = StudyFile {
+    pressures: [(jan(11, "00:00"), 20), (jan(11, "02:00"), 25), (jan(11, "04:00"), 66)],
+    settle_min: 180,
+    running_rates: [(jan(11, "00:00"), 140_000)],
+    launches: (jan(11, "04:00"), jan(11, "07:00"), 90),
+    gas_rates: (130_000, 160_000, 30_000),
+  }
+
   report = """
     Accepted 2 of 6 plans, best first. Volumes are in liters.
     Rank  Launch                       Sm3/h    Pig m/s   Trip     Oil   Water  Condensate     Slug  Drained  Spare
@@ -354,33 +384,38 @@ test "a state that gives out stops a plan, unless its pig's trip does first" wit
 
     Segment holdups: 8 computed, 4 reused.
     """
-  planned = january_study(
-    [("11T00:00", 20), ("11T02:00", 25), ("11T04:00", 66)],
-    180,
-    ("11T04:00", "11T07:00", 90),
-    (130_000, 160_000, 30_000),
-  )
-  input = with_history(planned, [("11T00:00", 140_000)])
-  expect_report(input, 0, report)
+  expect_report(study, 0, report)
 }
 
 test "several running rates with no settling time are refused" with scenarios {
-  planned =
-    january_study([("11T00:00", 66)], none, ("13T06:00", "13T06:00", 60), (130_000, 130_000, 1))
-  input = with_history(planned, [("11T00:00", 70_000), ("12T00:00", 130_000)])
-  expect_refusal(input, "settle_min")
+  study = StudyFile {
+    settle_min: none,
+    running_rates: [(jan(11, "00:00"), 70_000), (jan(12, "00:00"), 130_000)],
+    launches: (jan(13, "06:00"), jan(13, "06:00"), 60),
+  }
+
+  expect_refusal(study, "settle_min")
 }
 
 test "rates that start after the last pig are refused" with scenarios {
-  planned =
-    january_study([("11T00:00", 66)], none, ("13T06:00", "13T06:00", 60), (130_000, 130_000, 1))
-  last_pig = last_pig_json(in_january("12T06:00"), in_january("12T09:00"), 0)
-  input = with_history(planned, [("12T07:00", 130_000)], last_pig)
-  expect_refusal(input, "history")
+  study = StudyFile {
+    running_rates: [(jan(12, "07:00"), 130_000)],
+    last_pig: LastPig { launched: jan(12, "06:00"), cleared: jan(12, "09:00"), left_l: 0 },
+    launches: (jan(13, "06:00"), jan(13, "06:00"), 60),
+  }
+
+  expect_refusal(study, "history")
 }
 
 test "a last pig that isn't cleared comes before any other reason, in the launches' offset"
     with scenarios {
+  study = StudyFile {
+    running_rates: [(jan(11, "00:00"), 900_000)],
+    last_pig: LastPig { launched: jan(11, "01:00"), cleared: "2027-01-11T03:30:00Z", left_l: 0 },
+    launches: (jan(11, "04:29"), jan(11, "04:30"), 1),
+    gas_rates: (130_000, 160_000, 30_000),
+  }
+
   report = """
     Accepted 0 of 4 plans.
 
@@ -392,12 +427,19 @@ test "a last pig that isn't cleared comes before any other reason, in the launch
 
     Segment holdups: 0 computed, 0 reused.
     """
-  planned = day_study([("00:00", 66)], none, ("04:29", "04:30", 1), (130_000, 160_000, 30_000))
-  last_pig = last_pig_json(in_january("11T01:00"), "2027-01-11T03:30:00Z", 0)
-  expect_report(with_history(planned, [("11T00:00", 900_000)], last_pig), 1, report)
+  expect_report(study, 1, report)
 }
 
 test "the slug grows from the last pig until the line is full" with scenarios {
+  study = StudyFile {
+    pressures: fall_at_ten,
+    settle_min: 2160,
+    running_rates: [(jan(10, "00:00"), 130_000), (jan(11, "18:00"), 100_000)],
+    last_pig: LastPig { launched: jan(11, "01:00"), cleared: "2027-01-11T03:30:00Z", left_l: 5000 },
+    launches: (jan(11, "03:00"), jan(13, "03:00"), 720),
+    gas_rates: (70_000, 130_000, 30_000),
+  }
+
   report = """
     Accepted 12 of 15 plans, best first. Volumes are in liters.
     Rank  Launch                       Sm3/h    Pig m/s   Trip     Oil   Water  Condensate     Slug  Drained   Spare
@@ -422,19 +464,18 @@ test "the slug grows from the last pig until the line is full" with scenarios {
 
     Segment holdups: 12 computed, 108 reused.
     """
-  planned = january_study(
-    [("11T00:00", 78), ("11T10:00", 66)],
-    2160,
-    ("11T03:00", "13T03:00", 720),
-    (70_000, 130_000, 30_000),
-  )
-  last_pig = last_pig_json(in_january("11T01:00"), "2027-01-11T03:30:00Z", 5000)
-  input = with_history(planned, [("10T00:00", 130_000), ("11T18:00", 100_000)], last_pig)
-  expect_report(input, 0, report)
+  expect_report(study, 0, report)
 }
 
 test "a pig may go as soon as the last is cleared, and sweeps what has entered since"
     with scenarios {
+  study = StudyFile {
+    running_rates: [(jan(11, "00:00"), 130_000)],
+    last_pig: LastPig { launched: jan(11, "00:00"), cleared: jan(11, "10:00"), left_l: 0 },
+    launches: (jan(11, "09:59"), jan(11, "10:01"), 1),
+    gas_rates: (130_000, 160_000, 30_000),
+  }
+
   report = """
     Accepted 2 of 6 plans, best first. Volumes are in liters.
     Rank  Launch                       Sm3/h    Pig m/s   Trip    Oil   Water  Condensate    Slug  Drained    Spare
@@ -450,30 +491,30 @@ test "a pig may go as soon as the last is cleared, and sweeps what has entered s
 
     Segment holdups: 4 computed, 4 reused.
     """
-  planned =
-    january_study([("11T00:00", 66)], none, ("11T09:59", "11T10:01", 1), (130_000, 160_000, 30_000))
-  last_pig = last_pig_json(in_january("11T00:00"), in_january("11T10:00"), 0)
-  input = with_history(planned, [("11T00:00", 130_000)], last_pig)
-  expect_report(input, 0, report)
-}
-
-// The history example with drain changes. `launches` is a first and a last time in January.
-fn drain_study(changes: [(Text, Int)], launches: (Str, Str) = ("11T03:00", "13T03:00")) -> Text {
-  with_drain_changes(history_json.utf8_lossy(), changes)
-    .replace(`"first": "2027-01-11T03:00`, "\"first\": \"2027-01-{launches.0}")
-    .replace(`"last": "2027-01-13T03:00`, "\"last\": \"2027-01-{launches.1}")
+  expect_report(study, 0, report)
 }
 
 test "two drain changes at the same moment are refused" with scenarios {
-  input = drain_study([(in_january("12T12:00"), 0), ("2027-01-12T11:00:00Z", 2500)])
-  expect_refusal(input, "drain_changes")
+  study = StudyFile {
+    ..history_example,
+    drain_changes: [(jan(12, "12:00"), 0), ("2027-01-12T11:00:00Z", 2500)],
+  }
+
+  expect_refusal(study, "drain_changes")
 }
 
 test "a drain change below 0 is refused" with scenarios {
-  expect_refusal(drain_study([(in_january("12T12:00"), -1)]), "drain_changes")
+  study = StudyFile { ..history_example, drain_changes: [(jan(12, "12:00"), -1)] }
+
+  expect_refusal(study, "drain_changes")
 }
 
 test "a launch during an outage counts on no draining" with scenarios {
+  study = StudyFile {
+    ..history_example,
+    drain_changes: [(jan(12, "12:00"), 0), (jan(13, "00:00"), 2500)],
+  }
+
   report = """
     Accepted 4 of 10 plans, best first. Volumes are in liters.
     Rank  Launch                       Sm3/h    Pig m/s   Trip    Oil   Water  Condensate     Slug  Drained   Spare
@@ -493,11 +534,16 @@ test "a launch during an outage counts on no draining" with scenarios {
 
     Segment holdups: 12 computed, 68 reused.
     """
-  input = drain_study([(in_january("12T12:00"), 0), (in_january("13T00:00"), 2500)])
-  expect_report(input, 0, report)
+  expect_report(study, 0, report)
 }
 
 test "a drain change that begins just at a launch counts toward it" with scenarios {
+  study = StudyFile {
+    ..history_example,
+    drain_changes: [("2027-01-12T14:00:00Z", 1250)],
+    launches: (jan(12, "03:00"), jan(12, "15:00"), 720),
+  }
+
   report = """
     Accepted 2 of 4 plans, best first. Volumes are in liters.
     Rank  Launch                       Sm3/h    Pig m/s   Trip    Oil   Water  Condensate     Slug  Drained   Spare
@@ -511,11 +557,16 @@ test "a drain change that begins just at a launch counts toward it" with scenari
 
     Segment holdups: 12 computed, 36 reused.
     """
-  input = drain_study([("2027-01-12T14:00:00Z", 1250)], ("12T03:00", "12T15:00"))
-  expect_report(input, 0, report)
+  expect_report(study, 0, report)
 }
 
 test "a drain change may come before the window, or be above the usual rate" with scenarios {
+  study = StudyFile {
+    ..history_example,
+    drain_changes: [(jan(1, "00:00"), 0), (jan(13, "00:00"), 5000)],
+    launches: (jan(12, "15:00"), jan(13, "03:00"), 720),
+  }
+
   report = """
     Accepted 0 of 4 plans.
 
@@ -527,12 +578,18 @@ test "a drain change may come before the window, or be above the usual rate" wit
 
     Segment holdups: 12 computed, 28 reused.
     """
-  changes = [(in_january("01T00:00"), 0), (in_january("13T00:00"), 5000)]
-  input = drain_study(changes, ("12T15:00", "13T03:00"))
-  expect_report(input, 1, report)
+  expect_report(study, 1, report)
 }
 
 test "drain changes count without a history too" with scenarios {
+  study = StudyFile {
+    drain_changes: [(jan(13, "00:00"), 1000)],
+    pressures: fall_at_ten,
+    settle_min: 2160,
+    launches: (jan(13, "06:00"), jan(13, "06:00"), 60),
+    gas_rates: (70_000, 130_000, 60_000),
+  }
+
   report = """
     Accepted 0 of 2 plans.
 
@@ -542,18 +599,21 @@ test "drain changes count without a history too" with scenarios {
 
     Segment holdups: 8 computed, 0 reused.
     """
-  planned = january_study(
-    [("11T00:00", 78), ("11T10:00", 66)],
-    2160,
-    ("13T06:00", "13T06:00", 60),
-    (70_000, 130_000, 60_000),
-  )
-  input = with_drain_changes(planned, [(in_january("13T00:00"), 1000)])
-  expect_report(input, 1, report)
+  expect_report(study, 1, report)
 }
 
 test "the largest drain takes the slug and no more, and a change may come after the window"
     with scenarios {
+  study = StudyFile {
+    ..history_example,
+    drain_changes: [
+      (jan(11, "12:00"), 1_000_000_000),
+      (jan(12, "00:00"), 0),
+      ("2027-02-01T00:00:00+01:00", 2500),
+    ],
+    launches: (jan(11, "15:00"), jan(12, "03:00"), 720),
+  }
+
   report = """
     Accepted 4 of 4 plans, best first. Volumes are in liters.
     Rank  Launch                       Sm3/h    Pig m/s   Trip    Oil   Water  Condensate     Slug  Backlog  Drained    Spare
@@ -565,16 +625,16 @@ test "the largest drain takes the slug and no more, and a change may come after 
 
     Segment holdups: 12 computed, 28 reused.
     """
-  changes = [
-    (in_january("11T12:00"), 1_000_000_000),
-    (in_january("12T00:00"), 0),
-    ("2027-02-01T00:00:00+01:00", 2500),
-  ]
-  input = drain_study(changes, ("11T15:00", "12T03:00"))
-  expect_report(input, 0, report)
+  expect_report(study, 0, report)
 }
 
 test "an empty list of drain changes leaves the usual rate" with scenarios {
+  study = StudyFile {
+    ..history_example,
+    drain_changes: [],
+    launches: (jan(12, "15:00"), jan(12, "15:00"), 720),
+  }
+
   report = """
     Accepted 1 of 2 plans, best first. Volumes are in liters.
     Rank  Launch                      Sm3/h    Pig m/s   Trip     Oil   Water  Condensate     Slug  Drained  Spare
@@ -586,19 +646,20 @@ test "an empty list of drain changes leaves the usual rate" with scenarios {
 
     Segment holdups: 12 computed, 12 reused.
     """
-  input = drain_study([], ("12T15:00", "12T15:00"))
-  expect_report(input, 0, report)
+  expect_report(study, 0, report)
 }
 
 // At 70,000 Sm³/h, this launch's slug may be arriving from 18:03 until its pig is in, at 18:18. At
 // 130,000, the pig is in at 16:45.
-fn last_launch_with(changes: [(Str, Int)]) -> Text {
-  dated = changes.map(((from, rate)) => (in_january("12T{from}"), rate))
-  drain_study(dated, ("12T15:00", "12T15:00"))
+const afternoon = StudyFile {
+  ..history_example,
+  launches: (jan(12, "15:00"), jan(12, "15:00"), 720),
 }
 
 test "a launch isn't accepted if the pumps go out before its slug is in, and it floods"
     with scenarios {
+  study = StudyFile { ..afternoon, drain_changes: [(jan(12, "17:00"), 0)] }
+
   report = """
     Accepted 0 of 2 plans.
 
@@ -608,25 +669,29 @@ test "a launch isn't accepted if the pumps go out before its slug is in, and it 
 
     Segment holdups: 12 computed, 12 reused.
     """
-  expect_report(last_launch_with([("17:00", 0)]), 1, report)
+  expect_report(study, 1, report)
+}
+
+fn run_afternoon(take drain_changes: List<(Time, Int)>) -> CommandResult {
+  run_on(StudyFile { ..afternoon, drain_changes })
 }
 
 test "a lower rate changes nothing if it misses the slug" with scenarios {
   with_tool(() => {
-    usual = run_command("", input: last_launch_with([]))
-    expect run_command("", input: last_launch_with([("17:00", 0), ("18:03", 2500)])) == usual
-    expect run_command("", input: last_launch_with([("18:18", 0)])) == usual
-    expect run_command("", input: last_launch_with([("17:00", 0), ("18:04", 2500)])).exit_code == 1
-    expect run_command("", input: last_launch_with([("18:17", 0)])).exit_code == 1
+    usual = run_afternoon([])
+    expect run_afternoon([(jan(12, "17:00"), 0), (jan(12, "18:03"), 2500)]) == usual
+    expect run_afternoon([(jan(12, "18:18"), 0)]) == usual
+    expect run_afternoon([(jan(12, "17:00"), 0), (jan(12, "18:04"), 2500)]).exit_code == 1
+    expect run_afternoon([(jan(12, "18:17"), 0)]).exit_code == 1
   })
 }
 
 test "a lower rate that the slug meets takes from its room, and a hired pump adds to it"
     with scenarios {
   with_tool(() => {
-    expect run_command("", input: last_launch_with([("17:00", 2400)])).stdout
+    expect run_afternoon([(jan(12, "17:00"), 2400)]).stdout
       .contains("at 70,000 Sm3/h, with 250 L spare.")
-    expect run_command("", input: last_launch_with([("17:00", 5000)])).stdout
+    expect run_afternoon([(jan(12, "17:00"), 5000)]).stdout
       .contains("at 70,000 Sm3/h, with 27,780 L spare.")
   })
 }
@@ -634,17 +699,18 @@ test "a lower rate that the slug meets takes from its room, and a hired pump add
 test "a flood at the usual rate names no rate, though a hired pump ran at the launch"
     with scenarios {
   with_tool(() => {
-    expect run_command("", input: last_launch_with([("12:00", 9000), ("16:00", 2500)])).stdout
+    expect run_afternoon([(jan(12, "12:00"), 9000), (jan(12, "16:00"), 2500)]).stdout
       .contains("by 11,497 L: slug 160,162 L > 135,000 L free + 13,665 L drained\n")
   })
 }
 
-// The offshore example with 175,000 L free, and no pumps from a time in January.
-fn offshore_without_pumps(from: Str) -> Text {
-  with_drain_changes(offshore_with("150000", "175000"), [(in_january(from), 0)])
-}
-
 test "a plan that fits without the pumps is ranked by the room that it then has" with scenarios {
+  study = StudyFile {
+    ..offshore_example,
+    free_volume_l: 175_000,
+    drain_changes: [(jan(13, "07:00"), 0)],
+  }
+
   report = """
     Accepted 9 of 12 plans, best first. Volumes are in liters.
     Rank  Launch                       Sm3/h    Pig m/s   Trip     Oil   Water  Condensate     Slug  Drained   Spare
@@ -665,11 +731,15 @@ test "a plan that fits without the pumps is ranked by the room that it then has"
 
     Segment holdups: 28 computed, 20 reused.
     """
-  input = offshore_without_pumps("13T07:00")
-  expect_report(input, 0, report)
+  expect_report(study, 0, report)
 }
 
 test "an outage counts toward the slugs that arrive in it, and no others" with scenarios {
+  study = StudyFile {
+    ..history_example,
+    drain_changes: [(jan(11, "17:00"), 0), (jan(12, "00:00"), 2500)],
+  }
+
   report = """
     Accepted 5 of 10 plans, best first. Volumes are in liters.
     Rank  Launch                       Sm3/h    Pig m/s   Trip     Oil   Water  Condensate     Slug  Drained   Spare
@@ -689,11 +759,16 @@ test "an outage counts toward the slugs that arrive in it, and no others" with s
 
     Segment holdups: 12 computed, 68 reused.
     """
-  input = drain_study([(in_january("11T17:00"), 0), (in_january("12T00:00"), 2500)])
-  expect_report(input, 0, report)
+  expect_report(study, 0, report)
 }
 
 test "what comes in while the pumps are out takes up room, at each plan's own rate" with scenarios {
+  study = StudyFile {
+    ..offshore_example,
+    free_volume_l: 175_000,
+    drain_changes: [(jan(12, "06:00"), 0)],
+  }
+
   report = """
     Accepted 4 of 12 plans, best first. Volumes are in liters.
     Rank  Launch                       Sm3/h    Pig m/s   Trip     Oil   Water  Condensate     Slug  Drained   Spare
@@ -714,11 +789,16 @@ test "what comes in while the pumps are out takes up room, at each plan's own ra
 
     Segment holdups: 28 computed, 20 reused.
     """
-  input = offshore_without_pumps("12T06:00")
-  expect_report(input, 0, report)
+  expect_report(study, 0, report)
 }
 
 test "pumps that are back before the slug arrives drain it, but not its backlog" with scenarios {
+  study = StudyFile {
+    ..history_example,
+    drain_changes: [(jan(12, "02:00"), 0), (jan(12, "04:50"), 2500)],
+    launches: (jan(12, "03:00"), jan(12, "03:00"), 720),
+  }
+
   report = """
     Accepted 2 of 2 plans, best first. Volumes are in liters.
     Rank  Launch                       Sm3/h    Pig m/s   Trip    Oil   Water  Condensate     Slug  Backlog  Drained   Spare
@@ -728,12 +808,21 @@ test "pumps that are back before the slug arrives drain it, but not its backlog"
 
     Segment holdups: 12 computed, 12 reused.
     """
-  changes = [(in_january("12T02:00"), 0), (in_january("12T04:50"), 2500)]
-  input = drain_study(changes, ("12T03:00", "12T03:00"))
-  expect_report(input, 0, report)
+  expect_report(study, 0, report)
 }
 
 test "a backlog follows the running rates and the drain rates, and stops at 0" with scenarios {
+  study = StudyFile {
+    ..history_example,
+    drain_changes: [
+      (jan(11, "12:00"), 100),
+      ("2027-01-11T16:00:07+01:00", 20),
+      (jan(12, "02:55"), 2500),
+    ],
+    launches: (jan(12, "02:55"), jan(12, "03:05"), 5),
+    gas_rates: (70_000, 70_000, 60_000),
+  }
+
   report = """
     Accepted 3 of 3 plans, best first. Volumes are in liters.
     Rank  Launch                      Sm3/h    Pig m/s   Trip    Oil   Water  Condensate     Slug  Backlog  Drained   Spare
@@ -744,18 +833,18 @@ test "a backlog follows the running rates and the drain rates, and stops at 0" w
 
     Segment holdups: 12 computed, 24 reused.
     """
-  changes = [
-    (in_january("11T12:00"), 100),
-    ("2027-01-11T16:00:07+01:00", 20),
-    (in_january("12T02:55"), 2500),
-  ]
-  input = drain_study(changes, ("12T02:55", "12T03:05"))
-    .replace(`"step_min": 720`, `"step_min": 5`)
-    .replace(`"max": 130000`, `"max": 70000`)
-  expect_report(input, 0, report)
+  expect_report(study, 0, report)
 }
 
 test "a backlog above the free volume floods, however fast the slug would drain" with scenarios {
+  study = StudyFile {
+    free_volume_l: 4680,
+    drain_changes: [(jan(13, "05:00"), 0), (jan(13, "06:30"), 100_000)],
+    pressures: fall_at_ten,
+    settle_min: 2160,
+    launches: (jan(13, "06:00"), jan(13, "06:01"), 1),
+  }
+
   report = """
     Accepted 1 of 2 plans, best first. Volumes are in liters.
     Rank  Launch                       Sm3/h    Pig m/s   Trip     Oil   Water  Condensate     Slug  Backlog  Drained  Spare
@@ -766,31 +855,25 @@ test "a backlog above the free volume floods, however fast the slug would drain"
 
     Segment holdups: 4 computed, 4 reused.
     """
-  planned = january_study(
-    [("11T00:00", 78), ("11T10:00", 66)],
-    2160,
-    ("13T06:00", "13T06:01", 1),
-    (130_000, 130_000, 30_000),
-    free_volume_l: 4680,
-  )
-  changes = [(in_january("13T05:00"), 0), (in_january("13T06:30"), 100_000)]
-  input = with_drain_changes(planned, changes)
-  expect_report(input, 0, report)
+  expect_report(study, 0, report)
 }
 
 // The line runs at 70,000 Sm³/h, and at 130,000 for an hour before it's shut in at 01:00 on the
-// 12th. The shut-in is given as README.md advises, and the launch is on restarting.
-fn launch_after_shut_in(restart: Str, shut_in_min: Int) -> Text {
-  planned = january_study(
-    [("11T00:00", 66)],
-    2160 + shut_in_min,
-    (restart, restart, 1440),
-    (130_000, 130_000, 30_000),
-  )
-  with_history(planned, [("11T00:00", 70_000), ("12T00:00", 130_000)])
+// 12th.
+const at_shut_in = StudyFile {
+  settle_min: 2160,
+  running_rates: [(jan(11, "00:00"), 70_000), (jan(12, "00:00"), 130_000)],
+  launches: (jan(12, "01:00"), jan(12, "01:00"), 1440),
 }
 
+// The shut-in lasts 47 hours, and is given as README.md advises.
 test "a launch on restarting floods as one did at the shut-in" with scenarios {
+  study = StudyFile {
+    ..at_shut_in,
+    settle_min: 2160 + 47 * 60,
+    launches: (jan(14, "00:00"), jan(14, "00:00"), 1440),
+  }
+
   report = """
     Accepted 0 of 1 plan.
 
@@ -799,18 +882,29 @@ test "a launch on restarting floods as one did at the shut-in" with scenarios {
 
     Segment holdups: 8 computed, 0 reused.
     """
-  input = launch_after_shut_in("14T00:00", 47 * 60)
-  expect_report(input, 1, report)
+  expect_report(study, 1, report)
 }
 
 test "a launch just as the line is shut in floods" with scenarios {
   with_tool(() => {
-    expect run_command("", input: launch_after_shut_in("12T01:00", 0)).stdout
-      .contains("floods the catcher by 9,557 L")
+    expect run_on(at_shut_in).stdout.contains("floods the catcher by 9,557 L")
   })
 }
 
 test "each entry of a by-the-minute forecast counts, though most repeat a pressure" with scenarios {
+  // They begin at 05:45.
+  pressures = List.filled_by(30, index => {
+    minute = 345 + index
+    (jan(13, "0{minute / 60}:{(minute % 60).zero_pad(2)}"), if index % 3 == 2 { 67 } else { 66 })
+  })
+
+  study = StudyFile {
+    pressures,
+    settle_min: 10,
+    launches: (jan(13, "06:00"), jan(13, "06:00"), 1440),
+    gas_rates: (70_000, 160_000, 30_000),
+  }
+
   report = """
     Accepted 3 of 4 plans, best first. Volumes are in liters.
     Rank  Launch                       Sm3/h    Pig m/s   Trip     Oil   Water  Condensate     Slug  Drained  Spare
@@ -823,11 +917,5 @@ test "each entry of a by-the-minute forecast counts, though most repeat a pressu
 
     Segment holdups: 24 computed, 276 reused.
     """
-  pressures = List.filled_by(30, index => {
-    minute = 345 + index
-    ("13T0{minute / 60}:{(minute % 60).zero_pad(2)}", if index % 3 == 2 { 67 } else { 66 })
-  })
-
-  input = january_study(pressures, 10, ("13T06:00", "13T06:00", 1440), (70_000, 160_000, 30_000))
-  expect_report(input, 0, report)
+  expect_report(study, 0, report)
 }

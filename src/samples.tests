@@ -49,36 +49,17 @@ pub fn drain_changes(changes: [(Time, DrainRate)]) -> List<DrainChange> {
 }
 
 pub const offshore_json: [u8] = embed "../examples/offshore.json"
+pub const history_json: [u8] = embed "../examples/history.json"
 
-// Returns the example's text, with one part of it changed.
-pub fn offshore_with(part: Str, replacement: Str) -> Text {
-  text = offshore_json.utf8() else panic("the example is UTF-8")
-  if not text.contains(part) { panic("the example has that part") }
+// Returns the text with one part of it changed. A plain `replace` would do nothing if an example
+// lost that part, and the test would go on without its case.
+pub fn with_part(text: Str, part: Str, replacement: Str) -> Text {
+  if text.count(part) != 1 { panic("the text has that part once") }
   text.replace(part, replacement)
 }
 
-// A time in January 2027, such as "11T06:00", in the example's offset.
-pub fn in_january(day_and_time: Str) -> Text { "2027-01-{day_and_time}:00+01:00" }
-
-// Adds a history to a study's text. Each rate is a time in January and the Sm³/h from then.
-pub fn with_history(study_json: Str, rates: [(Str, Int)], last_pig: Str = "") -> Text {
-  entries = rates.map(((from, rate)) => "\{\"from\": \"{in_january(from)}\", \"sm3_h\": {rate}}")
-  history = "\{\"rates\": [{entries.join(", ")}]{last_pig}}"
-  study_json.replace(`"window":`, "\"history\": {history}, \"window\":")
-}
-
-// Adds changes to a study's text, whose usual drain rate is 2,500. Each is a time and the liters a
-// minute from then.
-pub fn with_drain_changes(study_json: Str, changes: [(Text, Int)]) -> Text {
-  usual = `"drain_l_per_min": 2500`
-  if study_json.count(usual) != 1 { panic("the study has that rate, and no changes") }
-  entries = changes.map(((from, rate)) => "\{\"from\": \"{from}\", \"drain_l_per_min\": {rate}}")
-  study_json.replace(usual, "{usual}, \"drain_changes\": [{entries.join(", ")}]")
-}
-
-pub fn last_pig_json(launched: Str, cleared: Str, left_l: Int) -> Text {
-  times = "\"launched\": \"{launched}\", \"cleared\": \"{cleared}\""
-  ", \"last_pig\": \{{times}, \"left_l\": {left_l}}"
+pub fn offshore_with(part: Str, replacement: Str) -> Text {
+  with_part(offshore_json.utf8() else panic("the example is UTF-8"), part, replacement)
 }
 
 // Two level segments with no friction, at 70 bar until 09:00 and at 50 bar after that. At 100,000

@@ -1,11 +1,12 @@
-import ./samples {
-  in_january, last_pig_json, offshore_json, offshore_with, with_drain_changes, with_history,
-}
+import ./samples { offshore_json, offshore_with, with_part }
+import ./study_file { LastPig, StudyFile, Time, jan, offshore_example }
 
 fn complaint_about(text: Str) -> Text {
   _ = read(text) catch e { return e.message }
   "accepted"
 }
+
+fn complaint_of(file: StudyFile) -> Text { complaint_about(file.json()) }
 
 fn complaint(part: Str, replacement: Str) -> Text {
   complaint_about(offshore_with(part, replacement))
@@ -61,105 +62,110 @@ test "the settling time may be left out only if there's one pressure" {
   expect complaint_about(unsettled)
     == `"inlet_pressure": needs settle_min, since the forecast has more than one pressure`
 
-  first_pressure = `{ "from": "2027-01-11T00:00:00+01:00", "bar": 78 },`
-  steady = unsettled.replace(first_pressure, "").replace("T10:00", "T00:00")
+  steady = StudyFile { launches: offshore_example.launches }.json()
   expect complaint_about(steady) == "accepted"
+  expect complaint_about(with_part(steady, `"step_bar"`, `"settle_min": null, "step_bar"`))
+    == "accepted"
 }
 
 test "a window that would use up the memory is refused" {
   // A slip in the year makes this 95 million plans.
-  text = offshore_with("2027-01-13", "2072-01-13").replace(": 1440", ": 1")
-  expect read(text) fails Invalid { .. }
+  launches = (jan(11, "06:00"), Text("2072-01-13T06:00:00+01:00"), 1)
+  expect read(StudyFile { ..offshore_example, launches }.json()) fails Invalid { .. }
 }
 
 test "a window may have 2,000,000 plans and no more" {
   too_many = `"window": can't have more than 2,000,000 plans (launches times gas rates)`
-  one_launch = offshore_with("13T06:00", "11T06:00").replace("30000", "1")
-  expect complaint_about(one_launch.replace("160000", "2069999")) == "accepted"
-  expect complaint_about(one_launch.replace("160000", "2070000")) == too_many
+  one_launch = StudyFile { launches: (jan(11, "06:00"), jan(11, "06:00"), 1440) }
+  expect complaint_of(StudyFile { ..one_launch, gas_rates: (70_000, 2_069_999, 1) }) == "accepted"
+  expect complaint_of(StudyFile { ..one_launch, gas_rates: (70_000, 2_070_000, 1) }) == too_many
 
-  widest = offshore_with("2027-01-11T06", "0001-01-11T06")
-    .replace("2027-01-13", "9999-01-13")
-    .replace(": 1440", ": 1")
-    .replace("160000", "100000000")
-    .replace("30000", "1")
-  expect complaint_about(widest) == too_many
+  widest = StudyFile {
+    launches: ("0001-01-11T06:00:00+01:00", "9999-01-13T06:00:00+01:00", 1),
+    gas_rates: (70_000, 100_000_000, 1),
+  }
+
+  expect complaint_of(widest) == too_many
 }
 
 test "other mistakes say where they are" {
-  expect complaint("30000", "0") == `"window.gas_rate_sm3_h.step": must be 1 to 100000000`
+  expect complaint(`"step": 30000`, `"step": 0`)
+    == `"window.gas_rate_sm3_h.step": must be 1 to 100000000`
   expect complaint("13T06:00:00+01:00", "13T06:00")
     == `"window.launch.last": must be a time such as 2027-01-11T06:00:00+01:00`
   expect complaint(`"gas":`, `"gas"`) == "must be JSON, but has a syntax error at line 12, column 9"
 }
 
 // The example's first launch is at 06:00 on the 11th.
-fn running_at(rates: [(Str, Int)]) -> Text {
-  complaint_about(with_history(offshore_json.utf8_lossy(), rates))
+fn running_at(take running_rates: List<(Time, Int)>) -> Text {
+  complaint_of(StudyFile { ..offshore_example, running_rates })
 }
 
 test "a history has to give one rate for each launch" {
-  expect running_at([("11T06:00", 1), ("11T06:01", 100_000_000)]) == "accepted"
+  expect running_at([(jan(11, "06:00"), 1), (jan(11, "06:01"), 100_000_000)]) == "accepted"
   expect running_at([]) == `"history.rates": needs at least one rate`
-  expect running_at([("11T06:01", 1)]) == "the history's rates start after the first launch"
-  expect running_at([("11T06:00", 1), (each("11T06:00", "11T05:59"), 2)])
+  expect running_at([(jan(11, "06:01"), 1)]) == "the history's rates start after the first launch"
+  expect running_at([(jan(11, "06:00"), 1), (each(jan(11, "06:00"), jan(11, "05:59")), 2)])
     == `"history.rates": each time must be later than the one before`
 }
 
 test "a running rate has the range of the window's" {
-  expect running_at([("11T06:00", each(0, 100_000_001))])
+  expect running_at([(jan(11, "06:00"), each(0, 100_000_001))])
     == `"history.rates[0].sm3_h": must be 1 to 100000000`
 }
 
 test "the settling time may be left out only if there's one running rate" {
-  steady = offshore_with(`"settle_min": 2160,`, "")
-    .replace(`{ "from": "2027-01-11T00:00:00+01:00", "bar": 78 },`, "")
-    .replace("T10:00", "T00:00")
-  expect complaint_about(with_history(steady, [("11T00:00", 70_000)])) == "accepted"
-  expect complaint_about(with_history(steady, [("11T00:00", 70_000), ("12T00:00", 130_000)]))
+  var steady = StudyFile { launches: offshore_example.launches }
+  steady.running_rates = [(jan(11, "00:00"), 70_000)]
+  expect complaint_of(steady) == "accepted"
+  steady.running_rates = [(jan(11, "00:00"), 70_000), (jan(12, "00:00"), 130_000)]
+  expect complaint_of(steady)
     == "inlet_pressure needs settle_min, since the history has more than one rate"
 }
 
 // The rates start at 01:00 on the 10th.
-fn after_pig(launched: Str, cleared: Str, left_l: Int) -> Text {
-  last_pig = last_pig_json(in_january(launched), in_january(cleared), left_l)
-  complaint_about(with_history(offshore_json.utf8_lossy(), [("10T01:00", 70_000)], last_pig))
+fn after_pig(launched: Time, cleared: Time, left_l: Int) -> Text {
+  complaint_of(StudyFile {
+    ..offshore_example,
+    running_rates: [(jan(10, "01:00"), 70_000)],
+    last_pig: LastPig { launched, cleared, left_l },
+  })
 }
 
 test "the last pig is launched once the rates start, and is cleared after that" {
-  expect after_pig("10T01:00", "10T01:01", 0) == "accepted"
-  expect after_pig("30T01:00", "31T01:00", 0) == "accepted"
-  expect after_pig("10T00:59", "10T04:00", 0)
+  expect after_pig(jan(10, "01:00"), jan(10, "01:01"), 0) == "accepted"
+  expect after_pig(jan(30, "01:00"), jan(31, "01:00"), 0) == "accepted"
+  expect after_pig(jan(10, "00:59"), jan(10, "04:00"), 0)
     == `"history": the rates start after the last pig was launched`
-  expect after_pig("10T02:00", each("10T02:00", "10T01:59"), 0)
+  expect after_pig(jan(10, "02:00"), each(jan(10, "02:00"), jan(10, "01:59")), 0)
     == `"history.last_pig": cleared must be after launched`
 }
 
 test "the last pig may leave up to 1,000,000,000 liters" {
-  expect after_pig("10T01:00", "10T04:00", 1_000_000_000) == "accepted"
-  expect after_pig("10T01:00", "10T04:00", each(-1, 1_000_000_001))
+  expect after_pig(jan(10, "01:00"), jan(10, "04:00"), 1_000_000_000) == "accepted"
+  expect after_pig(jan(10, "01:00"), jan(10, "04:00"), each(-1, 1_000_000_001))
     == `"history.last_pig.left_l": must be 0 to 1000000000`
 }
 
-fn draining_at(changes: [(Text, Int)]) -> Text {
-  complaint_about(with_drain_changes(offshore_json.utf8_lossy(), changes))
+fn draining_at(take drain_changes: List<(Time, Int)>) -> Text {
+  complaint_of(StudyFile { ..offshore_example, drain_changes })
 }
 
 test "no drain changes are the same as an empty list" {
-  expect read(with_drain_changes(offshore_json.utf8_lossy(), [])) == read(offshore_json)
+  expect read(StudyFile { ..offshore_example, drain_changes: [] }.json()) == read(offshore_json)
 }
 
 test "drain changes may come at any time, but in strict order" {
   expect draining_at([("0001-01-01T00:00:00Z", 0), ("9999-01-01T00:00:00Z", 0)]) == "accepted"
 
-  noon = in_january("12T12:00")
+  noon = jan(12, "12:00")
   expect draining_at([(noon, 0), ("2027-01-12T11:00:01Z", 1)]) == "accepted"
   expect draining_at([(noon, 0), (each("2027-01-12T11:00:00Z", "2027-01-12T12:30:00+02:00"), 1)])
     == `"catcher.drain_changes": each time must be later than the one before`
 }
 
 test "a drain change has the range of the usual rate" {
-  expect draining_at([(in_january("12T12:00"), each(0, 1_000_000_000))]) == "accepted"
-  expect draining_at([(in_january("12T12:00"), each(-1, 1_000_000_001))])
+  expect draining_at([(jan(12, "12:00"), each(0, 1_000_000_000))]) == "accepted"
+  expect draining_at([(jan(12, "12:00"), each(-1, 1_000_000_001))])
     == `"catcher.drain_changes[0].drain_l_per_min": must be 0 to 1000000000`
 }
