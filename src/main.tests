@@ -88,6 +88,17 @@ test "input that can't be used exits with 2" with scenarios {
   })
 }
 
+test "a gap between segments or a misspelled liquid is refused by name" with scenarios {
+  with_tool(() => {
+    (input, name) = each(
+      (offshore_with(`"start_elevation_m": -20`, `"start_elevation_m": -21`), "start_elevation_m"),
+      (offshore_with(`"water"`, `"watr"`), "watr"),
+    )
+    result = run_command("", input: input)
+    expect result.exit_code == 2 and result.stdout == "" and result.stderr.contains(name)
+  })
+}
+
 test "a reader that goes away ends the tool with 141" with scenarios {
   with_tool(() => {
     process = start_command("offshore.json")

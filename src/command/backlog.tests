@@ -147,3 +147,23 @@ test "a drain change may come before the window, or be above the usual rate" wit
     """
   expect_report(study, 1, report)
 }
+
+test "a backlog that overflowed the catcher isn't mentioned once it's cleared" with scenarios {
+  study = StudyFile {
+    drain_changes: [(jan(11, "00:00"), 0), (jan(13, "00:00"), 2500)],
+    launches: (jan(13, "00:00"), jan(13, "02:00"), 60),
+  }
+
+  report = """
+    Accepted 1 of 3 plans, best first. Volumes are in liters.
+    Rank  Launch                       Sm3/h    Pig m/s   Trip     Oil   Water  Condensate     Slug  Drained  Spare
+       1  2027-01-13T02:00:00+01:00  130,000  3.81-4.31  1h45m  12,994  34,651     108,282  155,927   13,304  7,377
+
+    Rejected 2:
+    2027-01-13T00:00:00+01:00 at 130,000 Sm3/h floods the catcher by 217,263 L: slug 155,927 L + 224,640 L backlog > 150,000 L free + 13,304 L drained
+    2027-01-13T01:00:00+01:00 at 130,000 Sm3/h floods the catcher by 71,943 L: slug 155,927 L + 79,320 L backlog > 150,000 L free + 13,304 L drained
+
+    Segment holdups: 4 computed, 8 reused.
+    """
+  expect_report(study, 0, report)
+}

@@ -109,6 +109,30 @@ test "the largest drain takes the slug and no more, and a change may come after 
   expect_report(study, 0, report)
 }
 
+test "a drain that takes every slug leaves the free volume, and the smaller slug ranks first"
+    with scenarios {
+  study = StudyFile {
+    free_volume_l: 1000,
+    drain_l_per_min: 100_000,
+    pressures: fall_at_ten,
+    settle_min: 2160,
+    launches: (jan(12, "06:00"), jan(13, "06:00"), 1440),
+    gas_rates: (100_000, 130_000, 30_000),
+  }
+
+  report = """
+    Accepted 4 of 4 plans, best first. Volumes are in liters.
+    Rank  Launch                       Sm3/h    Pig m/s   Trip     Oil   Water  Condensate     Slug  Drained  Spare
+       1  2027-01-13T06:00:00+01:00  130,000  3.81-4.31  1h45m  12,994  34,651     108,282  155,927  155,927  1,000
+       2  2027-01-13T06:00:00+01:00  100,000  2.93-3.24  2h17m  13,650  36,398     113,744  163,792  163,792  1,000
+       3  2027-01-12T06:00:00+01:00  130,000  3.81-4.31  1h45m  14,514  38,704     120,949  174,167  174,167  1,000
+       4  2027-01-12T06:00:00+01:00  100,000  2.93-3.24  2h17m  15,210  40,559     126,747  182,516  182,516  1,000
+
+    Segment holdups: 16 computed, 8 reused.
+    """
+  expect_report(study, 0, report)
+}
+
 test "an outage counts toward the slugs that arrive in it, and no others" with scenarios {
   study = StudyFile {
     ..history_example,

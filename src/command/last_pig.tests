@@ -99,3 +99,26 @@ test "the slug grows from the last pig until the line is full" with scenarios {
     """
   expect_report(study, 0, report)
 }
+
+test "dry gas makes no slug, whatever the last pig left" with scenarios {
+  study = StudyFile {
+    liquids: `{"surface_tension_mn_m": 15}`,
+    running_rates: [(jan(11, "00:00"), 100_000)],
+    last_pig: LastPig { launched: jan(11, "01:00"), cleared: jan(11, "04:00"), left_l: 5000 },
+    launches: (jan(11, "06:00"), jan(11, "07:00"), 60),
+    gas_rates: (100_000, 130_000, 30_000),
+  }
+
+  report = """
+    Accepted 4 of 4 plans, best first. Volumes are in liters.
+    Rank  Launch                       Sm3/h    Pig m/s   Trip  Oil  Water  Condensate  Slug  Drained    Spare
+       1  2027-01-11T06:00:00+01:00  100,000  2.93-3.24  2h17m    0      0           0     0        0  150,000
+       2  2027-01-11T06:00:00+01:00  130,000  3.81-4.31  1h45m    0      0           0     0        0  150,000
+       3  2027-01-11T07:00:00+01:00  100,000  2.93-3.24  2h17m    0      0           0     0        0  150,000
+       4  2027-01-11T07:00:00+01:00  130,000  3.81-4.31  1h45m    0      0           0     0        0  150,000
+    Latest accepted launch: 2027-01-11T07:00:00+01:00 at 100,000 Sm3/h, with 150,000 L spare.
+
+    Segment holdups: 4 computed, 12 reused.
+    """
+  expect_report(study, 0, report)
+}
