@@ -2,15 +2,16 @@
 // catcher to see that it doesn't flood.
 import math { pi }
 import ./catcher { DrainChange, DrainRate, FreeVolume }
+import ./drawn_studies { Digit, Spells, Terrain }
 import ./gas { Rate }
+import ./gas_model
 import ./history { History, LastPig }
-import ./plain_model { Digit, Terrain }
+import ./line
+import ./models { Pick, Verdict, expect_same_verdicts_in, verdicts }
 import ./planner
 import ./samples { at }
-import ./settling_model { Spells, Verdict, verdicts }
 import ./study { Study }
 import ./trial { Trial }
-import ./line
 import ./window { Plan }
 
 // Each is a change's wait after the one before, and its level.
@@ -32,7 +33,7 @@ const levels: [DrainRate] = [0, 0, 1, 500, 2000, 150, 4000, 8000, 30_000, 1_000_
 // There's a launch every 10 minutes for two hours, and a change every 1 to 10 from just before. The
 // catcher has room for 55% to 100% of the first slug, so that draining decides many plans.
 fn study_of(drawn: Drawn) -> Study {
-  var given = settling_model.study_of(drawn.terrain, drawn.pressures, 0, 3)
+  var given = drawn_studies.study_of(drawn.terrain, drawn.pressures, 0, 3)
   given.window.launch.last = at(2)
   if drawn.has_history {
     last_pig = LastPig { launched: at(-4), cleared: at(0, 10), left_l: 100 }
@@ -110,7 +111,7 @@ fn without_changes(take given: Study) -> Study {
   given
 }
 
-test "each verdict is the one that the plain model gives" (drawn: Drawn) {
+test "each verdict is the one that the drain model gives" (drawn: Drawn) {
   given = study_of(drawn)
   found = verdicts(given)
   for plan, usual in verdicts(without_changes(given)) {
@@ -118,19 +119,12 @@ test "each verdict is the one that the plain model gives" (drawn: Drawn) {
   }
 }
 
-// The search takes its plans in order, but nothing that's kept from one plan may depend on that.
-test "plans that are tried in any order get the same verdicts" (
+// The window here is only two hours long.
+test "backlogs don't depend on the order in which plans are tried" (
   drawn: Drawn,
-  order: List<(Digit, Bool)>,
+  order: List<Pick>,
 ) {
-  given = study_of(drawn)
-  found = verdicts(given)
-  var cache = trial.new_cache(given, 1)
-  for (tens, is_fast) in order {
-    plan = Plan { launch: at(0, 10 * tens), rate: if is_fast { 130_000 } else { 80_000 } }
-    verdict = Verdict.tried(trial.run(given, edit cache, plan)) catch why { :not_tried(why) }
-    expect found.get(plan) == verdict
-  }
+  expect_same_verdicts_in(order.map(pick => Pick { ..pick, hour: 0 }), study_of(drawn))
 }
 
 test "drain changes leave the count of holdups alone" (drawn: Drawn) {
@@ -165,9 +159,8 @@ test "lower drain rates never leave more room" (drawn: Drawn, cuts: List<Digit>)
 // finds the catcher as it was at the launch.
 fn highest_level(given: Study, tried: Trial) -> F64 {
   periods = given.inlet_pressure.forecast
-  marches = periods.map(
-    period => plain_model.march(given.line, given.gas, tried.plan.rate, F64(period.bar))
-  )
+  marches =
+    periods.map(period => gas_model.march(given.line, given.gas, tried.plan.rate, F64(period.bar)))
   var gas_ahead = given.line.segments.sum(segment => plain_volume(segment)) - F64(tried.slug.total)
   var now = tried.plan.launch.moment, level = F64(plain_backlog(given, tried.plan)) / 600.0
   var highest = level

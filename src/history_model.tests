@@ -1,13 +1,13 @@
 // Compares a search with a slow, plain account of a history. It pairs every rate with every
 // pressure, adds up the refill a minute at a time, and keeps nothing from one plan to the next.
+import ./drawn_studies { Digit, Spells, Terrain }
 import ./forecast { SettlingMinutes }
 import ./gas { Rate }
 import ./history { History, LastPig, LeftBehind, RunningRate }
 import ./liquid { Liters, Slug }
-import ./plain_model { Digit, Terrain }
+import ./models { Pick, Verdict, expect_same_verdicts_in, steady_slug, verdicts }
 import ./planner
 import ./samples { at }
-import ./settling_model { Spells, Verdict, steady_slug, verdicts }
 import ./states { State }
 import ./study { Study }
 import ./trial { Trial }
@@ -46,7 +46,7 @@ fn study_of(drawn: Drawn) -> Study {
     left_l: LeftBehind(pig.left.pow(5)),
   })
 
-  given = settling_model.study_of(drawn.terrain, drawn.pressures, drawn.delay, drawn.settling)
+  given = drawn_studies.study_of(drawn.terrain, drawn.pressures, drawn.delay, drawn.settling)
   Study { ..given, history: History { rates, last_pig } }
 }
 
@@ -121,10 +121,10 @@ fn plain_verdict(given: Study, plan: Plan, alone: Verdict) -> Verdict {
   :tried(Trial { ..own, slug, drained, spare: given.catcher.free_volume_l + drained - slug.total })
 }
 
-test "each verdict is the one that the plain model gives" (drawn: Drawn) {
+test "each verdict is the one that the history model gives" (drawn: Drawn) {
   given = study_of(drawn)
   found = verdicts(given)
-  unsettled = settling_model.study_of(drawn.terrain, drawn.pressures, drawn.delay, 0)
+  unsettled = drawn_studies.study_of(drawn.terrain, drawn.pressures, drawn.delay, 0)
   for plan, alone in verdicts(unsettled) {
     expect found.get(plan) == plain_verdict(given, plan, alone)
   }
@@ -219,17 +219,9 @@ test "a shut-in that's given as advised never leaves more room" (
   }
 }
 
-// The search takes its plans in order, but nothing that's kept from one plan may depend on that.
-test "plans that are tried in any order get the same verdicts" (
+test "states and refills don't depend on the order in which plans are tried" (
   drawn: Drawn,
-  order: List<(Digit, Digit, Bool)>,
+  order: List<Pick>,
 ) {
-  given = study_of(Drawn { ..drawn, delay: 0 })
-  found = verdicts(given)
-  var cache = trial.new_cache(given, 1)
-  for (hour, tens, is_fast) in order {
-    plan = Plan { launch: at(hour, 10 * tens), rate: if is_fast { 130_000 } else { 80_000 } }
-    verdict = Verdict.tried(trial.run(given, edit cache, plan)) catch why { :not_tried(why) }
-    expect found.get(plan) == verdict
-  }
+  expect_same_verdicts_in(order, study_of(Drawn { ..drawn, delay: 0 }))
 }

@@ -1,5 +1,6 @@
+import ./drawn_studies { Digit, Stretch, Terrain }
+import ./gas_model
 import ./line { Elevation, Segments, SpeedBound }
-import ./plain_model { Digit, Stretch, Terrain }
 import ./samples { ideal_gas, pipe, real_gas }
 
 fn line_of(segments: Segments, low: SpeedBound = 1, high: SpeedBound = 5) -> Line {
@@ -60,7 +61,7 @@ test "a rate that the line can't carry" {
 
 // Each figure may be off by its own rounding, which is only ever to the safe side, and by `slack`
 // for the model's pieces.
-fn expect_plain_trip(
+fn expect_modeled_trip(
   terrain: Terrain,
   heavy: Digit,
   warm: Digit,
@@ -68,12 +69,12 @@ fn expect_plain_trip(
   fast: Digit,
   high: Digit,
 ) {
-  pipeline = plain_model.line_over(terrain)
-  carrier = plain_model.gas_like(heavy, warm, rough)
+  pipeline = drawn_studies.line_over(terrain)
+  carrier = drawn_studies.gas_like(heavy, warm, rough)
   (rate, bar) = (40_000 + 12_000 * fast, 55 + 8 * high)
   trip = travel(pipeline, carrier, rate, Bar(bar))
   inlets = profile(pipeline, carrier, rate, Bar(bar)).inlets
-  marched = plain_model.march(pipeline, carrier, rate, F64(bar))
+  marched = gas_model.march(pipeline, carrier, rate, F64(bar))
   slack = 1e-4
 
   var seconds = 0.0, liters_per_minute = 0.0
@@ -98,7 +99,7 @@ fn expect_plain_trip(
   expect -0.1 <= F64(trip.inflow) - liters_per_minute <= 1.1
 }
 
-test "a trip over any hills agrees with the plain model" (
+test "a trip over any hills agrees with the gas model" (
   terrain: Terrain,
   heavy: Digit,
   warm: Digit,
@@ -106,14 +107,14 @@ test "a trip over any hills agrees with the plain model" (
   fast: Digit,
   high: Digit,
 ) {
-  expect_plain_trip(terrain, heavy, warm, rough, fast, high)
+  expect_modeled_trip(terrain, heavy, warm, rough, fast, high)
 }
 
 // These lines lose about half their pressure, which is where the model's pieces matter most.
 test "so does a trip up the longest and narrowest climbs" {
   (first, rest) = (each(3, 9), each(7, 9))
   terrain = [first, rest, rest, rest].map(slope => Stretch { length: 9, width: 0, slope })
-  expect_plain_trip(terrain, heavy: 9, warm: each(0, 9), rough: 9, fast: 9, high: 0)
+  expect_modeled_trip(terrain, heavy: 9, warm: each(0, 9), rough: 9, fast: 9, high: 0)
 }
 
 // A trip that comes out too short would miss a change in pressure just before the pig is in.
@@ -131,7 +132,7 @@ test "a long slope takes as long in one segment as in a hundred" {
 
 // The gas is any that a study may have, and the segment rises or falls by up to 2,700 m. The pig
 // sets off at about 2 m/s, and the few trips that can't be made have no time to compare.
-test "a trip takes as long as in the plain model, for any gas on any slope" (
+test "a trip takes as long as in the gas model, for any gas on any slope" (
   carrier: Gas,
   slope: Digit,
 ) {
@@ -143,7 +144,7 @@ test "a trip takes as long as in the plain model, for any gas on any slope" (
   uncut = line_of([pipe(30_000, 1000.0, 0, Elevation(rise * 20))], 0.01, 100)
   rate = Rate(whole((1.6 / carrier.flow(1, 100e5)).round()))
   trip = travel(uncut, carrier, rate, 100) catch _ { return }
-  marched = plain_model.march(line_of(cut), carrier, rate, 100.0)
+  marched = gas_model.march(line_of(cut), carrier, rate, 100.0)
   seconds = marched.sum(pieces => pieces.sum(piece => piece.seconds))
   slack = 1e-5 * seconds
   expect -slack <= trip.duration.float_seconds() - seconds <= 1.0 + slack

@@ -1,10 +1,11 @@
+import ./drawn_studies { Digit, Terrain }
+import ./forecast
 import ./gas { Rate }
-import ./samples { at, level_study, offshore_json }
-import ./line
-import ./plain_model { Digit, Terrain }
+import ./gas_model
 import ./history
 import ./holdup
-import ./forecast
+import ./line
+import ./samples { at, level_study, offshore_json }
 
 fn plan(hour: Int, rate: Rate) -> Plan { Plan { launch: at(hour), rate } }
 
@@ -158,7 +159,7 @@ fn study_of(terrain: Terrain, rate: Rate, start: Digit, changes: Changes) -> Stu
 
   Study {
     ..level_study(),
-    line: plain_model.line_over(terrain),
+    line: drawn_studies.line_over(terrain),
     gas: samples.real_gas,
     catcher: catcher.Catcher { free_volume_l: 10_000_000, drain_l_per_min: 2000 },
     inlet_pressure: forecast.Forecast { step_bar: 0.5, forecast: periods, settle_min: 0 },
@@ -183,7 +184,7 @@ test "a pig that runs through changes in pressure stays within its plan's figure
   given = study_of(terrain, rate, start, changes)
   tried = search(given).ranked[0]
   periods = given.inlet_pressure.forecast
-  marches = periods.map(period => plain_model.march(given.line, given.gas, rate, F64(period.bar)))
+  marches = periods.map(period => gas_model.march(given.line, given.gas, rate, F64(period.bar)))
 
   var seconds = 0.0
   for segment, pieces in marches[0] {

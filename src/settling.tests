@@ -1,9 +1,9 @@
+import ./drawn_studies { Digit }
 import ./forecast { Period, Pressure }
 import ./gas { Rate }
 import ./holdup
 import ./line
 import ./pig { Obstacle }
-import ./plain_model { Digit }
 import ./samples { at, level_study }
 import ./trial
 

@@ -1,67 +1,12 @@
 // Compares a search with a slow, plain account of earlier pressures, which takes each plan on its
 // own and keeps nothing from one to the next.
-import ./forecast { Period, Pressure, SettlingMinutes }
-import ./gas { Bar, Rate }
-import ./holdup
-import ./liquid { Slug }
-import ./pig { Obstacle }
-import ./plain_model { Digit, Terrain }
+import ./drawn_studies { Digit, Spells, Terrain, study_of }
+import ./gas { Bar }
+import ./models { Pick, Verdict, expect_same_verdicts_in, steady_slug, verdicts }
 import ./planner
-import ./reason { Reason }
-import ./samples { at }
 import ./study { Study }
 import ./trial { Trial }
 import ./window { Plan }
-
-// Each is how long a pressure lasts, and its level.
-pub type Spells = List<(Digit, Digit)> where 1 <= it.size <= 12
-
-// The two lowest can't carry the higher rate down most lines. At the two highest, a pig is often
-// too slow at the lower rate.
-const levels: [Pressure] = [2, 7, 50, 55, 60, 60.2, 65, 70, 110, 130]
-
-// Every time is a multiple of 10 minutes, so that many pressures end just as a launch or its
-// settling time begins. The window's first launch may come well after the forecast's start.
-pub fn study_of(terrain: Terrain, spells: Spells, delay: Digit, settling: Digit) -> Study {
-  var periods = List<Period>(), minute = 0
-  for (length, level) in spells {
-    periods.push(Period { from: at(0, minute), bar: levels[level] })
-    minute += 10 + 10 * length
-  }
-
-  var given = samples.level_study()
-  given.line = plain_model.line_over(terrain)
-  given.line.min_pig_speed_m_s = 1.5
-  given.gas = samples.real_gas
-  given.inlet_pressure = forecast.Forecast {
-    step_bar: 0.5,
-    forecast: periods,
-    settle_min: SettlingMinutes(10 * settling * settling),
-  }
-
-  given.window = window.Window {
-    launch: window.Launches { first: at(0, 20 * delay), last: at(12), step_min: 10 + 10 * delay },
-    gas_rate_sm3_h: window.Rates { min: 80_000, max: 130_000, step: 50_000 },
-  }
-
-  given
-}
-
-pub type Verdict = tried(Trial) | not_tried(Reason)
-
-pub fn verdicts(given: Study) -> Map<Plan, Verdict> {
-  outcome = planner.search(given)
-  var found = Map<Plan, Verdict>()
-  for tried in outcome.ranked { found[tried.plan] = :tried(tried) }
-  for rejection in outcome.rejected {
-    found[rejection.plan()] = match rejection {
-      :floods(tried) => :tried(tried)
-      :not_tried(_, why) => :not_tried(why)
-    }
-  }
-
-  found
-}
 
 fn earlier_pressures(given: Study, plan: Plan) -> List<Bar> {
   periods = given.inlet_pressure.forecast
@@ -74,19 +19,6 @@ fn earlier_pressures(given: Study, plan: Plan) -> List<Bar> {
   }
 
   pressures
-}
-
-pub fn steady_slug(given: Study, rate: Rate, line_pressure: Bar) -> Slug {
-  var held = liquid.no_liquid, pascals = F64(line_pressure) * 1e5
-  for index, segment in given.line.segments {
-    millibars = (pascals / 1e5 * 1000.0).round().to_int() else panic("a pressure is finite")
-    step = Bar.units(millibars.round_up(given.inlet_pressure.step_bar.units))
-    held += holdup.in_segment(segment, given.gas, given.liquids, rate, step)
-    pascals = given.gas.outlet_pressure(segment, rate, pascals)
-      else fail Obstacle { segment: index, line_pressure, problem: :no_pressure }
-  }
-
-  Slug.of(held)
 }
 
 // `unsettled` is the plan's verdict with a settling time of 0.
@@ -105,7 +37,7 @@ fn plain_verdict(given: Study, plan: Plan, unsettled: Verdict) -> Verdict {
   :tried(Trial { ..own, slug, drained, spare: given.catcher.free_volume_l + drained - slug.total })
 }
 
-test "each verdict is the one that the plain model gives" (
+test "each verdict is the one that the settling model gives" (
   terrain: Terrain,
   spells: Spells,
   delay: Digit,
@@ -152,20 +84,11 @@ test "a longer settling time never leaves more room, or gets a plan tried" (
   }
 }
 
-// The search takes its plans in order, but nothing that's kept from one plan may depend on that.
-test "plans that are tried in any order get the same verdicts" (
+test "earlier pressures don't depend on the order in which plans are tried" (
   terrain: Terrain,
   spells: Spells,
   settling: Digit,
-  order: List<(Digit, Digit, Bool)>,
+  order: List<Pick>,
 ) {
-  given = study_of(terrain, spells, 0, settling)
-  found = verdicts(given)
-  var cache = trial.new_cache(given, 1)
-  for (hour, tens, is_fast) in order {
-    plan = Plan { launch: at(hour, 10 * tens), rate: if is_fast { 130_000 } else { 80_000 } }
-    verdict = Verdict.tried(trial.run(given, edit cache, plan)) catch why { :not_tried(why) }
-
-    expect found.get(plan) == verdict
-  }
+  expect_same_verdicts_in(order, study_of(terrain, spells, 0, settling))
 }

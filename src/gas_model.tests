@@ -1,37 +1,8 @@
-// A slow, plain model of the gas in a line, and lifelike lines to try it on. It adds up friction
-// and weight over short pieces of pipe, and calls none of the program's own physics.
+// A slow, plain model of the gas in a line. It adds up friction and weight over short pieces of
+// pipe, and calls none of the program's own physics.
 import math { pi }
 import ./gas { Gas }
-import ./line { Elevation, Length, Line, Segment }
-import ./samples { pipe }
-
-// The ranges keep most trips possible, which few would be over the whole range of a Segment.
-pub type Digit = Int where 0 <= it <= 9
-pub data Stretch { length: Digit, width: Digit, slope: Digit }
-pub type Terrain = List<Stretch> where 1 <= it.size <= 4
-
-// Each segment is 0.5 to 5 km long and 350 to 440 mm wide, with a slope from -8% to 10%.
-pub fn line_over(terrain: Terrain) -> Line {
-  var segments = List<Segment>(), height = 0
-  for stretch in terrain {
-    meters = 500 * (stretch.length + 1)
-    end = height + meters * (stretch.slope - 4) / 50
-    diameter_mm = F64(350 + 10 * stretch.width)
-    segments.push(pipe(Length(meters), diameter_mm, Elevation(height), Elevation(end)))
-    height = end
-  }
-
-  Line { min_pig_speed_m_s: 0.1, max_pig_speed_m_s: 50, segments }
-}
-
-pub fn gas_like(heavy: Digit, warm: Digit, rough: Digit) -> Gas {
-  Gas {
-    specific_gravity: 0.55 + 0.04 * F64(heavy),
-    temperature_c: -5.0 + 6.0 * F64(warm),
-    compressibility: 0.97 - 0.02 * F64(heavy),
-    darcy_friction_factor: 0.002 * F64(rough),
-  }
-}
+import ./line { Line }
 
 pub data Point { pascals: F64, speed: F64, cubic_meters_per_second: F64 }
 
