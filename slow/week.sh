@@ -5,7 +5,7 @@ set -eu
 
 . "$(dirname "$0")/../test/helpers.sh"
 
-large_study 1 2160 | sed 's/460000/900000/' |
+large_study 1 2160 "$ample_room" |
   awk '{ sub(/"bar": [0-9]+/, "\"bar\": " 65 + NR / 1000); print }' > week.json
 expect_exit 0 "$PROGRAM" week.json
 expect_text out 'of 27,552 plans, best first'

@@ -41,15 +41,15 @@ large_study 1 2160 | expect_quick 1
 expect_text out 'Accepted 0 of 27,552 plans.'
 expect_text out 'Segment holdups: 110,000 computed, 32,758,616,000 reused.'
 
-large_study 5 2160 | sed 's/460000/900000/' | expect_quick
+large_study 5 2160 "$ample_room" | expect_quick
 expect_text out 'of 27,552 plans, best first'
 
 # Nor may any other mix of pressures, settling time and history be slow. 401 are more than a pig meets.
 for pressures in 2 401; do
   for settle in 0 1000000; do
     for history in cat with_hourly_rates; do
-      large_study 1 "$settle" | going_round "$pressures" | $history > mixed.json
-      sed -e 's/460000/900000/' -e 's/"step": 5000/"step": 10000/' mixed.json | expect_quick
+      large_study 1 "$settle" "$ample_room" | going_round "$pressures" | $history > mixed.json
+      sed 's/"step": 5000/"step": 10000/' mixed.json | expect_quick
       expect_text out 'of 14,112 plans, best first'
     done
   done

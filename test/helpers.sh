@@ -16,8 +16,20 @@ expect_text() {
   grep -qF -- "$2" "$1" || { echo "expected '$2' in $1, but got: $(head -n 5 "$1")"; exit 1; }
 }
 
+# Prints the whole seconds that the study in the file $1 takes, and leaves its report in the file out.
+seconds_for() {
+  start=$(date +%s)
+  expect_exit 0 "$PROGRAM" "$1" >&2
+  echo $(($(date +%s) - start))
+}
+
+# The large study's usual catcher is tight, so that it both accepts plans and floods. A settling time or
+# a history makes the slugs larger, and may leave no plan to rank. This free volume takes them.
+ample_room=900000
+
 # Prints a study of 1,000 segments that rise and fall, with 41 rates and a launch every 15 minutes
-# for a week. The inlet pressure changes every $1 minutes, and the line settles in $2.
+# for a week. The inlet pressure changes every $1 minutes, and the line settles in $2. The catcher
+# has $3 liters free, or else 460,000.
 large_study() {
   awk -v every="$1" -v settle="$2" 'BEGIN {
     print "{\"line\": {\"min_pig_speed_m_s\": 2, \"max_pig_speed_m_s\": 5, \"segments\": ["
@@ -34,11 +46,11 @@ large_study() {
     }
     print "]},"
   }'
-  cat <<'END'
+  cat <<END
 "gas": {"specific_gravity": 0.68, "temperature_c": 12, "compressibility": 0.84,
   "darcy_friction_factor": 0.012},
 "liquids": {"water": {"m3_per_million_sm3": 30, "density_kg_m3": 1000}, "surface_tension_mn_m": 50},
-"catcher": {"free_volume_l": 460000, "drain_l_per_min": 5000},
+"catcher": {"free_volume_l": ${3:-460000}, "drain_l_per_min": 5000},
 "window": {
   "launch": {"first": "2027-01-11T00:00:00Z", "last": "2027-01-17T23:45:00Z", "step_min": 15},
   "gas_rate_sm3_h": {"min": 100000, "max": 300000, "step": 5000}}}

@@ -4,14 +4,7 @@ set -eu
 
 . "$(dirname "$0")/helpers.sh"
 
-# Prints the seconds that the study in the file $1 takes.
-seconds_for() {
-  start=$(date +%s)
-  expect_exit 0 "$PROGRAM" "$1" >&2
-  echo $(($(date +%s) - start))
-}
-
-large_study 360 2160 | sed 's/460000/900000/' > plain.json
+large_study 360 2160 "$ample_room" > plain.json
 with_hourly_rates < plain.json > hourly.json
 plain=$(seconds_for plain.json)
 hourly=$(seconds_for hourly.json)

@@ -12,7 +12,7 @@ expect_text out 'pig too slow'
 expect_text out 'pig too fast'
 [ "$(grep -c '2027-01-' out)" = 27552 ] || { echo "expected a line for each plan"; exit 1; }
 
-sed 's/"free_volume_l": 460000/"free_volume_l": 0/' large.json | expect_exit 1 "$PROGRAM"
+large_study 360 0 0 | expect_exit 1 "$PROGRAM"
 expect_text out 'Accepted 0 of'
 
 # The largest window has 2,000 launches at 1,000 rates. Here it's tried on the first segment alone.
