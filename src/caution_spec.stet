@@ -11,6 +11,7 @@ import ./pig_spec { Course }
 import ./planner
 import ./reason { Reason }
 import ./refill_spec
+import ./states { State }
 import ./study { Study }
 import ./trial { Trial }
 import ./trial_spec
@@ -273,7 +274,7 @@ proof fn periods_agree(long: Study, short: Study, plan: Plan) {
     holds_the_same(
       long,
       short,
-      trial_spec.course_of(long, plan.rate, period.bar),
+      trial_spec.course_of(long, State { rate: plan.rate, line_pressure: period.bar }),
       long.line.segments.size,
     )
   }

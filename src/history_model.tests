@@ -105,7 +105,7 @@ fn plain_verdict(given: Study, plan: Plan, alone: Verdict) -> Verdict {
   :tried(own) = alone else return alone
   var slug = Slug.of_liters(0, 0, 0)
   for state in states_of(given, running, plan) {
-    held = steady_slug(given, state.rate, state.line_pressure) catch obstacle {
+    held = steady_slug(given, state) catch obstacle {
       return :not_tried(:state_gives_out(state.rate, obstacle))
     }
 

@@ -24,13 +24,11 @@ pub spec fn counts(given: Study, plan: Plan, moment: Moment) -> Bool {
 }
 
 pub spec fn course_at(given: Study, running: History, moment: Moment) -> Course {
-  state = states.in_force(running, given.inlet_pressure, moment)
-  trial_spec.course_of(given, state.rate, state.line_pressure)
+  trial_spec.course_of(given, states.in_force(running, given.inlet_pressure, moment))
 }
 
 pub spec fn held_at(given: Study, running: History, moment: Moment) -> Slug? {
-  state = states.in_force(running, given.inlet_pressure, moment)
-  trial_spec.line_holds(given, state.rate, state.line_pressure)
+  trial_spec.line_holds(given, states.in_force(running, given.inlet_pressure, moment))
 }
 
 // The slug is the refill if that's less than the line holds in one of the plan's states, and is
@@ -75,7 +73,7 @@ pub spec fn is_first_to_give_out(
 ) -> Bool {
   any moment: Moment {
     counts(given, plan, moment)
-      and course_at(given, running, moment).rate == rate
+      and course_at(given, running, moment).state.rate == rate
       and course_at(given, running, moment).gives_out_at(obstacle)
       and every before: Moment {
         if counts(given, plan, before) and before < moment {

@@ -1,24 +1,24 @@
 // Adds up the liquid that the whole line holds in steady flow.
 import ./holdup_cache { Conditions, HoldupCache }
 import ./liquid { Slug }
-import ./pig { Profile }
+import ./steady_flow { Profile }
 import ./study { Study }
 import ./trial_spec
 
 pub fn total(given: Study, edit cache: HoldupCache, profile: Profile) -> Slug {
-  spec course = trial_spec.course_of(given, profile.rate, profile.line_pressure)
+  spec course = trial_spec.course_of(given, profile.state)
 
   proved require course.has_inlets(profile.inlets)
   proved require has_holdups_of(cache, given)
 
-  claim trial_spec.line_holds(given, profile.rate, profile.line_pressure) == result
+  claim trial_spec.line_holds(given, profile.state) == result
 
   var held = liquid.no_liquid
   for segment, inlet in profile.inlets {
     invariant identical(trial_spec.held_in_first(segment, given, course), some(held))
 
     inlet_pressure = given.inlet_pressure.step_for(inlet)
-    held += cache.holdup(Conditions { segment, rate: profile.rate, inlet_pressure })
+    held += cache.holdup(Conditions { segment, rate: profile.state.rate, inlet_pressure })
   }
 
   Slug.of(held)

@@ -1,12 +1,13 @@
 // What the settling, history and drain models share.
 import ./drawn_studies { Digit }
-import ./gas { Bar, Rate }
+import ./gas { Bar }
 import ./holdup
 import ./liquid { Slug }
 import ./pig { Obstacle }
 import ./planner
 import ./reason { Reason }
 import ./samples { at }
+import ./states { State }
 import ./study { Study }
 import ./trial { Trial }
 import ./window { Plan }
@@ -28,7 +29,8 @@ pub fn verdicts(given: Study) -> Map<Plan, Verdict> {
 }
 
 // What the line holds in steady flow, worked out with no cache.
-pub fn steady_slug(given: Study, rate: Rate, line_pressure: Bar) -> Slug {
+pub fn steady_slug(given: Study, state: State) -> Slug {
+  State { rate, line_pressure } = state
   var held = liquid.no_liquid, pascals = F64(line_pressure) * 1e5
   for index, segment in given.line.segments {
     millibars = (pascals / 1e5 * 1000.0).round().to_int() else panic("a pressure is finite")

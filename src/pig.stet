@@ -4,6 +4,7 @@ import ./catcher { Inflow }
 import ./gas { Bar, Gas, Rate }
 import ./line { Line, Segment, Speed }
 import ./pig_spec { Course }
+import ./states { State }
 
 // The pig's way through one segment. Its speeds are rounded outward, so that rounding can't bring
 // one within the bounds.
@@ -11,49 +12,32 @@ pub data Leg { slowest: Speed, fastest: Speed }
 
 // `legs` has one for each segment. The slug arrives as fast as the pig displaces it, and `inflow`
 // is the highest such rate on the trip, which leaves the catcher the least time to drain.
-pub data Trip {
-  rate: Rate,
-  line_pressure: Bar,
-  legs: List<Leg>,
-  duration: Duration,
-  inflow: Inflow,
-} where duration >= 0s
+pub data Trip { state: State, legs: List<Leg>, duration: Duration, inflow: Inflow }
+  where duration >= 0s
 
 // All that a plan needs of a trip. It has no legs, so it's as quick to use on a line of any length.
-pub data Summary {
-  rate: Rate,
-  line_pressure: Bar,
+pub data TripSummary {
+  state: State,
   slowest: Speed,
   fastest: Speed,
   duration: Duration,
   inflow: Inflow,
 } where duration >= 0s
 
-pub fn Trip.summary(self) -> Summary {
+pub fn Trip.summary(self) -> TripSummary {
   claim result.is_of(self)
 
   slowest = @legs.min_by(leg => leg.slowest)?.slowest else panic("a line has a segment")
   fastest = @legs.max_by(leg => leg.fastest)?.fastest else panic("a line has a segment")
-  Summary {
-    rate: @rate,
-    line_pressure: @line_pressure,
-    slowest,
-    fastest,
-    duration: @duration,
-    inflow: @inflow,
-  }
+  TripSummary { state: @state, slowest, fastest, duration: @duration, inflow: @inflow }
 }
 
-pub spec fn Summary.is_of(self, trip: Trip) -> Bool {
-  (@rate, @line_pressure) == (trip.rate, trip.line_pressure)
-    and (@duration, @inflow) == (trip.duration, trip.inflow)
+pub spec fn TripSummary.is_of(self, trip: Trip) -> Bool {
+  (@state, @duration, @inflow) == (trip.state, trip.duration, trip.inflow)
     and every leg in trip.legs { @slowest <= leg.slowest and leg.fastest <= @fastest }
     and any leg in trip.legs { leg.slowest == @slowest }
     and any leg in trip.legs { leg.fastest == @fastest }
 }
-
-// The pressure at each segment's inlet, in steady flow with the line's inlet at `line_pressure`.
-pub data Profile { rate: Rate, line_pressure: Bar, inlets: List<Bar> }
 
 // Why a trip can't be made: the first segment that has a problem, when the line's inlet is at
 // `line_pressure`.
@@ -66,23 +50,21 @@ pub spec fn keeps_to_bounds(trip: Trip, pipeline: Line) -> Bool {
   }
 }
 
-pub fn travel(pipeline: Line, carrier: Gas, rate: Rate, line_pressure: Bar) -> Trip {
-  claim if succeeds { result.rate == rate and keeps_to_bounds(result, pipeline) }
+pub fn travel(pipeline: Line, carrier: Gas, state: State) -> Trip {
+  claim if succeeds { result.state == state and keeps_to_bounds(result, pipeline) }
   claim if fails Obstacle { problem: :too_slow(speed), .. } { speed < pipeline.min_pig_speed_m_s }
   claim if fails Obstacle { problem: :too_fast(speed), .. } { speed > pipeline.max_pig_speed_m_s }
 
   // Each leg is its own segment's, and a trip is refused only where one of them has a problem.
-  spec course = Course { pipeline, carrier, rate, line_pressure }
+  spec course = Course { pipeline, carrier, state }
   claim if succeeds {
     every index, leg in result.legs { course.leg(index) == leg }
   }
 
-  claim if succeeds {
-    result.line_pressure == line_pressure and course.carries_rate()
-  }
-
+  claim if succeeds { course.carries_rate() }
   claim if fails obstacle { course.is_blocked_by(obstacle) }
 
+  State { rate, line_pressure } = state
   var legs = List<Leg>(), seconds = 0.0
   var inlet = F64(line_pressure) * gas.pascals_per_bar
   var lowest = inlet
@@ -116,45 +98,11 @@ pub fn travel(pipeline: Line, carrier: Gas, rate: Rate, line_pressure: Bar) -> T
 
   liters_per_minute = carrier.flow(rate, lowest) * 60_000.0
   Trip {
-    rate,
-    line_pressure,
+    state,
     legs,
     duration: Duration.from_seconds(whole(seconds.ceil())),
     inflow: Inflow(whole(liters_per_minute.ceil())),
   }
-}
-
-// Returns the pressures along a line that has no pig in it, so the speed bounds don't apply.
-pub fn profile(pipeline: Line, carrier: Gas, rate: Rate, line_pressure: Bar) -> Profile {
-  spec course = Course { pipeline, carrier, rate, line_pressure }
-  claim if succeeds {
-    result.rate == rate and result.line_pressure == line_pressure
-  }
-
-  claim if succeeds { course.has_inlets(result.inlets) }
-  claim if fails obstacle { course.gives_out_at(obstacle) }
-
-  var inlets = List<Bar>(), inlet = F64(line_pressure) * gas.pascals_per_bar
-  for index, segment in pipeline.segments {
-    invariant inlets.size == index and identical(course.pressure_after(index), some(inlet))
-    invariant every done in 0..index { course.inlet_pressure(done) == inlets[done] }
-
-    inlets.push(in_bar(inlet))
-    inlet = carrier.outlet_pressure(segment, rate, inlet) else {
-      proof pig_spec.stays_out(course, index + 1, pipeline.segments.size)
-      fail Obstacle { segment: index, line_pressure, problem: :no_pressure }
-    }
-  }
-
-  Profile { rate, line_pressure, inlets }
-}
-
-// With no speed bound to stop it, a deep fall in a very dense gas can raise the pressure past what
-// a Bar can hold. At this much the gas already takes up no room, so more wouldn't change a holdup.
-const highest_pascals = 1e20
-
-fn in_bar(pascals: F64) -> Bar {
-  Bar.units(whole((min(pascals, highest_pascals) / gas.pascals_per_bar * 1000.0).round()))
 }
 
 fn speed_problem(leg: Leg, pipeline: Line) -> Problem? {

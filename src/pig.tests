@@ -2,21 +2,25 @@ import ./drawn_studies { Digit, Stretch, Terrain }
 import ./gas_model
 import ./line { Elevation, Segments, SpeedBound }
 import ./samples { ideal_gas, pipe, real_gas }
+import ./steady_flow { profile }
 
 fn line_of(segments: Segments, low: SpeedBound = 1, high: SpeedBound = 5) -> Line {
   Line { min_pig_speed_m_s: low, max_pig_speed_m_s: high, segments }
 }
 
-// At 70 bar, this rate of an ideal gas is 0.40208 m³/s. That's 3.1997 m/s in a pipe of 400 mm, and
-// 5.6883 m/s in one of 300 mm.
-fn trip_in(pipeline: Line) -> Trip { travel(pipeline, ideal_gas, 100_000, 70) }
+const usual = State { rate: 100_000, line_pressure: 70 }
+const brisk = State { ..usual, rate: 170_000 }
+
+// At 70 bar, the usual rate of an ideal gas is 0.40208 m³/s. That's 3.1997 m/s in a pipe of 400 mm,
+// and 5.6883 m/s in one of 300 mm.
+fn trip_in(pipeline: Line) -> Trip { travel(pipeline, ideal_gas, usual) }
 
 test "a level trip, worked by hand" {
   level = line_of([pipe(1000, 400.0), pipe(3000, 400.0)])
   trip = trip_in(level)
   leg = Leg { slowest: 3.19, fastest: 3.2 }
   expect trip.legs == [leg, leg]
-  expect profile(level, ideal_gas, 100_000, 70).inlets == [70, 70]
+  expect profile(level, ideal_gas, usual).inlets == [70, 70]
   expect trip.duration == 1251s
   expect trip.inflow == 24_125
 }
@@ -38,25 +42,24 @@ test "one narrow segment is enough to stop a trip" {
 
 test "the pig speeds up as the gas expands, and the far end counts" {
   long = pipe(60_000, 400.0)
-  trip = travel(line_of([long], 1, 9), real_gas, 170_000, 70)
+  trip = travel(line_of([long], 1, 9), real_gas, brisk)
   expect trip.legs[0].slowest < 5 < trip.legs[0].fastest
-  expect travel(line_of([long]), real_gas, 170_000, 70) fails Obstacle { problem: :too_fast(_), .. }
+  expect travel(line_of([long]), real_gas, brisk) fails Obstacle { problem: :too_fast(_), .. }
 }
 
 test "cutting a segment in two doesn't change the trip" {
-  whole = travel(line_of([pipe(60_000, 400.0)], 1, 9), real_gas, 170_000, 70)
+  whole = travel(line_of([pipe(60_000, 400.0)], 1, 9), real_gas, brisk)
   cut = line_of([pipe(30_000, 400.0), pipe(30_000, 400.0)], 1, 9)
-  halves = travel(cut, real_gas, 170_000, 70)
+  halves = travel(cut, real_gas, brisk)
   expect (halves.duration, halves.inflow) == (whole.duration, whole.inflow)
-  expect profile(cut, real_gas, 170_000, 70).inlets[1] < 70
+  expect profile(cut, real_gas, brisk).inlets[1] < 70
 }
 
 test "a rate that the line can't carry" {
-  expect travel(line_of([pipe(20_000, 100.0)]), real_gas, 200_000, 70) fails Obstacle {
-    segment: 0,
-    problem: :no_pressure,
-    ..,
-  }
+  expect travel(line_of([pipe(20_000, 100.0)]), real_gas, State {
+    ..usual,
+    rate: 200_000,
+  }) fails Obstacle { segment: 0, problem: :no_pressure, .. }
 }
 
 // Each figure may be off by its own rounding, which is only ever to the safe side, and by `slack`
@@ -72,8 +75,9 @@ fn expect_modeled_trip(
   pipeline = drawn_studies.line_over(terrain)
   carrier = drawn_studies.gas_like(heavy, warm, rough)
   (rate, bar) = (40_000 + 12_000 * fast, 55 + 8 * high)
-  trip = travel(pipeline, carrier, rate, Bar(bar))
-  inlets = profile(pipeline, carrier, rate, Bar(bar)).inlets
+  state = State { rate, line_pressure: Bar(bar) }
+  trip = travel(pipeline, carrier, state)
+  inlets = profile(pipeline, carrier, state).inlets
   marched = gas_model.march(pipeline, carrier, rate, F64(bar))
   slack = 1e-4
 
@@ -125,8 +129,9 @@ test "a long slope takes as long in one segment as in a hundred" {
     100,
     at => pipe(1000, 400.0, Elevation(end / 100 * at), Elevation(end / 100 * (at + 1))),
   )
-  in_one = travel(line_of(copy whole, 1, 20), real_gas, 250_000, 100).duration
-  in_many = travel(line_of(cut, 1, 20), real_gas, 250_000, 100).duration
+  state = State { rate: 250_000, line_pressure: 100 }
+  in_one = travel(line_of(copy whole, 1, 20), real_gas, state).duration
+  in_many = travel(line_of(cut, 1, 20), real_gas, state).duration
   expect -2s <= in_one - in_many <= 2s
 }
 
@@ -143,7 +148,7 @@ test "a trip takes as long as in the gas model, for any gas on any slope" (
   )
   uncut = line_of([pipe(30_000, 1000.0, 0, Elevation(rise * 20))], 0.01, 100)
   rate = Rate(whole((1.6 / carrier.flow(1, 100e5)).round()))
-  trip = travel(uncut, carrier, rate, 100) catch _ { return }
+  trip = travel(uncut, carrier, State { rate, line_pressure: 100 }) catch _ { return }
   marched = gas_model.march(line_of(cut), carrier, rate, 100.0)
   seconds = marched.sum(pieces => pieces.sum(piece => piece.seconds))
   slack = 1e-5 * seconds

@@ -1,28 +1,29 @@
 // What the pig's trip has to be, given the gas equations. Only claims use this.
-import ./gas { Bar, Gas, Rate }
+import ./gas { Bar, Gas }
 import ./line { Line, Speed }
 import ./pig { Leg, Obstacle, Trip }
+import ./states { State }
 
 // All that a trip depends on.
-pub data Course { pipeline: Line, carrier: Gas, rate: Rate, line_pressure: Bar }
+pub data Course { pipeline: Line, carrier: Gas, state: State }
 
 // The trip as it's worked out afresh, or none if that would fail or panic.
 pub spec fn Course.trip(self) -> Trip? {
-  if pig.travel(@pipeline, @carrier, @rate, @line_pressure) returns trip { return trip }
+  if pig.travel(@pipeline, @carrier, @state) returns trip { return trip }
   none
 }
 
 pub spec fn Course.obstacle(self) -> Obstacle? {
-  if pig.travel(@pipeline, @carrier, @rate, @line_pressure) fails obstacle { return obstacle }
+  if pig.travel(@pipeline, @carrier, @state) fails obstacle { return obstacle }
   none
 }
 
 // The pascals after the first `count` segments, or none if the pressure has given out by then.
 pub spec fn Course.pressure_after(self, count: Int) -> F64? {
-  if count <= 0 { return F64(@line_pressure) * 100_000.0 }
+  if count <= 0 { return F64(@state.line_pressure) * 100_000.0 }
   inlet = try @pressure_after(count - 1)
   segment = try @pipeline.segments.get(count - 1)
-  if @carrier.outlet_pressure(segment, @rate, inlet) returns outlet { return outlet }
+  if @carrier.outlet_pressure(segment, @state.rate, inlet) returns outlet { return outlet }
   none
 }
 
@@ -46,7 +47,7 @@ pub spec fn Course.has_inlets(self, inlets: [Bar]) -> Bool {
 // The pressure doesn't last to the catcher, and the obstacle names the segment where it gives out.
 pub spec fn Course.gives_out_at(self, obstacle: Obstacle) -> Bool {
   not @carries_rate()
-    and obstacle.line_pressure == @line_pressure
+    and obstacle.line_pressure == @state.line_pressure
     and obstacle.problem == :no_pressure
     and obstacle.segment < @pipeline.segments.size
     and @pressure_after(obstacle.segment) is not none
@@ -69,8 +70,8 @@ pub spec fn Course.leg(self, index: Int) -> Leg? {
   segment = try @pipeline.segments.get(index)
   inlet = try @pressure_after(index)
   outlet = try @pressure_after(index + 1)
-  slowest = @carrier.flow(@rate, max(inlet, outlet)) / segment.area_m2()
-  fastest = @carrier.flow(@rate, min(inlet, outlet)) / segment.area_m2()
+  slowest = @carrier.flow(@state.rate, max(inlet, outlet)) / segment.area_m2()
+  fastest = @carrier.flow(@state.rate, min(inlet, outlet)) / segment.area_m2()
   Leg {
     slowest: Speed.units(try (slowest * 100.0).floor().to_int()),
     fastest: Speed.units(try (fastest * 100.0).ceil().to_int()),
@@ -87,7 +88,7 @@ pub spec fn Course.is_clear(self, index: Int) -> Bool {
 // The obstacle names the first segment that isn't clear, and what's wrong there.
 pub spec fn Course.is_blocked_by(self, obstacle: Obstacle) -> Bool {
   at = obstacle.segment
-  obstacle.line_pressure == @line_pressure
+  obstacle.line_pressure == @state.line_pressure
     and at < @pipeline.segments.size
     and every earlier in 0..at { @is_clear(earlier) }
     and not @is_clear(at)

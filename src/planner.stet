@@ -149,7 +149,7 @@ pub proof fn slugs_leave_no_liquid_out(given: Study, tried: Trial, index: Int) {
   require search(given).ranked.has(tried) or search(given).rejected.has(:floods(tried))
   require pressures.holds_during(index, launch - pressures.settling_time(), launch + tried.duration)
 
-  claim trial_spec.line_holds(given, tried.plan.rate, pressures.forecast[index].bar) is some(held)
+  claim trial_spec.slug_at(given, tried.plan.rate, index) is some(held)
     and held.total <= tried.slug.total
 
   if pressures.holds_during(index, launch, launch + tried.duration) {

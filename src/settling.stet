@@ -76,10 +76,10 @@ pub fn Settling.largest_slug(edit self, given: Study, edit cache: HoldupCache, p
 // later launch's earlier one, so they're kept together.
 pub fn Settling.held_in(edit self, given: Study, edit cache: HoldupCache, state: State) -> Slug {
   proved require @is_true_of(given) and has_holdups_of(cache, given)
-  proved require trial_spec.course_of(given, state.rate, state.line_pressure).carries_rate()
+  proved require trial_spec.course_of(given, state).carries_rate()
 
   claim @is_true_of(given) and has_holdups_of(cache, given)
-  claim trial_spec.line_holds(given, state.rate, state.line_pressure) == result
+  claim trial_spec.line_holds(given, state) == result
 
   @known.slug(given, edit cache, state)
 }

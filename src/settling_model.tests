@@ -4,6 +4,7 @@ import ./drawn_studies { Digit, Spells, Terrain, study_of }
 import ./gas { Bar }
 import ./models { Pick, Verdict, expect_same_verdicts_in, steady_slug, verdicts }
 import ./planner
+import ./states { State }
 import ./study { Study }
 import ./trial { Trial }
 import ./window { Plan }
@@ -25,8 +26,8 @@ fn earlier_pressures(given: Study, plan: Plan) -> List<Bar> {
 fn plain_verdict(given: Study, plan: Plan, unsettled: Verdict) -> Verdict {
   :tried(own) = unsettled else return unsettled
   var slug = own.slug
-  for bar in earlier_pressures(given, plan) {
-    held = steady_slug(given, plan.rate, bar) catch obstacle {
+  for line_pressure in earlier_pressures(given, plan) {
+    held = steady_slug(given, State { rate: plan.rate, line_pressure }) catch obstacle {
       return :not_tried(:blocked(obstacle))
     }
 

@@ -3,9 +3,10 @@
 import ./holdup_cache { HoldupCache }
 import ./inventory { has_holdups_of }
 import ./liquid { Slug }
-import ./pig { Obstacle, Profile }
+import ./pig { Obstacle }
 import ./pig_spec { Course }
 import ./states { State }
+import ./steady_flow
 import ./study { Study }
 import ./trial_spec
 
@@ -21,47 +22,40 @@ pub fn StateCache.new() -> StateCache {
 pub fn StateCache.obstacle(edit self, given: Study, state: State) -> Obstacle? {
   proved require @is_true_of(given)
 
-  claim @is_true_of(given) and is_obstacle_of(course_in(given, state), result)
+  claim @is_true_of(given) and is_obstacle_of(trial_spec.course_of(given, state), result)
 
   if @obstacles.get(state) is some(saved) { return saved }
 
   var found: Obstacle? = none
-  _ = profile_of(given, state) catch obstacle { found = obstacle }
+  _ = steady_flow.profile(given.line, given.gas, state) catch obstacle { found = obstacle }
   @obstacles[state] = found
   found
 }
 
 pub fn StateCache.slug(edit self, given: Study, edit holdups: HoldupCache, state: State) -> Slug {
   proved require @is_true_of(given) and has_holdups_of(holdups, given)
-  proved require course_in(given, state).carries_rate()
+  proved require trial_spec.course_of(given, state).carries_rate()
 
   claim @is_true_of(given) and has_holdups_of(holdups, given)
-  claim trial_spec.line_holds(given, state.rate, state.line_pressure) == result
+  claim trial_spec.line_holds(given, state) == result
 
   if @slugs.get(state) is some(saved) {
     holdups.count_as_reused(given.line.segments.size)
     return saved
   }
 
-  profile = profile_of(given, state) catch _ { panic("the state carries its rate") }
+  profile = steady_flow.profile(given.line, given.gas, state) catch _ {
+    panic("the state carries its rate")
+  }
+
   fresh = inventory.total(given, edit holdups, profile)
   @slugs[state] = fresh
   fresh
 }
 
-fn profile_of(given: Study, state: State) -> Profile {
-  pig.profile(given.line, given.gas, state.rate, state.line_pressure)
-}
-
 pub spec fn StateCache.is_true_of(self, given: Study) -> Bool {
-  every state, saved in @obstacles { is_obstacle_of(course_in(given, state), saved) }
-    and every state, saved in @slugs {
-      trial_spec.line_holds(given, state.rate, state.line_pressure) == saved
-    }
-}
-
-spec fn course_in(given: Study, state: State) -> Course {
-  trial_spec.course_of(given, state.rate, state.line_pressure)
+  every state, saved in @obstacles { is_obstacle_of(trial_spec.course_of(given, state), saved) }
+    and every state, saved in @slugs { trial_spec.line_holds(given, state) == saved }
 }
 
 spec fn is_obstacle_of(course: Course, found: Obstacle?) -> Bool {

@@ -3,6 +3,7 @@ import ./forecast { Forecast }
 import ./gas { Bar, Rate }
 import ./history { History }
 
+// A gas rate, and the pressure at the launcher.
 pub data State { rate: Rate, line_pressure: Bar }
 
 // A span lasts until the next one begins. The first is taken to have always been in force.

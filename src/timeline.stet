@@ -56,18 +56,16 @@ pub fn Timeline.reason(self, state: State, obstacle: Obstacle) -> Reason {
 }
 
 pub spec fn Timeline.held_in(self, given: Study, index: Int) -> Slug? {
-  state = try @state(given, index)
-  trial_spec.line_holds(given, state.rate, state.line_pressure)
+  trial_spec.line_holds(given, try @state(given, index))
 }
 
 pub spec fn Timeline.carries_at(self, given: Study, index: Int) -> Bool {
-  @state(given, index) is some(state)
-    and trial_spec.course_of(given, state.rate, state.line_pressure).carries_rate()
+  @state(given, index) is some(state) and trial_spec.course_of(given, state).carries_rate()
 }
 
 pub spec fn Timeline.gives_out_at(self, given: Study, index: Int, why: Reason) -> Bool {
   state = @state(given, index) else return false
-  course = trial_spec.course_of(given, state.rate, state.line_pressure)
+  course = trial_spec.course_of(given, state)
   match why {
     :not_cleared(_) => false
     :blocked(obstacle) => self is :forecast_at(_) and course.gives_out_at(obstacle)

@@ -5,7 +5,7 @@ import ./holdup_cache { HoldupCache }
 import ./inventory { has_holdups_of }
 import ./line { Speed }
 import ./liquid { Liters, Slug }
-import ./pig { Summary }
+import ./pig { TripSummary }
 import ./reason { Reason }
 import ./refill { Meter }
 import ./settling { Settling }
@@ -108,7 +108,7 @@ fn arrival_of(launch: Moment, duration: Duration, gas_ahead: Int, inflow: Inflow
 }
 
 // Sums up a whole trip for each forecast pressure that the pig may meet before it's in.
-fn trips_during(given: Study, edit cache: TripCache, plan: Plan) -> List<Summary> {
+fn trips_during(given: Study, edit cache: TripCache, plan: Plan) -> List<TripSummary> {
   proved require has_trips_of(cache, given)
 
   claim has_trips_of(cache, given)
@@ -117,10 +117,10 @@ fn trips_during(given: Study, edit cache: TripCache, plan: Plan) -> List<Summary
   claim if succeeds { result.size > 0 }
   claim if succeeds {
     every trip in result {
-      trip.rate == plan.rate
+      trip.state.rate == plan.rate
         and given.line.min_pig_speed_m_s <= trip.slowest
         and trip.fastest <= given.line.max_pig_speed_m_s
-        and trial_spec.course_of(given, trip.rate, trip.line_pressure).carries_rate()
+        and trial_spec.course_of(given, trip.state).carries_rate()
     }
   }
 
@@ -129,7 +129,7 @@ fn trips_during(given: Study, edit cache: TripCache, plan: Plan) -> List<Summary
 
   periods = given.inlet_pressure.periods_from(plan.launch.moment)
   spec first = given.inlet_pressure.forecast.size - periods.size
-  var trips = List<Summary>(), latest_arrival = plan.launch.moment
+  var trips = List<TripSummary>(), latest_arrival = plan.launch.moment
   for at, period in periods {
     invariant trips.size == at
     invariant every i in 0..at {
@@ -143,7 +143,7 @@ fn trips_during(given: Study, edit cache: TripCache, plan: Plan) -> List<Summary
 
     if period.from.moment > latest_arrival { break }
     prove trial_spec.may_meet(given, plan, first + at)
-    trip = cache.travel(plan.rate, period.bar)
+    trip = cache.travel(State { rate: plan.rate, line_pressure: period.bar })
     latest_arrival = max(latest_arrival, plan.launch.moment + trip.duration)
     trips.push(trip)
   }
@@ -162,17 +162,15 @@ fn largest_swept(
   given: Study,
   edit earlier: Settling,
   edit cache: HoldupCache,
-  trips: [Summary],
+  trips: [TripSummary],
 ) -> Slug {
   proved require trips.size > 0 and earlier.is_true_of(given) and has_holdups_of(cache, given)
-  proved require every trip in trips {
-    trial_spec.course_of(given, trip.rate, trip.line_pressure).carries_rate()
-  }
+  proved require every trip in trips { trial_spec.course_of(given, trip.state).carries_rate() }
 
   claim earlier.is_true_of(given) and has_holdups_of(cache, given)
-  claim any trip in trips { trial_spec.slug_of(given, trip) == result }
+  claim any trip in trips { trial_spec.line_holds(given, trip.state) == result }
   claim every trip in trips {
-    trial_spec.slug_of(given, trip) is some(its) and its.total <= result.total
+    trial_spec.line_holds(given, trip.state) is some(its) and its.total <= result.total
   }
 
   // Pressures that are close share holdups, so there's room for all those that one pig meets.
@@ -181,17 +179,13 @@ fn largest_swept(
   var slug = Slug.of(liquid.no_liquid)
   for at, trip in trips {
     invariant every done in trips[..at] {
-      trial_spec.slug_of(given, done) is some(its) and its.total <= slug.total
+      trial_spec.line_holds(given, done.state) is some(its) and its.total <= slug.total
     }
 
     invariant (at == 0 and slug.total == 0)
-      or any done in trips[..at] { trial_spec.slug_of(given, done) == slug }
+      or any done in trips[..at] { trial_spec.line_holds(given, done.state) == slug }
 
-    swept = earlier.held_in(given, edit cache, State {
-      rate: trip.rate,
-      line_pressure: trip.line_pressure,
-    })
-
+    swept = earlier.held_in(given, edit cache, trip.state)
     if swept.total > slug.total { slug = swept }
   }
 

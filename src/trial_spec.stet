@@ -3,13 +3,14 @@
 // can hold of a figure that couldn't be worked out.
 import ./backlog_spec
 import ./catcher
-import ./gas { Bar, Rate }
+import ./gas { Rate }
 import ./history_spec
 import ./holdup
 import ./liquid { Slug, Volumes }
-import ./pig { Obstacle, Summary, Trip }
+import ./pig { Obstacle, TripSummary, Trip }
 import ./pig_spec { Course }
 import ./reason { Reason }
+import ./states { State }
 import ./study { Study }
 import ./trial { Trial }
 import ./window { Plan }
@@ -131,13 +132,17 @@ pub spec fn allows_for(given: Study, tried: Trial, trip: Trip) -> Bool {
     }
 }
 
-// The whole trip at the plan's rate and the pressure of one of the forecast's periods.
-pub spec fn trip_at(given: Study, plan: Plan, index: Int) -> Trip? {
-  period = try given.inlet_pressure.forecast.get(index)
-  course_of(given, plan.rate, period.bar).trip()
+// A gas rate with the pressure of one of the forecast's periods.
+pub spec fn state_at(given: Study, rate: Rate, index: Int) -> State? {
+  State { rate, line_pressure: (try given.inlet_pressure.forecast.get(index)).bar }
 }
 
-pub spec fn is_trip_at(given: Study, plan: Plan, index: Int, summary: Summary) -> Bool {
+// The whole trip at the plan's rate and the pressure of one of the forecast's periods.
+pub spec fn trip_at(given: Study, plan: Plan, index: Int) -> Trip? {
+  course_of(given, try state_at(given, plan.rate, index)).trip()
+}
+
+pub spec fn is_trip_at(given: Study, plan: Plan, index: Int, summary: TripSummary) -> Bool {
   trip_at(given, plan, index) is some(trip) and summary.is_of(trip)
 }
 
@@ -212,9 +217,10 @@ pub spec fn pig_gets_through(given: Study, plan: Plan) -> Bool {
 
 // The obstacle is from the earliest of the plan's earlier pressures that can't carry its rate.
 pub spec fn is_first_to_give_out(given: Study, plan: Plan, obstacle: Obstacle) -> Bool {
-  any index, period in given.inlet_pressure.forecast {
+  any index in 0..given.inlet_pressure.forecast.size {
     is_earlier(given, plan, index)
-      and course_of(given, plan.rate, period.bar).gives_out_at(obstacle)
+      and state_at(given, plan.rate, index) is some(state)
+      and course_of(given, state).gives_out_at(obstacle)
       and every before in 0..index {
         if is_earlier(given, plan, before) { carries_at(given, plan.rate, before) }
       }
@@ -222,17 +228,15 @@ pub spec fn is_first_to_give_out(given: Study, plan: Plan, obstacle: Obstacle) -
 }
 
 pub spec fn carries_at(given: Study, rate: Rate, index: Int) -> Bool {
-  given.inlet_pressure.forecast.get(index) is some(period)
-    and course_of(given, rate, period.bar).carries_rate()
+  state_at(given, rate, index) is some(state) and course_of(given, state).carries_rate()
 }
 
 pub spec fn obstacle_at(given: Study, plan: Plan, index: Int) -> Obstacle? {
-  period = try given.inlet_pressure.forecast.get(index)
-  course_of(given, plan.rate, period.bar).obstacle()
+  course_of(given, try state_at(given, plan.rate, index)).obstacle()
 }
 
 // These are the trips at all the pressures that the pig may meet, and at no others.
-pub spec fn are_trips_of(given: Study, plan: Plan, trips: [Summary]) -> Bool {
+pub spec fn are_trips_of(given: Study, plan: Plan, trips: [TripSummary]) -> Bool {
   every index in 0..given.inlet_pressure.forecast.size {
     if may_meet(given, plan, index) {
       any trip in trips { is_trip_at(given, plan, index, trip) }
@@ -246,18 +250,13 @@ pub spec fn are_trips_of(given: Study, plan: Plan, trips: [Summary]) -> Bool {
 }
 
 pub spec fn slug_at(given: Study, rate: Rate, index: Int) -> Slug? {
-  period = try given.inlet_pressure.forecast.get(index)
-  line_holds(given, rate, period.bar)
-}
-
-pub spec fn slug_of(given: Study, trip: Summary) -> Slug? {
-  line_holds(given, trip.rate, trip.line_pressure)
+  line_holds(given, try state_at(given, rate, index))
 }
 
 // What the line holds in steady flow, whether or not a pig could run in it. That's the holdup of
 // every segment, each at its own inlet pressure's step.
-pub spec fn line_holds(given: Study, rate: Rate, line_pressure: Bar) -> Slug? {
-  course = course_of(given, rate, line_pressure)
+pub spec fn line_holds(given: Study, state: State) -> Slug? {
+  course = course_of(given, state)
   held = try held_in_first(given.line.segments.size, given, course)
   if course.carries_rate() and Slug.of(held) returns slug { return slug }
   none
@@ -269,15 +268,17 @@ pub spec fn held_in_first(count: Int, given: Study, course: Course) -> Volumes? 
   segment = try given.line.segments.get(count - 1)
   inlet = try course.inlet_pressure(count - 1)
   if given.inlet_pressure.step_for(inlet) returns step
-      and holdup.in_segment(segment, given.gas, given.liquids, course.rate, step) returns held {
+      and holdup.in_segment(
+        segment, given.gas, given.liquids, course.state.rate, step,
+      ) returns held {
     return before + held
   }
 
   none
 }
 
-pub spec fn course_of(given: Study, rate: Rate, line_pressure: Bar) -> Course {
-  Course { pipeline: given.line, carrier: given.gas, rate, line_pressure }
+pub spec fn course_of(given: Study, state: State) -> Course {
+  Course { pipeline: given.line, carrier: given.gas, state }
 }
 
 // What holds at the lowest drain rate that a slug may meet holds at the others.
@@ -297,8 +298,7 @@ pub proof fn allows_for_period(given: Study, tried: Trial, index: Int) {
 
   claim trip_at(given, tried.plan, index) is some(trip) and allows_for(given, tried, trip)
   claim if given.history is none {
-    line_holds(given, tried.plan.rate, given.inlet_pressure.forecast[index].bar) is some(held)
-      and held.total <= tried.slug.total
+    slug_at(given, tried.plan.rate, index) is some(held) and held.total <= tried.slug.total
   }
 
   prove every longest in 0..given.inlet_pressure.forecast.size {
@@ -318,7 +318,7 @@ pub proof fn meets_no_other(
   given: Study,
   plan: Plan,
   first: Int,
-  trips: [Summary],
+  trips: [TripSummary],
   over: Moment,
   index: Int,
 ) {
