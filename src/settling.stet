@@ -20,7 +20,6 @@ data Peak { index: Size, slug: Slug }
 // and `peaks` has the peaks among those before `measured`, the earliest and largest first.
 pub type Settling {
   timeline: Timeline,
-  known: StateCache = StateCache(),
   first: Size = 0,
   measured: Size = 0,
   checked: Size = 0,
@@ -35,15 +34,21 @@ pub fn Settling.new(given: Study) -> Settling {
 
 // Returns an empty slug if the plan has no history and no earlier pressure. Fails with a
 // reason.Reason, before any holdup is worked out, if a state's pressure can't carry its rate.
-pub fn Settling.largest_slug(edit self, given: Study, edit cache: HoldupCache, plan: Plan) -> Slug {
-  proved require @is_true_of(given) and has_holdups_of(cache, given)
+pub fn Settling.largest_slug(
+  edit self,
+  given: Study,
+  edit known: StateCache,
+  edit holdups: HoldupCache,
+  plan: Plan,
+) -> Slug {
+  proved require @is_true_of(given) and known.is_true_of(given) and has_holdups_of(holdups, given)
 
-  claim @is_true_of(given) and has_holdups_of(cache, given)
+  claim @is_true_of(given) and known.is_true_of(given) and has_holdups_of(holdups, given)
   claim if succeeds { trial_spec.is_largest_before(given, plan, result) }
   claim if fails reason { trial_spec.gives_out_before(given, plan, reason) }
-  claim if fails { identical(cache, old cache) }
+  claim if fails { identical(holdups, old holdups) }
 
-  // Without a history, a state belongs to one gas rate, so none is kept for the next.
+  // Without a history, each gas rate has a timeline of its own.
   if @timeline is :forecast_at(rate) and rate != plan.rate {
     self = Settling { timeline: :forecast_at(plan.rate) }
   }
@@ -51,16 +56,16 @@ pub fn Settling.largest_slug(edit self, given: Study, edit cache: HoldupCache, p
   (first, end) = @timeline.range(given, plan.launch.moment)
   if first < @first or end < @measured { @start_over() }
   @forget_before(given, first)
-  @check_up_to(given, end) catch why {
+  @check_up_to(given, edit known, end) catch why {
     proof timeline_spec.first_in_range(given, @timeline, plan, @checked, why)
     fail why
   }
 
-  cache.count_as_reused((@measured - first) * given.line.segments.size)
+  holdups.count_as_reused((@measured - first) * given.line.segments.size)
   while @measured < end {
     invariant @first == first and @measured <= end <= @checked
 
-    @measure_next(given, edit cache)
+    @measure_next(given, edit known, edit holdups)
   }
 
   largest = @peaks.first()?.slug else Slug.of(liquid.no_liquid)
@@ -70,18 +75,6 @@ pub fn Settling.largest_slug(edit self, given: Study, edit cache: HoldupCache, p
 
   proof timeline_spec.largest_in_range(given, @timeline, plan, largest)
   largest
-}
-
-// Returns what the line holds in any state that carries its rate. A pressure that a pig meets is a
-// later launch's earlier one, so they're kept together.
-pub fn Settling.held_in(edit self, given: Study, edit cache: HoldupCache, state: State) -> Slug {
-  proved require @is_true_of(given) and has_holdups_of(cache, given)
-  proved require trial_spec.course_of(given, state).carries_rate()
-
-  claim @is_true_of(given) and has_holdups_of(cache, given)
-  claim trial_spec.line_holds(given, state) == result
-
-  @known.slug(given, edit cache, state)
 }
 
 fn Settling.start_over(edit self) {
@@ -108,11 +101,11 @@ fn Settling.forget_before(edit self, given: Study, first: Size) {
   @checked = max(@checked, first)
 }
 
-fn Settling.check_up_to(edit self, given: Study, end: Size) {
-  proved require @is_true_of(given)
+fn Settling.check_up_to(edit self, given: Study, edit known: StateCache, end: Size) {
+  proved require @is_true_of(given) and known.is_true_of(given)
 
-  claim @is_true_of(given)
-    and identical(self, Settling { ..old self, known: @known, checked: @checked })
+  claim @is_true_of(given) and known.is_true_of(given)
+  claim identical(self, Settling { ..old self, checked: @checked })
   claim if succeeds { end <= @checked }
   claim if fails reason {
     @checked < end and @timeline.gives_out_at(given, @checked, reason)
@@ -120,23 +113,26 @@ fn Settling.check_up_to(edit self, given: Study, end: Size) {
 
   while @checked < end {
     state = state_at(given, @timeline, @checked)
-    if @known.obstacle(given, state) is some(obstacle) { fail @timeline.reason(state, obstacle) }
+    if known.obstacle(given, state) is some(obstacle) { fail @timeline.reason(state, obstacle) }
     @checked += 1
   }
 }
 
-fn Settling.measure_next(edit self, given: Study, edit cache: HoldupCache) {
-  proved require @is_true_of(given) and @measured < @checked and has_holdups_of(cache, given)
+fn Settling.measure_next(
+  edit self,
+  given: Study,
+  edit known: StateCache,
+  edit holdups: HoldupCache,
+) {
+  proved require @is_true_of(given)
+    and @measured < @checked
+    and known.is_true_of(given)
+    and has_holdups_of(holdups, given)
 
-  claim @is_true_of(given) and has_holdups_of(cache, given)
-  claim identical(self, Settling {
-    ..old self,
-    known: @known,
-    measured: old @measured + 1,
-    peaks: @peaks,
-  })
+  claim @is_true_of(given) and known.is_true_of(given) and has_holdups_of(holdups, given)
+  claim identical(self, Settling { ..old self, measured: old @measured + 1, peaks: @peaks })
 
-  slug = @known.slug(given, edit cache, state_at(given, @timeline, @measured))
+  slug = known.slug(given, edit holdups, state_at(given, @timeline, @measured))
   while @peaks.last() is some(peak) and peak.slug.total <= slug.total {
     invariant are_peaks(@peaks.items(), given, @timeline, @first, @measured)
 
@@ -159,7 +155,6 @@ fn state_at(given: Study, source: Timeline, index: Size) -> State {
 
 pub spec fn Settling.is_true_of(self, given: Study) -> Bool {
   @timeline.is_of(given)
-    and @known.is_true_of(given)
     and @first <= @measured <= @checked
     and every index in @first..@checked { @timeline.carries_at(given, index) }
     and are_peaks(@peaks.items(), given, @timeline, @first, @measured)

@@ -12,8 +12,9 @@ fn largest_after(take given: Study, pressures: [Pressure], rate: Rate) -> Slug {
   given.inlet_pressure.settle_min = 1_000_000
   given.inlet_pressure.forecast =
     List.filled_by(pressures.size, hour => Period { from: at(hour), bar: pressures[hour] })
-  var cache = trial.new_cache(given, 10).holdups, earlier = Settling(given)
-  earlier.largest_slug(given, edit cache, Plan { launch: at(pressures.size - 1), rate })
+  var cache = trial.new_cache(given, 10)
+  plan = Plan { launch: at(pressures.size - 1), rate }
+  cache.settling.largest_slug(given, edit cache.states, edit cache.holdups, plan)
 }
 
 test "of two earlier pressures that give out, the earlier is named" {
@@ -36,22 +37,13 @@ test "the line is gone down once for each state, however often it comes" (
   given.inlet_pressure.forecast =
     List.filled_by(pressures.size, minute => Period { from: at(0, minute), bar: pressures[minute] })
 
-  var cache = trial.new_cache(given, 1).holdups, earlier = Settling(given)
+  var cache = trial.new_cache(given, 1)
   for minute in 0..pressures.size {
-    _ = earlier.largest_slug(given, edit cache, Plan { launch: at(0, minute), rate: 100_000 })
+    plan = Plan { launch: at(0, minute), rate: 100_000 }
+    _ = cache.settling.largest_slug(given, edit cache.states, edit cache.holdups, plan)
   }
 
-  expect cache.computed == Set.of(pressures).size * given.line.segments.size
-}
-
-test "without a history, one gas rate's states aren't kept for the next" {
-  var given = level_study()
-  given.inlet_pressure.settle_min = 60
-  var cache = trial.new_cache(given, 10).holdups, earlier = Settling(given)
-  _ = earlier.largest_slug(given, edit cache, Plan { launch: at(9), rate: 100_000 })
-  expect earlier.known != StateCache()
-  _ = earlier.largest_slug(given, edit cache, Plan { launch: at(8), rate: 140_000 })
-  expect earlier.known == StateCache()
+  expect cache.holdups.computed == Set.of(pressures).size * given.line.segments.size
 }
 
 // No speed bound keeps an earlier pressure's flow within reason.

@@ -1,5 +1,6 @@
 // Remembers what each state comes to, since a forecast may give the same pressure many times. With
 // a history, the plans at every gas rate also go through the same states.
+import ./gas { Rate }
 import ./holdup_cache { HoldupCache }
 import ./inventory { has_holdups_of }
 import ./liquid { Slug }
@@ -10,12 +11,23 @@ import ./steady_flow
 import ./study { Study }
 import ./trial_spec
 
-pub type StateCache { obstacles: Map<State, Obstacle?>, slugs: Map<State, Slug> }
+// `only_rate` is the last rate that `keep_only` was given.
+pub type StateCache {
+  only_rate: Rate? = none,
+  obstacles: Map<State, Obstacle?>,
+  slugs: Map<State, Slug>,
+}
 
 pub fn StateCache.new() -> StateCache {
   claim result.obstacles.is_empty() and result.slugs.is_empty()
 
   StateCache { obstacles: Map(), slugs: Map() }
+}
+
+// Forgets every state if the rate has changed. Without a history, a state belongs to one gas rate,
+// so none is worth keeping for the next.
+pub fn StateCache.keep_only(edit self, rate: Rate) {
+  if @only_rate != rate { self = StateCache { ..StateCache(), only_rate: rate } }
 }
 
 // Returns where the state's pressure gives out, or none if it carries its rate to the catcher.

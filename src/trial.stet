@@ -9,6 +9,7 @@ import ./pig { TripSummary }
 import ./reason { Reason }
 import ./refill { Meter }
 import ./settling { Settling }
+import ./state_cache { StateCache }
 import ./states { State }
 import ./study { Study }
 import ./trial_spec
@@ -36,7 +37,8 @@ pub data Trial {
 pub data Cache {
   holdups: HoldupCache,
   trips: TripCache,
-  earlier: Settling,
+  states: StateCache,
+  settling: Settling,
   meter: Meter,
   gauge: Gauge,
   line_volume: Liters,
@@ -70,9 +72,10 @@ pub fn run(given: Study, edit cache: Cache, plan: Plan) -> Trial {
     fail Reason.blocked(obstacle)
   }
 
-  var slug = cache.earlier.largest_slug(given, edit cache.holdups, plan)
+  if given.history is none { cache.states.keep_only(plan.rate) }
+  var slug = cache.settling.largest_slug(given, edit cache.states, edit cache.holdups, plan)
   if given.history is none {
-    swept = largest_swept(given, edit cache.earlier, edit cache.holdups, trips)
+    swept = largest_swept(given, edit cache.states, edit cache.holdups, trips)
     if swept.total >= slug.total { slug = swept }
   } else if cache.meter.refill(given, plan.launch.moment) is some(gathered) {
     if gathered.total < slug.total { slug = gathered }
@@ -160,21 +163,21 @@ fn trips_during(given: Study, edit cache: TripCache, plan: Plan) -> List<TripSum
 // The pig is taken to push all the liquid in each segment ahead of it, and to let none past.
 fn largest_swept(
   given: Study,
-  edit earlier: Settling,
-  edit cache: HoldupCache,
+  edit known: StateCache,
+  edit holdups: HoldupCache,
   trips: [TripSummary],
 ) -> Slug {
-  proved require trips.size > 0 and earlier.is_true_of(given) and has_holdups_of(cache, given)
+  proved require trips.size > 0 and known.is_true_of(given) and has_holdups_of(holdups, given)
   proved require every trip in trips { trial_spec.course_of(given, trip.state).carries_rate() }
 
-  claim earlier.is_true_of(given) and has_holdups_of(cache, given)
+  claim known.is_true_of(given) and has_holdups_of(holdups, given)
   claim any trip in trips { trial_spec.line_holds(given, trip.state) == result }
   claim every trip in trips {
     trial_spec.line_holds(given, trip.state) is some(its) and its.total <= result.total
   }
 
   // Pressures that are close share holdups, so there's room for all those that one pig meets.
-  cache.make_room_for(trips.size * given.line.segments.size)
+  holdups.make_room_for(trips.size * given.line.segments.size)
 
   var slug = Slug.of(liquid.no_liquid)
   for at, trip in trips {
@@ -185,7 +188,7 @@ fn largest_swept(
     invariant (at == 0 and slug.total == 0)
       or any done in trips[..at] { trial_spec.line_holds(given, done.state) == slug }
 
-    swept = earlier.held_in(given, edit cache, trip.state)
+    swept = known.slug(given, edit holdups, trip.state)
     if swept.total > slug.total { slug = swept }
   }
 
@@ -204,7 +207,8 @@ pub fn new_cache(given: Study, holdup_capacity: Size) -> Cache {
   Cache {
     holdups: HoldupCache(model, holdup_capacity),
     trips: TripCache(given.line, given.gas, capacity: given.inlet_pressure.forecast.size),
-    earlier: Settling(given),
+    states: StateCache(),
+    settling: Settling(given),
     meter: Meter(given),
     gauge: Gauge(given),
     line_volume: given.line.volume_l(),
@@ -214,7 +218,8 @@ pub fn new_cache(given: Study, holdup_capacity: Size) -> Cache {
 spec fn is_cache_for(cache: Cache, given: Study) -> Bool {
   has_holdups_of(cache.holdups, given)
     and has_trips_of(cache.trips, given)
-    and cache.earlier.is_true_of(given)
+    and cache.states.is_true_of(given)
+    and cache.settling.is_true_of(given)
     and cache.meter.is_true_of(given)
     and cache.gauge.is_true_of(given)
     and given.line.volume_l() returns _

@@ -85,6 +85,19 @@ test "pressures on the same step share a holdup, which is the step's own" {
   expect late.fastest == 2.76
 }
 
+test "without a history, one gas rate's states aren't kept for the next" {
+  var given = level_study()
+  given.inlet_pressure.settle_min = 60
+  var used = new_cache(given, 10), fresh = new_cache(given, 10)
+  _ = run(given, edit used, Plan { launch: at(9), rate: 100_000 })
+  expect used.states != fresh.states
+
+  next = Plan { launch: at(8), rate: 140_000 }
+  _ = run(given, edit used, next)
+  _ = run(given, edit fresh, next)
+  expect used.states == fresh.states
+}
+
 // Added up 75 m at a time, apart from this code, the trip at 100 bar takes 68,477.1 seconds.
 test "a change counts if it comes just before the pig is in from a long, deep fall" {
   var given = level_study()
