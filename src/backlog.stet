@@ -20,15 +20,15 @@ pub data Spell { from: Moment, drain: DrainRate, running: Rate? }
 
 // `levels` has the backlog as each spell begins, as far as a launch has needed. With these, a plan
 // takes no longer for more drain changes before it. Without a history, they're those of `planned`.
-pub type Gauge { spells: List<Spell>, planned: Rate, levels: List<Level> }
+pub type BacklogGauge { spells: List<Spell>, planned: Rate, levels: List<Level> }
 
-pub fn Gauge.new(given: Study) -> Gauge {
+pub fn BacklogGauge.new(given: Study) -> BacklogGauge {
   claim result.is_true_of(given)
 
-  Gauge { spells: spells_of(given), planned: given.window.gas_rate_sm3_h.min, levels: [0] }
+  BacklogGauge { spells: spells_of(given), planned: given.window.gas_rate_sm3_h.min, levels: [0] }
 }
 
-pub fn Gauge.backlog(edit self, given: Study, plan: Plan) -> Liters {
+pub fn BacklogGauge.backlog(edit self, given: Study, plan: Plan) -> Liters {
   proved require @is_true_of(given)
 
   claim @is_true_of(given) and result == backlog_spec.liters(given, plan)
@@ -54,7 +54,7 @@ pub fn Gauge.backlog(edit self, given: Study, plan: Plan) -> Liters {
 }
 
 // The level only rises or only falls within a spell, so if it reaches 0 it stays there.
-fn Gauge.level_in(self, given: Study, index: Size, moment: Moment) -> Level {
+fn BacklogGauge.level_in(self, given: Study, index: Size, moment: Moment) -> Level {
   proved require @is_true_of(given) and index < @levels.size and index < @spells.size
   proved require @spells[index].from <= moment
   proved require index + 1 == @spells.size or moment <= @spells[index + 1].from
@@ -98,7 +98,7 @@ fn spell_from(given: Study, from: Moment) -> Spell {
   Spell { from, drain: given.catcher.drain_at(from), running: given.history?.rate_at(from) }
 }
 
-pub spec fn Gauge.is_true_of(self, given: Study) -> Bool {
+pub spec fn BacklogGauge.is_true_of(self, given: Study) -> Bool {
   are_spells_of(@spells, given)
     and @levels.size > 0
     and @levels[0] == 0

@@ -10,7 +10,7 @@ fn with_changes(changes: [(Time, DrainRate)]) -> Study {
 }
 
 fn backlog_at(given: Study, launch: Time, rate: Rate = 60_000) -> Liters {
-  var gauge = Gauge(given)
+  var gauge = BacklogGauge(given)
   gauge.backlog(given, Plan { launch, rate })
 }
 

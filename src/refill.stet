@@ -13,13 +13,13 @@ const million_sm3 = 1_000_000 * 3_600_000_000
 
 // For each running rate, the gas that had entered behind the last pig when that rate began. With
 // these, a plan takes no longer for a longer history.
-pub type Meter { readings: List<GasAmount> }
+pub type RefillMeter { readings: List<GasAmount> }
 
-pub fn Meter.new(given: Study) -> Meter {
+pub fn RefillMeter.new(given: Study) -> RefillMeter {
   claim result.is_true_of(given)
 
-  running = given.history else return Meter { readings: [] }
-  last = running.last_pig else return Meter { readings: [] }
+  running = given.history else return RefillMeter { readings: [] }
+  last = running.last_pig else return RefillMeter { readings: [] }
   var readings: List<GasAmount> = [0]
   for index in 1..running.rates.size {
     until = running.rates[index].from.moment
@@ -33,11 +33,11 @@ pub fn Meter.new(given: Study) -> Meter {
     readings.push(readings[index - 1] + gas_at(running, index - 1, last.launched.moment, until))
   }
 
-  Meter { readings }
+  RefillMeter { readings }
 }
 
 // Returns none if there's no last pig.
-pub fn Meter.refill(self, given: Study, launch: Moment) -> Slug? {
+pub fn RefillMeter.refill(self, given: Study, launch: Moment) -> Slug? {
   proved require @is_true_of(given)
 
   claim (result is none) == (given.history?.last_pig is none)
@@ -88,7 +88,7 @@ fn share(left_l: LeftBehind, gas: GasAmount, part: Int, all: Int) -> Liters {
   Liters(Int(liters))
 }
 
-pub spec fn Meter.is_true_of(self, given: Study) -> Bool {
+pub spec fn RefillMeter.is_true_of(self, given: Study) -> Bool {
   running = given.history else return true
   last = running.last_pig else return true
   @readings.size == running.rates.size and every index, entry in running.rates {

@@ -9,7 +9,9 @@ fn after_pig(rates: [(Int, Rate)], launched: Int, left_l: LeftBehind) -> Study {
   Study { ..level_study(), history: History { ..running(rates), last_pig } }
 }
 
-fn refill_at(given: Study, launch: Time) -> Slug? { Meter(given).refill(given, launch.moment) }
+fn refill_at(given: Study, launch: Time) -> Slug? {
+  RefillMeter(given).refill(given, launch.moment)
+}
 
 test "with no last pig there's no refill" {
   given = Study { ..level_study(), history: each(none, some(running([(0, 100_000)]))) }

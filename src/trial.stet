@@ -1,13 +1,13 @@
 // Tries one launch time and gas rate, and works out the slug that reaches the catcher.
-import ./backlog { Gauge }
-import ./catcher { Arrival, DrainRate, Inflow }
+import ./backlog { BacklogGauge }
+import ./catcher { Arrival, Catcher, DrainRate, Inflow }
 import ./holdup_cache { HoldupCache }
 import ./inventory { has_holdups_of }
 import ./line { Speed }
 import ./liquid { Liters, Slug }
 import ./pig { TripSummary }
 import ./reason { Reason }
-import ./refill { Meter }
+import ./refill { RefillMeter }
 import ./settling { Settling }
 import ./state_cache { StateCache }
 import ./states { State }
@@ -39,8 +39,8 @@ pub data Cache {
   trips: TripCache,
   states: StateCache,
   settling: Settling,
-  meter: Meter,
-  gauge: Gauge,
+  refills: RefillMeter,
+  backlogs: BacklogGauge,
   line_volume: Liters,
 }
 
@@ -72,34 +72,78 @@ pub fn run(given: Study, edit cache: Cache, plan: Plan) -> Trial {
     fail Reason.blocked(obstacle)
   }
 
+  slug = choose_slug(given, edit cache, plan, trips)
+  backlog = cache.backlogs.backlog(given, plan)
+  judge(given.catcher, cache.line_volume, plan, worst_of(trips), slug, backlog)
+}
+
+// Without a history, it's the most that the line holds before the launch or during the trips. With
+// one, it's the most before the launch, unless less than that has entered since the last pig.
+fn choose_slug(given: Study, edit cache: Cache, plan: Plan, trips: [TripSummary]) -> Slug {
+  proved require is_cache_for(cache, given) and trips.size > 0
+  proved require trial_spec.are_trips_of(given, plan, trips)
+  proved require every trip in trips { trial_spec.course_of(given, trip.state).carries_rate() }
+
+  claim is_cache_for(cache, given)
+  claim if succeeds { trial_spec.is_slug_of(given, plan, result) }
+  claim if fails why { trial_spec.gives_out_before(given, plan, why) }
+  claim if fails { identical(cache.holdups, old cache.holdups) }
+
   if given.history is none { cache.states.keep_only(plan.rate) }
-  var slug = cache.settling.largest_slug(given, edit cache.states, edit cache.holdups, plan)
+  before = cache.settling.largest_slug(given, edit cache.states, edit cache.holdups, plan)
   if given.history is none {
     swept = largest_swept(given, edit cache.states, edit cache.holdups, trips)
-    if swept.total >= slug.total { slug = swept }
-  } else if cache.meter.refill(given, plan.launch.moment) is some(gathered) {
-    if gathered.total < slug.total { slug = gathered }
+    return if swept.total >= before.total { swept } else { before }
   }
 
-  var inflow: Inflow = 1, duration = 0s
-  var slowest: Speed = given.line.max_pig_speed_m_s, fastest: Speed = given.line.min_pig_speed_m_s
-  for at, trip in trips {
-    invariant every done in trips[..at] { done.inflow <= inflow and done.duration <= duration }
-    invariant every done in trips[..at] { slowest <= done.slowest and done.fastest <= fastest }
-    invariant (at == 0 and inflow == 1) or any done in trips[..at] { done.inflow == inflow }
-    invariant (at == 0 and duration == 0s) or any done in trips[..at] { done.duration == duration }
+  gathered = cache.refills.refill(given, plan.launch.moment) else return before
+  if gathered.total < before.total { gathered } else { before }
+}
 
-    inflow = max(inflow, trip.inflow)
-    duration = max(duration, trip.duration)
+// Each figure is the worst that any of a plan's trips has, so they may not all be from one trip.
+data WorstTrip { slowest: Speed, fastest: Speed, duration: Duration, inflow: Inflow }
+
+fn worst_of(trips: [TripSummary]) -> WorstTrip {
+  require trips.size > 0
+
+  claim every trip in trips {
+    result.slowest <= trip.slowest
+      and trip.fastest <= result.fastest
+      and trip.duration <= result.duration
+      and trip.inflow <= result.inflow
+  }
+
+  claim any trip in trips { trip.slowest == result.slowest }
+  claim any trip in trips { trip.fastest == result.fastest }
+  claim any trip in trips { trip.duration == result.duration }
+  claim any trip in trips { trip.inflow == result.inflow }
+
+  var slowest = trips[0].slowest, fastest = trips[0].fastest
+  var duration = trips[0].duration, inflow = trips[0].inflow
+  for trip in trips {
     slowest = min(slowest, trip.slowest)
     fastest = max(fastest, trip.fastest)
+    duration = max(duration, trip.duration)
+    inflow = max(inflow, trip.inflow)
   }
 
-  arrival = arrival_of(plan.launch.moment, duration, cache.line_volume - slug.total, inflow)
-  drain = given.catcher.lowest_drain(arrival)
+  WorstTrip { slowest, fastest, duration, inflow }
+}
+
+// Works out the room that the slug leaves in the catcher, on top of the backlog.
+fn judge(
+  receiver: Catcher,
+  line_volume: Liters,
+  plan: Plan,
+  worst: WorstTrip,
+  slug: Slug,
+  backlog: Liters,
+) -> Trial {
+  WorstTrip { slowest, fastest, duration, inflow } = worst
+  arrival = arrival_of(plan.launch.moment, duration, line_volume - slug.total, inflow)
+  drain = receiver.lowest_drain(arrival)
   drained = catcher.drained(slug.total, inflow, drain)
-  backlog = cache.gauge.backlog(given, plan)
-  spare = given.catcher.spare(slug.total, inflow, drain, backlog)
+  spare = receiver.spare(slug.total, inflow, drain, backlog)
   Trial { plan, slowest, fastest, duration, slug, backlog, inflow, drain, drained, spare }
 }
 
@@ -209,8 +253,8 @@ pub fn new_cache(given: Study, holdup_capacity: Size) -> Cache {
     trips: TripCache(given.line, given.gas, capacity: given.inlet_pressure.forecast.size),
     states: StateCache(),
     settling: Settling(given),
-    meter: Meter(given),
-    gauge: Gauge(given),
+    refills: RefillMeter(given),
+    backlogs: BacklogGauge(given),
     line_volume: given.line.volume_l(),
   }
 }
@@ -220,8 +264,8 @@ spec fn is_cache_for(cache: Cache, given: Study) -> Bool {
     and has_trips_of(cache.trips, given)
     and cache.states.is_true_of(given)
     and cache.settling.is_true_of(given)
-    and cache.meter.is_true_of(given)
-    and cache.gauge.is_true_of(given)
+    and cache.refills.is_true_of(given)
+    and cache.backlogs.is_true_of(given)
     and given.line.volume_l() returns _
     and cache.line_volume == given.line.volume_l()
 }

@@ -80,9 +80,13 @@ pub spec fn may_be_arriving(given: Study, tried: Trial, moment: Moment) -> Bool 
 }
 
 pub spec fn is_worst_case(given: Study, tried: Trial) -> Bool {
-  has_worst_trip(given, tried) and match given.history {
-    none => is_largest_at_own_rate(given, tried.plan, tried.slug)
-    some(running) => history_spec.is_slug_of(given, running, tried.plan, tried.slug)
+  has_worst_trip(given, tried) and is_slug_of(given, tried.plan, tried.slug)
+}
+
+pub spec fn is_slug_of(given: Study, plan: Plan, slug: Slug) -> Bool {
+  match given.history {
+    none => is_largest_at_own_rate(given, plan, slug)
+    some(running) => history_spec.is_slug_of(given, running, plan, slug)
   }
 }
 
