@@ -1,6 +1,7 @@
 // The slug catcher, and the rule for whether a slug fits in it.
 import json { Json }
 import ./liquid { Liters }
+import ./schedule { Entry, Schedule }
 import ./window { Time }
 
 pub type FreeVolume = Int where 0 <= it <= 1_000_000_000
@@ -9,12 +10,13 @@ pub type DrainRate = Int where 0 <= it <= 1_000_000_000
 // The liters per minute at which a slug comes in.
 pub type Inflow = Int where it >= 1
 
-// A change holds until the next one, and the last has no end.
 pub data DrainChange { from: Time, drain_l_per_min: DrainRate }
 
-pub type DrainChanges = List<DrainChange>
-  where every i in 1..it.size { it[i - 1].from.moment < it[i].from.moment },
-    "each time must be later than the one before"
+pub DrainChange is Entry {
+  fn start(self) -> Moment { @from.moment }
+}
+
+pub type DrainChanges = Schedule<DrainChange>
 
 // `drain_l_per_min` is the usual rate, which holds until the first change.
 pub data Catcher {
@@ -45,8 +47,8 @@ pub spec fn Catcher.drains_at(self, moment: Moment, drain: DrainRate) -> Bool {
 pub fn Catcher.drain_at(self, moment: Moment) -> DrainRate {
   claim every drain: DrainRate { @drains_at(moment, drain) == (drain == result) }
 
-  begun = @count_begun_by(moment)
-  if begun == 0 { @drain_l_per_min } else { @drain_changes[begun - 1].drain_l_per_min }
+  index = schedule.index_at(@drain_changes, moment) else return @drain_l_per_min
+  @drain_changes[index].drain_l_per_min
 }
 
 // Returns the rate that a plan is judged at. One that holds for any part of the arrival is taken
@@ -59,8 +61,8 @@ pub fn Catcher.lowest_drain(self, arrival: Arrival) -> DrainRate {
   claim any moment: Moment { arrival.has(moment) and result == @drain_at(moment) }
 
   var lowest = @drain_at(arrival.start)
-  first = @count_begun_by(arrival.start)
-  for index in first..@count_begun_by(arrival.end) {
+  first = schedule.count_begun(@drain_changes, arrival.start)
+  for index in first..schedule.count_begun(@drain_changes, arrival.end) {
     invariant lowest <= @drain_at(arrival.start)
     invariant every done in first..index { lowest <= @drain_changes[done].drain_l_per_min }
     invariant any moment: Moment { arrival.has(moment) and lowest == @drain_at(moment) }
@@ -72,10 +74,6 @@ pub fn Catcher.lowest_drain(self, arrival: Arrival) -> DrainRate {
   }
 
   lowest
-}
-
-fn Catcher.count_begun_by(self, moment: Moment) -> Size {
-  @drain_changes.partition_point(change => change.from.moment <= moment)
 }
 
 // Returns the whole liters of a slug that drain away while it arrives, which takes `slug / inflow`

@@ -2,18 +2,19 @@
 // another.
 import json { Json }
 import ./gas { Bar }
+import ./schedule { Entry, Schedule }
 import ./window { Time }
 
 pub type Pressure = Bar where 1.1 <= it <= 1000
 pub type PressureStep = Bar where 0.001 <= it <= 100
 
-// A period lasts until the next one begins, and the last one has no end.
 pub data Period { from: Time, bar: Pressure }
 
-pub type Periods = List<Period>
-  where it.size > 0, "needs at least one pressure",
-    every i in 1..it.size { it[i - 1].from.moment < it[i].from.moment },
-    "each time must be later than the one before"
+pub Period is Entry {
+  fn start(self) -> Moment { @from.moment }
+}
+
+pub type Periods = Schedule<Period> where it.size > 0, "needs at least one pressure"
 
 pub type SettlingMinutes = Int where 0 <= it <= 1_000_000
 
@@ -44,7 +45,7 @@ pub fn Forecast.periods_from(self, moment: Moment) -> [Period] {
   claim result.size > 0 and result[0].from.moment <= moment
   claim every i in 1..result.size { moment < result[i].from.moment }
 
-  @forecast[@forecast.partition_point(period => period.from.moment <= moment) - 1..]
+  @forecast[schedule.index_or_first(@forecast, moment)..]
 }
 
 // The period at `index` ended at the launch, or less than the settling time before it.
@@ -65,7 +66,8 @@ pub fn Forecast.earlier_range(self, launch: Moment) -> (Size, Size) {
   claim result.0 <= result.1 < @forecast.size
   claim every index: Int { @is_earlier(index, launch) == (result.0 <= index < result.1) }
 
-  (@count_ended_by(launch - @settling_time()), @count_ended_by(launch))
+  settling_since = launch - @settling_time()
+  (schedule.index_or_first(@forecast, settling_since), schedule.index_or_first(@forecast, launch))
 }
 
 // The first pressure is taken to have always been in force.
@@ -75,11 +77,7 @@ pub fn Forecast.pressure_at(self, moment: Moment) -> Pressure {
     if @holds_during(index, moment, moment) { result == period.bar }
   }
 
-  @forecast[@count_ended_by(moment)].bar
-}
-
-fn Forecast.count_ended_by(self, moment: Moment) -> Size {
-  @forecast[1..].partition_point(next => next.from.moment <= moment)
+  @forecast[schedule.index_or_first(@forecast, moment)].bar
 }
 
 // Returns the lowest step that's at or above this pressure. Denser gas moves more slowly and tends

@@ -1,15 +1,17 @@
 // How the line has been running up to a launch.
 import json { Json }
 import ./gas { Rate }
+import ./schedule { Entry, Schedule }
 import ./window { Time }
 
 // A running rate holds until the next one begins, or until a launch changes it to the plan's.
 pub data RunningRate { from: Time, sm3_h: Rate }
 
-pub type RunningRates = List<RunningRate>
-  where it.size > 0, "needs at least one rate",
-    every i in 1..it.size { it[i - 1].from.moment < it[i].from.moment },
-    "each time must be later than the one before"
+pub RunningRate is Entry {
+  fn start(self) -> Moment { @from.moment }
+}
+
+pub type RunningRates = Schedule<RunningRate> where it.size > 0, "needs at least one rate"
 
 pub type LeftBehind = Int where 0 <= it <= 1_000_000_000
 
@@ -32,17 +34,10 @@ pub spec fn History.is_in_force(self, index: Int, moment: Moment) -> Bool {
     and (index + 1 == @rates.size or moment < @rates[index + 1].from.moment)
 }
 
-// Returns the index of the rate that's in force at `moment`.
-pub fn History.index_at(self, moment: Moment) -> Size {
-  claim every index: Int { @is_in_force(index, moment) == (index == result) }
-
-  @rates[1..].partition_point(next => next.from.moment <= moment)
-}
-
 pub fn History.rate_at(self, moment: Moment) -> Rate {
   claim every index, entry in @rates {
     if @is_in_force(index, moment) { result == entry.sm3_h }
   }
 
-  @rates[@index_at(moment)].sm3_h
+  @rates[schedule.index_or_first(@rates, moment)].sm3_h
 }

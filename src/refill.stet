@@ -4,6 +4,7 @@ import ./history { History, LeftBehind }
 import ./holdup { Liquid, Liquids }
 import ./liquid { Liters, Slug }
 import ./refill_spec
+import ./schedule
 import ./study { Study }
 
 // Gas is measured as a rate in Sm³/h times the microseconds that it ran for.
@@ -45,7 +46,8 @@ pub fn RefillMeter.refill(self, given: Study, launch: Moment) -> Slug? {
 
   running = try given.history
   last = try running.last_pig
-  index = running.index_at(launch)
+  index = schedule.index_or_first(running.rates, launch)
+  prove every at: Int { running.is_in_force(at, launch) == (at == index) }
   gas = @readings[index] + gas_at(running, index, last.launched.moment, launch)
   proof refill_spec.gas_so_far(running, index, last.launched.moment, launch)
 
