@@ -10,7 +10,7 @@ import ./study { Study }
 // Gas is measured as a rate in Sm³/h times the microseconds that it ran for.
 type GasAmount = i128 where it >= 0
 
-const million_sm3 = 1_000_000 * 3_600_000_000
+pub const million_sm3 = 1_000_000 * 3_600_000_000
 
 // For each running rate, the gas that had entered behind the last pig when that rate began. With
 // these, a plan takes no longer for a longer history.

@@ -15,3 +15,9 @@ test "the two searches differ only before the first entry" {
   expect index_at(two_entries(), moment) is none
   expect index_or_first(two_entries(), moment) == 0
 }
+
+test "spans begin with the first moment, and with each different change after it" {
+  changes = [at(5), at(1), at(3), at(5), at(2)].map(change => change.moment)
+  found = spans(at(2).moment, changes, from => (from - at(0).moment) / 1h)
+  expect found == [2, 3, 5].map(hour => Span { from: at(hour).moment, value: hour })
+}

@@ -7,8 +7,8 @@ fn spans_from(rates: [(Int, Rate)], pressures: [(Int, Pressure)]) -> Spans {
   spans_of(running(rates), Forecast { step_bar: 1, forecast: periods, settle_min: 0 })
 }
 
-fn span(hour: Int, rate: Rate, line_pressure: Bar) -> Span {
-  Span { from: at(hour).moment, state: State { rate, line_pressure } }
+fn span(hour: Int, rate: Rate, line_pressure: Bar) -> Span<State> {
+  Span { from: at(hour).moment, value: State { rate, line_pressure } }
 }
 
 test "a state ends when its rate or its pressure does, and only once if both do" {
@@ -27,8 +27,8 @@ test "an entry that repeats the one before it begins a new state" {
 
 test "a span begins at its own time, and the first and last have no end" {
   spans = spans_from([(0, 100), (2, 200)], [(0, 70)])
-  expect index_at(spans, at(-900_000).moment) == 0
-  expect index_at(spans, at(2).moment - 1us) == 0
-  expect index_at(spans, at(2).moment) == 1
-  expect index_at(spans, at(900_000).moment) == 1
+  expect schedule.index_or_first(spans, at(-900_000).moment) == 0
+  expect schedule.index_or_first(spans, at(2).moment - 1us) == 0
+  expect schedule.index_or_first(spans, at(2).moment) == 1
+  expect schedule.index_or_first(spans, at(900_000).moment) == 1
 }

@@ -3,6 +3,7 @@ import ./gas { Rate }
 import ./liquid { Slug }
 import ./pig { Obstacle }
 import ./reason { Reason }
+import ./schedule
 import ./states { Spans, State }
 import ./study { Study }
 import ./trial_spec
@@ -32,7 +33,7 @@ pub fn Timeline.state(self, given: Study, index: Int) -> State? {
       rate,
       line_pressure: (try given.inlet_pressure.forecast.get(index)).bar,
     }
-    :running(spans) => (try spans.get(index)).state
+    :running(spans) => (try spans.get(index)).value
   }
 }
 
@@ -43,7 +44,7 @@ pub fn Timeline.range(self, given: Study, launch: Moment) -> (Size, Size) {
     :forecast_at(_) => given.inlet_pressure.earlier_range(launch)
     :running(spans) => {
       settling_since = launch - given.inlet_pressure.settling_time()
-      (states.index_at(spans, settling_since), states.index_at(spans, launch) + 1)
+      (schedule.index_or_first(spans, settling_since), schedule.index_or_first(spans, launch) + 1)
     }
   }
 }

@@ -2,6 +2,7 @@
 import ./history_spec
 import ./liquid { Slug }
 import ./reason { Reason }
+import ./schedule
 import ./states { Spans }
 import ./study { Study }
 import ./timeline { Timeline }
@@ -66,7 +67,7 @@ pub proof fn first_in_range(given: Study, source: Timeline, plan: Plan, index: I
       }
     } by {
       is_in_range(given, spans, plan, before)
-      prove states.index_at(spans, before) < index
+      prove schedule.index_or_first(spans, before) < index
     }
   }
 }
@@ -76,8 +77,8 @@ proof fn is_in_range(given: Study, spans: Spans, plan: Plan, moment: Moment) {
 
   require history_spec.counts(given, plan, moment)
 
-  claim range.0 <= states.index_at(spans, moment) < range.1
-  claim states.lasts_through(spans, states.index_at(spans, moment), moment)
+  claim range.0 <= schedule.index_or_first(spans, moment) < range.1
+  claim schedule.is_in_force_or_first(spans, schedule.index_or_first(spans, moment), moment)
 }
 
 // The first moment at which a span in the launch's range counts toward it.
@@ -92,5 +93,6 @@ proof fn begins_to_count(given: Study, spans: Spans, plan: Plan, index: Int) {
 
   require range.0 <= index < range.1
 
-  claim history_spec.counts(given, plan, moment) and states.lasts_through(spans, index, moment)
+  claim history_spec.counts(given, plan, moment)
+    and schedule.is_in_force_or_first(spans, index, moment)
 }
