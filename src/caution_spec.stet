@@ -9,6 +9,7 @@ import ./holdup { Liquid }
 import ./liquid { Slug }
 import ./pig_spec { Course }
 import ./planner
+import ./planner_spec { has_trial }
 import ./reason { Reason }
 import ./refill_spec
 import ./states { State }
@@ -50,10 +51,6 @@ spec fn has_fuller_history(long: Study, short: Study) -> Bool {
       and last.left_l >= other.left_l
       and last.launched.moment <= other.launched.moment
   }
-}
-
-spec fn has_trial(outcome: planner.Outcome, tried: Trial) -> Bool {
-  outcome.ranked.has(tried) or outcome.rejected.has(:floods(tried))
 }
 
 pub proof fn caution_never_gives_more_room(long: Study, short: Study, later: Trial, sooner: Trial) {

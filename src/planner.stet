@@ -1,12 +1,6 @@
 // Goes through every plan in the window, and ranks those whose slug fits.
-import ./backlog_spec
-import ./catcher
-import ./history { History }
-import ./history_spec
-import ./liquid { Liters, Slug }
-import ./pig
+import ./planner_spec
 import ./reason { Reason }
-import ./refill_spec
 import ./study { Study }
 import ./trial { Trial }
 import ./trial_spec
@@ -45,66 +39,11 @@ pub fn Outcome.find_latest_accepted(self) -> Size? {
   @ranked.find_max_by(tried => tried.plan.launch.moment)
 }
 
-spec fn fits(tried: Trial, given: Study) -> Bool {
-  catcher.fits(given.catcher, tried.slug.total, tried.inflow, tried.drain, tried.backlog)
-}
-
-// More room comes first, then the smaller slug, then the earlier launch, then the lower rate.
-spec fn may_precede(a: Trial, b: Trial) -> Bool {
-  if a.spare != b.spare { return a.spare > b.spare }
-  if a.slug.total != b.slug.total { return a.slug.total < b.slug.total }
-  if a.plan.launch.moment != b.plan.launch.moment {
-    return a.plan.launch.moment < b.plan.launch.moment
-  }
-
-  a.plan.rate <= b.plan.rate
-}
-
 pub fn search(given: Study, cache_capacity: Size = usual_cache_capacity) -> Outcome {
-  // A plan is ranked only if its slug fits, and is said to flood only if it doesn't.
-  claim every tried in result.ranked { fits(tried, given) }
-  claim every rejection in result.rejected {
-    if rejection is :floods(tried) { not fits(tried, given) }
-  }
-
-  // A ranked plan's slug also fits at each drain rate that it may meet.
-  claim every tried in result.ranked { trial_spec.fits_throughout(given, tried) }
-
-  // Each plan's figures are its own worst case, and one is left untried only for a real obstacle.
-  claim every tried in result.ranked { trial_spec.is_right(given, tried) }
-  claim every rejection in result.rejected {
-    match rejection {
-      :floods(tried) => trial_spec.is_right(given, tried)
-      :not_tried(plan, why) => trial_spec.is_stopped_by(given, plan, why)
-    }
-  }
-
-  // The speeds that are shown for a ranked plan are within the bounds.
-  claim every tried in result.ranked {
-    given.line.min_pig_speed_m_s <= tried.slowest and tried.fastest <= given.line.max_pig_speed_m_s
-  }
-
-  // Plans are ranked by the room that they leave.
-  claim every tried in result.ranked {
-    tried.spare == given.catcher.spare(tried.slug.total, tried.inflow, tried.drain, tried.backlog)
-  }
-
-  claim every i in 1..result.ranked.size { result.ranked[i - 1].spare >= result.ranked[i].spare }
-
-  claim every i in 1..result.ranked.size { may_precede(result.ranked[i - 1], result.ranked[i]) }
-  claim window.is_in_order(result.rejected.map(rejection => rejection.plan()))
-
-  // No plan is lost or counted twice.
-  claim every plan: Plan {
-    result.ranked.map(tried => tried.plan).count_of(plan)
-        + result.rejected.map(rejection => rejection.plan()).count_of(plan)
-      == if given.window.allows(plan) { 1 } else { 0 }
-  }
-
-  claim is_permutation(
-    result.ranked.map(tried => tried.plan) + result.rejected.map(rejection => rejection.plan()),
-    given.window.plans(),
-  )
+  claim planner_spec.has_each_plan_once(given, result)
+  claim every tried in result.ranked { planner_spec.is_rightly_ranked(given, tried) }
+  claim every rejection in result.rejected { planner_spec.is_rightly_rejected(given, rejection) }
+  claim planner_spec.is_in_order(result)
 
   var cache = trial.new_cache(given, cache_capacity)
   var ranked = List<Trial>(), rejected = List<Rejection>()
@@ -136,150 +75,5 @@ pub fn search(given: Study, cache_capacity: Size = usual_cache_capacity) -> Outc
     rejected,
     holdups_computed: cache.holdups.computed,
     holdups_reused: cache.holdups.reused,
-  }
-}
-
-// With no history, a plan's slug is never less than the line holds at any pressure that's in force
-// from the settling time before its launch until its pig is in.
-pub proof fn slugs_leave_no_liquid_out(given: Study, tried: Trial, index: Int) {
-  spec launch = tried.plan.launch.moment
-  spec pressures = given.inlet_pressure
-
-  require given.history is none
-  require search(given).ranked.has(tried) or search(given).rejected.has(:floods(tried))
-  require pressures.holds_during(index, launch - pressures.settling_time(), launch + tried.duration)
-
-  claim trial_spec.slug_at(given, tried.plan.rate, index) is some(held)
-    and held.total <= tried.slug.total
-
-  if pressures.holds_during(index, launch, launch + tried.duration) {
-    trial_spec.allows_for_period(given, tried, index)
-  } else {
-    // The period ended by the launch, within the settling time.
-    prove trial_spec.is_earlier(given, tried.plan, index)
-  }
-}
-
-// The room that a ranked plan shows is the least that it has at any drain rate that it may meet.
-pub proof fn ranked_plans_have_their_room(given: Study, tried: Trial) {
-  require search(given).ranked.has(tried)
-
-  claim tried.spare >= 0 and trial_spec.shows_its_least_room(given, tried)
-
-  trial_spec.lowest_drain_decides(given, tried)
-}
-
-pub proof fn no_changes_leave_the_usual_drain(given: Study, tried: Trial) {
-  require given.catcher.drain_changes.is_empty()
-  require search(given).ranked.has(tried) or search(given).rejected.has(:floods(tried))
-
-  claim tried.drain == given.catcher.drain_l_per_min and tried.backlog == 0
-}
-
-// The harm that the tool is there to prevent. Take any ranked plan with no history, a forecast
-// period that touches its trip, and one that touches its trip or the settling time before it, which
-// may be the same one. The pig keeps to its bounds at the first one's pressure, and the liquid that
-// gathers at the second doesn't overflow the catcher at any point if it arrives as fast as the
-// first would push it. That's so on top of its backlog, and at the drain rate of any moment when
-// the slug may be arriving.
-pub proof fn ranked_plans_are_safe(
-  given: Study,
-  tried: Trial,
-  gathering: Int,
-  arriving: Int,
-  draining: Moment,
-) {
-  spec launch = tried.plan.launch.moment
-  spec pressures = given.inlet_pressure
-
-  require given.history is none and search(given).ranked.has(tried)
-  require pressures.holds_during(
-    gathering,
-    launch - pressures.settling_time(),
-    launch + tried.duration,
-  )
-  require pressures.holds_during(arriving, launch, launch + tried.duration)
-  require trial_spec.may_be_arriving(given, tried, draining)
-
-  claim trial_spec.trip_at(given, tried.plan, arriving) is some(push)
-    and pig.keeps_to_bounds(push, given.line)
-    and trial_spec.slug_at(given, tried.plan.rate, gathering) is some(slug)
-    and every arrived in 0..=slug.total {
-      (backlog_spec.liters(given, tried.plan) + arrived - given.catcher.free_volume_l) * push.inflow
-        <= arrived * given.catcher.drain_at(draining)
-    }
-
-  slugs_leave_no_liquid_out(given, tried, gathering)
-  trial_spec.allows_for_period(given, tried, arriving)
-  if trial_spec.trip_at(given, tried.plan, arriving) is some(push)
-      and trial_spec.slug_at(given, tried.plan.rate, gathering) is some(slug) {
-    catcher.smaller_and_slower_fits(
-      given.catcher,
-      tried.slug.total,
-      tried.inflow,
-      given.catcher.drain_at(draining),
-      tried.backlog,
-      slug.total,
-      push.inflow,
-    )
-  }
-}
-
-// With a history, a slug is exactly the lesser of its refill, if it has one, and the most that the
-// line holds in its states.
-pub proof fn slugs_are_the_lesser(given: Study, running: History, tried: Trial, fullest: Slug) {
-  spec refill = refill_spec.total(given, tried.plan.launch.moment)
-
-  require given.history == running and history_spec.is_fullest(given, running, tried.plan, fullest)
-  require search(given).ranked.has(tried) or search(given).rejected.has(:floods(tried))
-
-  claim tried.slug.total
-    == if running.last_pig is none { fullest.total } else { min(refill, fullest.total) }
-}
-
-// The same harm, with a history. Take any ranked plan, and any amount of liquid that the line held
-// at some moment of its settling time, and that can have gathered since the last pig. That pig is
-// cleared, this one keeps to its bounds, and the liquid doesn't overflow the catcher at any point
-// if it arrives as fast as a pressure during the trip would push it, on top of the backlog and at
-// any of those drain rates.
-pub proof fn ranked_plans_are_safe_with_a_history(
-  given: Study,
-  running: History,
-  tried: Trial,
-  moment: Moment,
-  liters: Liters,
-  arriving: Int,
-  draining: Moment,
-) {
-  spec launch = tried.plan.launch.moment
-  spec pressures = given.inlet_pressure
-
-  require given.history == running and search(given).ranked.has(tried)
-  require launch - pressures.settling_time() <= moment <= launch
-  require history_spec.held_at(given, running, moment) is some(held) and liters <= held.total
-  require running.last_pig is none or liters <= refill_spec.total(given, launch)
-  require pressures.holds_during(arriving, launch, launch + tried.duration)
-  require trial_spec.may_be_arriving(given, tried, draining)
-
-  claim if running.last_pig is some(last) { last.cleared.moment <= launch }
-  claim trial_spec.trip_at(given, tried.plan, arriving) is some(push)
-    and pig.keeps_to_bounds(push, given.line)
-    and every arrived in 0..=liters {
-      (backlog_spec.liters(given, tried.plan) + arrived - given.catcher.free_volume_l) * push.inflow
-        <= arrived * given.catcher.drain_at(draining)
-    }
-
-  prove history_spec.counts(given, tried.plan, moment)
-  trial_spec.allows_for_period(given, tried, arriving)
-  if trial_spec.trip_at(given, tried.plan, arriving) is some(push) {
-    catcher.smaller_and_slower_fits(
-      given.catcher,
-      tried.slug.total,
-      tried.inflow,
-      given.catcher.drain_at(draining),
-      tried.backlog,
-      liters,
-      push.inflow,
-    )
   }
 }

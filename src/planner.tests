@@ -6,6 +6,7 @@ import ./history
 import ./holdup
 import ./line
 import ./samples { at, level_study, offshore_json }
+import ./catcher
 
 fn plan(hour: Int, rate: Rate) -> Plan { Plan { launch: at(hour), rate } }
 

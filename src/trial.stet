@@ -55,11 +55,6 @@ pub fn run(given: Study, edit cache: Cache, plan: Plan) -> Trial {
   claim if fails why { trial_spec.is_stopped_by(given, plan, why) }
   claim if fails { identical(cache.holdups, old cache.holdups) }
   claim if succeeds {
-    result.spare
-      == given.catcher.spare(result.slug.total, result.inflow, result.drain, result.backlog)
-  }
-
-  claim if succeeds {
     given.line.min_pig_speed_m_s <= result.slowest
       and result.fastest <= given.line.max_pig_speed_m_s
   }
