@@ -18,18 +18,18 @@ import ./trial { Trial }
 import ./trial_spec
 import ./window { Plan }
 
-// The studies differ only in their settling times, last pigs and drain rates. `long` has let the
-// line settle and fill for at least as long as `short`, and drains no faster.
-spec fn is_more_cautious(long: Study, short: Study) -> Bool {
-  identical(long.line, short.line)
-    and identical(long.gas, short.gas)
-    and identical(long.liquids, short.liquids)
-    and drains_no_faster(long.catcher, short.catcher)
-    and long.window == short.window
-    and has_fuller_history(long, short)
-    and long.inlet_pressure.step_bar == short.inlet_pressure.step_bar
-    and long.inlet_pressure.forecast == short.inlet_pressure.forecast
-    and (long.inlet_pressure.settle_min else 0) >= (short.inlet_pressure.settle_min else 0)
+// The studies differ only in their settling times, last pigs and drain rates. `cautious` has let
+// the line settle and fill for at least as long as `usual`, and drains no faster.
+spec fn is_more_cautious(cautious: Study, usual: Study) -> Bool {
+  identical(cautious.line, usual.line)
+    and identical(cautious.gas, usual.gas)
+    and identical(cautious.liquids, usual.liquids)
+    and drains_no_faster(cautious.catcher, usual.catcher)
+    and cautious.window == usual.window
+    and has_fuller_history(cautious, usual)
+    and cautious.inlet_pressure.step_bar == usual.inlet_pressure.step_bar
+    and cautious.inlet_pressure.forecast == usual.inlet_pressure.forecast
+    and (cautious.inlet_pressure.settle_min else 0) >= (usual.inlet_pressure.settle_min else 0)
 }
 
 spec fn drains_no_faster(slow: Catcher, fast: Catcher) -> Bool {
@@ -42,9 +42,9 @@ spec fn drains_no_faster(slow: Catcher, fast: Catcher) -> Bool {
     }
 }
 
-spec fn has_fuller_history(long: Study, short: Study) -> Bool {
-  fuller = long.history else return short.history is none
-  emptier = short.history else return false
+spec fn has_fuller_history(cautious: Study, usual: Study) -> Bool {
+  fuller = cautious.history else return usual.history is none
+  emptier = usual.history else return false
   fuller.rates == emptier.rates and match fuller.last_pig {
     none => true
     some(last) => emptier.last_pig is some(other)
@@ -53,85 +53,113 @@ spec fn has_fuller_history(long: Study, short: Study) -> Bool {
   }
 }
 
-pub proof fn caution_never_gives_more_room(long: Study, short: Study, later: Trial, sooner: Trial) {
-  require is_more_cautious(long, short) and later.plan == sooner.plan
-  require has_trial(planner.search(long), later) and has_trial(planner.search(short), sooner)
+pub proof fn caution_never_gives_more_room(
+  cautious: Study,
+  usual: Study,
+  cautious_trial: Trial,
+  usual_trial: Trial,
+) {
+  require is_more_cautious(cautious, usual) and cautious_trial.plan == usual_trial.plan
+  require has_trial(planner.search(cautious), cautious_trial)
+    and has_trial(planner.search(usual), usual_trial)
 
-  claim later.spare <= sooner.spare
+  claim cautious_trial.spare <= usual_trial.spare
 
-  prove trial_spec.is_right(long, later) and trial_spec.is_right(short, sooner)
+  prove trial_spec.is_right(cautious, cautious_trial) and trial_spec.is_right(usual, usual_trial)
 
-  worst_case_is_no_better(long, short, later, sooner)
-  drain_is_no_higher(long, short, later, sooner)
-  backlog_is_no_less(long, short, later.plan)
+  worst_case_is_no_better(cautious, usual, cautious_trial, usual_trial)
+  drain_is_no_higher(cautious, usual, cautious_trial, usual_trial)
+  backlog_is_no_less(cautious, usual, cautious_trial.plan)
   catcher.more_leaves_less_room(
-    sooner.slug.total, later.slug.total, later.inflow, sooner.drain, later.drain,
+    usual_trial.slug.total, cautious_trial.slug.total, cautious_trial.inflow, usual_trial.drain,
+    cautious_trial.drain,
   )
 }
 
-// The histories have to be the same here, since a launch needn't wait for a last pig that's left
-// out.
-pub proof fn longer_never_accepts_more(
-  long: Study,
-  short: Study,
-  later: Trial,
+// A longer settling time or a lower drain rate never gets a rejected plan accepted. The histories
+// have to be the same here, since a launch needn't wait for a last pig that's left out.
+pub proof fn caution_never_accepts_more(
+  cautious: Study,
+  usual: Study,
+  cautious_trial: Trial,
   rejection: planner.Rejection,
 ) {
-  require is_more_cautious(long, short) and long.history == short.history
-  require planner.search(long).ranked.has(later) and planner.search(short).rejected.has(rejection)
+  require is_more_cautious(cautious, usual) and cautious.history == usual.history
+  require planner.search(cautious).ranked.has(cautious_trial)
+    and planner.search(usual).rejected.has(rejection)
 
-  claim rejection.plan() != later.plan
+  claim rejection.plan() != cautious_trial.plan
 
-  if rejection.plan() == later.plan {
+  if rejection.plan() == cautious_trial.plan {
     match rejection {
-      :floods(sooner) => caution_never_gives_more_room(long, short, later, sooner)
-      :not_tried(_, why) => meets_no_obstacle(long, short, later, why)
+      :floods(usual_trial) =>
+        caution_never_gives_more_room(cautious, usual, cautious_trial, usual_trial)
+      :not_tried(_, why) => meets_no_obstacle(cautious, usual, cautious_trial, why)
     }
   }
 }
 
-proof fn worst_case_is_no_better(long: Study, short: Study, later: Trial, sooner: Trial) {
-  require is_more_cautious(long, short) and later.plan == sooner.plan
-  require trial_spec.is_worst_case(long, later) and trial_spec.is_worst_case(short, sooner)
+proof fn worst_case_is_no_better(
+  cautious: Study,
+  usual: Study,
+  cautious_trial: Trial,
+  usual_trial: Trial,
+) {
+  require is_more_cautious(cautious, usual) and cautious_trial.plan == usual_trial.plan
+  require trial_spec.is_worst_case(cautious, cautious_trial)
+    and trial_spec.is_worst_case(usual, usual_trial)
 
-  claim sooner.slug.total <= later.slug.total and sooner.inflow == later.inflow
-  claim sooner.duration == later.duration
+  claim usual_trial.slug.total <= cautious_trial.slug.total
+    and usual_trial.inflow == cautious_trial.inflow
+  claim usual_trial.duration == cautious_trial.duration
 
-  periods_agree(long, short, later.plan)
-  if long.history is some(fuller) and short.history is some(emptier) {
+  periods_agree(cautious, usual, cautious_trial.plan)
+  if cautious.history is some(fuller) and usual.history is some(emptier) {
     // Neither the states nor the refill can give less, so nor can the lesser of them.
-    states_agree(long, short, fuller, emptier, later.plan)
-    if fuller.last_pig is not none { refill_is_no_less(long, short, later.plan.launch.moment) }
-    lesser_is_no_less(long, short, fuller, emptier, later.plan, later.slug, sooner.slug)
+    states_agree(cautious, usual, fuller, emptier, cautious_trial.plan)
+    if fuller.last_pig is not none {
+      refill_is_no_less(cautious, usual, cautious_trial.plan.launch.moment)
+    }
+
+    lesser_is_no_less(
+      cautious, usual, fuller, emptier, cautious_trial.plan, cautious_trial.slug, usual_trial.slug,
+    )
   }
 }
 
 // A larger slug may begin to arrive sooner, so it meets all the drain rates that a smaller one
 // does.
-proof fn drain_is_no_higher(long: Study, short: Study, later: Trial, sooner: Trial) {
-  require is_more_cautious(long, short) and later.plan == sooner.plan
-  require trial_spec.has_right_drain(long, later) and trial_spec.has_right_drain(short, sooner)
-  require sooner.slug.total <= later.slug.total and sooner.inflow == later.inflow
-  require sooner.duration == later.duration
+proof fn drain_is_no_higher(
+  cautious: Study,
+  usual: Study,
+  cautious_trial: Trial,
+  usual_trial: Trial,
+) {
+  require is_more_cautious(cautious, usual) and cautious_trial.plan == usual_trial.plan
+  require trial_spec.has_right_drain(cautious, cautious_trial)
+    and trial_spec.has_right_drain(usual, usual_trial)
+  require usual_trial.slug.total <= cautious_trial.slug.total
+    and usual_trial.inflow == cautious_trial.inflow
+  require usual_trial.duration == cautious_trial.duration
 
-  claim later.drain <= sooner.drain
+  claim cautious_trial.drain <= usual_trial.drain
 
   prove every moment: Moment {
-    long.catcher.drain_at(moment) <= short.catcher.drain_at(moment)
+    cautious.catcher.drain_at(moment) <= usual.catcher.drain_at(moment)
   }
 }
 
-proof fn backlog_is_no_less(long: Study, short: Study, plan: Plan) {
-  require is_more_cautious(long, short)
+proof fn backlog_is_no_less(cautious: Study, usual: Study, plan: Plan) {
+  require is_more_cautious(cautious, usual)
 
-  claim backlog_spec.liters(short, plan) <= backlog_spec.liters(long, plan)
+  claim backlog_spec.liters(usual, plan) <= backlog_spec.liters(cautious, plan)
 
-  backlog_spec.is_no_less(long, plan.rate, short, plan.rate, plan.launch.moment)
+  backlog_spec.is_no_less(cautious, plan.rate, usual, plan.rate, plan.launch.moment)
 }
 
 proof fn lesser_is_no_less(
-  long: Study,
-  short: Study,
+  cautious: Study,
+  usual: Study,
   fuller: History,
   emptier: History,
   plan: Plan,
@@ -140,84 +168,90 @@ proof fn lesser_is_no_less(
 ) {
   spec launch = plan.launch.moment
 
-  require long.history == fuller and short.history == emptier
-  require history_spec.is_slug_of(long, fuller, plan, more)
-  require history_spec.is_slug_of(short, emptier, plan, less)
-  require has_same_states_or_more(long, short, fuller, emptier, plan)
+  require cautious.history == fuller and usual.history == emptier
+  require history_spec.is_slug_of(cautious, fuller, plan, more)
+  require history_spec.is_slug_of(usual, emptier, plan, less)
+  require has_same_states_or_more(cautious, usual, fuller, emptier, plan)
   require fuller.last_pig is none
     or (emptier.last_pig is not none
-      and refill_spec.total(short, launch) <= refill_spec.total(long, launch))
+      and refill_spec.total(usual, launch) <= refill_spec.total(cautious, launch))
 
   claim less.total <= more.total
 }
 
-proof fn meets_no_obstacle(long: Study, short: Study, later: Trial, why: Reason) {
-  require is_more_cautious(long, short) and long.history == short.history
-  require trial_spec.is_right(long, later)
+proof fn meets_no_obstacle(cautious: Study, usual: Study, cautious_trial: Trial, why: Reason) {
+  require is_more_cautious(cautious, usual) and cautious.history == usual.history
+  require trial_spec.is_right(cautious, cautious_trial)
 
-  claim not trial_spec.is_stopped_by(short, later.plan, why)
+  claim not trial_spec.is_stopped_by(usual, cautious_trial.plan, why)
 
-  periods_agree(long, short, later.plan)
-  if long.history is some(running) {
-    states_agree(long, short, running, running, later.plan)
-    prove not trial_spec.gives_out_before(short, later.plan, why)
+  periods_agree(cautious, usual, cautious_trial.plan)
+  if cautious.history is some(running) {
+    states_agree(cautious, usual, running, running, cautious_trial.plan)
+    prove not trial_spec.gives_out_before(usual, cautious_trial.plan, why)
   }
 }
 
 spec fn has_same_states_or_more(
-  long: Study,
-  short: Study,
+  cautious: Study,
+  usual: Study,
   fuller: History,
   emptier: History,
   plan: Plan,
 ) -> Bool {
   every moment: Moment {
-    if history_spec.counts(short, plan, moment) {
-      history_spec.counts(long, plan, moment)
-        and history_spec.held_at(long, fuller, moment)
-          == history_spec.held_at(short, emptier, moment)
+    if history_spec.counts(usual, plan, moment) {
+      history_spec.counts(cautious, plan, moment)
+        and history_spec.held_at(cautious, fuller, moment)
+          == history_spec.held_at(usual, emptier, moment)
     }
   }
 }
 
-proof fn states_agree(long: Study, short: Study, fuller: History, emptier: History, plan: Plan) {
-  require is_more_cautious(long, short) and fuller.rates == emptier.rates
+proof fn states_agree(
+  cautious: Study,
+  usual: Study,
+  fuller: History,
+  emptier: History,
+  plan: Plan,
+) {
+  require is_more_cautious(cautious, usual) and fuller.rates == emptier.rates
 
-  claim has_same_states_or_more(long, short, fuller, emptier, plan)
+  claim has_same_states_or_more(cautious, usual, fuller, emptier, plan)
 
   prove every moment: Moment {
-    history_spec.held_at(long, fuller, moment) == history_spec.held_at(short, emptier, moment)
+    history_spec.held_at(cautious, fuller, moment) == history_spec.held_at(usual, emptier, moment)
   } by {
     holds_the_same(
-      long,
-      short,
-      history_spec.course_at(long, fuller, moment),
-      long.line.segments.size,
+      cautious,
+      usual,
+      history_spec.course_at(cautious, fuller, moment),
+      cautious.line.segments.size,
     )
   }
 }
 
-proof fn refill_is_no_less(long: Study, short: Study, launch: Moment) {
-  require is_more_cautious(long, short) and long.history?.last_pig is not none
+proof fn refill_is_no_less(cautious: Study, usual: Study, launch: Moment) {
+  require is_more_cautious(cautious, usual) and cautious.history?.last_pig is not none
 
-  claim refill_spec.total(short, launch) <= refill_spec.total(long, launch)
+  claim refill_spec.total(usual, launch) <= refill_spec.total(cautious, launch)
 
   // Each liquid is rounded on its own.
-  liquid_is_no_less(long, short, launch, long.liquids.oil)
-  liquid_is_no_less(long, short, launch, long.liquids.water)
+  liquid_is_no_less(cautious, usual, launch, cautious.liquids.oil)
+  liquid_is_no_less(cautious, usual, launch, cautious.liquids.water)
 
   // The prover can do without this last one, but it's no different from the others.
-  liquid_is_no_less(long, short, launch, long.liquids.condensate)
+  liquid_is_no_less(cautious, usual, launch, cautious.liquids.condensate)
 }
 
-proof fn liquid_is_no_less(long: Study, short: Study, launch: Moment, one: Liquid?) {
-  require is_more_cautious(long, short) and long.history?.last_pig is not none
+proof fn liquid_is_no_less(cautious: Study, usual: Study, launch: Moment, one: Liquid?) {
+  require is_more_cautious(cautious, usual) and cautious.history?.last_pig is not none
 
-  claim refill_spec.liters_of(short, launch, one) <= refill_spec.liters_of(long, launch, one)
+  claim refill_spec.liters_of(usual, launch, one) <= refill_spec.liters_of(cautious, launch, one)
 
-  if long.history is some(fuller)
+  if cautious.history is some(fuller)
       and fuller.last_pig is some(last)
-      and short.history is some(emptier)
+      and usual.history is some(emptier)
       and emptier.last_pig is some(other) {
     spec count = fuller.rates.size
     gas_is_no_less(count, fuller, emptier, last.launched.moment, other.launched.moment, launch)
@@ -227,7 +261,7 @@ proof fn liquid_is_no_less(long: Study, short: Study, launch: Moment, one: Liqui
       refill_spec.gas_in_first(count, fuller, last.launched.moment, launch),
       refill_spec.gas_in_first(count, emptier, other.launched.moment, launch),
       refill_spec.loading_of(one),
-      refill_spec.all_loadings(long),
+      refill_spec.all_loadings(cautious),
     )
   }
 }
@@ -257,46 +291,47 @@ proof fn share_is_no_less(more_left: Int, left: Int, more_gas: Int, gas: Int, pa
     <= refill_spec.rounded_up(more_left, more_gas, part, all)
 }
 
-proof fn periods_agree(long: Study, short: Study, plan: Plan) {
-  require is_more_cautious(long, short)
+proof fn periods_agree(cautious: Study, usual: Study, plan: Plan) {
+  require is_more_cautious(cautious, usual)
 
-  claim every index, period in long.inlet_pressure.forecast {
-    trial_spec.may_meet(long, plan, index) == trial_spec.may_meet(short, plan, index)
-      and trial_spec.trip_at(long, plan, index) == trial_spec.trip_at(short, plan, index)
-      and trial_spec.slug_at(long, plan.rate, index) == trial_spec.slug_at(short, plan.rate, index)
-      and (trial_spec.is_earlier(long, plan, index)
-        or not trial_spec.is_earlier(short, plan, index))
+  claim every index, period in cautious.inlet_pressure.forecast {
+    trial_spec.may_meet(cautious, plan, index) == trial_spec.may_meet(usual, plan, index)
+      and trial_spec.trip_at(cautious, plan, index) == trial_spec.trip_at(usual, plan, index)
+      and trial_spec.slug_at(cautious, plan.rate, index)
+        == trial_spec.slug_at(usual, plan.rate, index)
+      and (trial_spec.is_earlier(cautious, plan, index)
+        or not trial_spec.is_earlier(usual, plan, index))
   } by {
-    meets_the_same(long, short, plan, index)
+    meets_the_same(cautious, usual, plan, index)
     holds_the_same(
-      long,
-      short,
-      trial_spec.course_of(long, State { rate: plan.rate, line_pressure: period.bar }),
-      long.line.segments.size,
+      cautious,
+      usual,
+      trial_spec.course_of(cautious, State { rate: plan.rate, line_pressure: period.bar }),
+      cautious.line.segments.size,
     )
   }
 }
 
-proof fn meets_the_same(long: Study, short: Study, plan: Plan, index: Int) {
-  require is_more_cautious(long, short)
+proof fn meets_the_same(cautious: Study, usual: Study, plan: Plan, index: Int) {
+  require is_more_cautious(cautious, usual)
   decreases max(index, 0)
 
-  claim trial_spec.may_meet(long, plan, index) == trial_spec.may_meet(short, plan, index)
+  claim trial_spec.may_meet(cautious, plan, index) == trial_spec.may_meet(usual, plan, index)
 
   prove every earlier in 0..index {
-    trial_spec.may_meet(long, plan, earlier) == trial_spec.may_meet(short, plan, earlier)
+    trial_spec.may_meet(cautious, plan, earlier) == trial_spec.may_meet(usual, plan, earlier)
   } by {
-    meets_the_same(long, short, plan, earlier)
+    meets_the_same(cautious, usual, plan, earlier)
   }
 }
 
-proof fn holds_the_same(long: Study, short: Study, course: Course, count: Int) {
-  require is_more_cautious(long, short)
+proof fn holds_the_same(cautious: Study, usual: Study, course: Course, count: Int) {
+  require is_more_cautious(cautious, usual)
 
   claim identical(
-    trial_spec.held_in_first(count, long, course),
-    trial_spec.held_in_first(count, short, course),
+    trial_spec.held_in_first(count, cautious, course),
+    trial_spec.held_in_first(count, usual, course),
   )
 
-  if count > 0 { holds_the_same(long, short, course, count - 1) }
+  if count > 0 { holds_the_same(cautious, usual, course, count - 1) }
 }
