@@ -63,6 +63,7 @@ pub fn search(given: Study, cache_capacity: Size = usual_cache_capacity) -> Outc
       continue
     }
 
+    // A slug that fits at its lowest drain rate fits at the others that it may meet.
     proof trial_spec.lowest_drain_decides(given, tried)
     if tried.spare >= 0 { ranked.push(tried) } else { rejected.push(:floods(tried)) }
   }

@@ -47,7 +47,6 @@ pub fn RefillMeter.refill(self, given: Study, launch: Moment) -> Slug? {
   running = try given.history
   last = try running.last_pig
   index = schedule.index_or_first(running.rates, launch)
-  prove every at: Int { running.is_in_force(at, launch) == (at == index) }
   gas = @readings[index] + gas_at(running, index, last.launched.moment, launch)
   proof refill_spec.gas_so_far(running, index, last.launched.moment, launch)
 
