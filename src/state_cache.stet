@@ -44,7 +44,14 @@ pub fn StateCache.obstacle(edit self, given: Study, state: State) -> Obstacle? {
   found
 }
 
-pub fn StateCache.slug(edit self, given: Study, edit holdups: HoldupCache, state: State) -> Slug {
+// This is inlined since a detailed forecast calls it millions of times, nearly always for a saved
+// slug.
+pub inline fn StateCache.slug(
+  edit self,
+  given: Study,
+  edit holdups: HoldupCache,
+  state: State,
+) -> Slug {
   proved require @is_true_of(given) and has_holdups_of(holdups, given)
   proved require trial_spec.course_of(given, state).carries_rate()
 
