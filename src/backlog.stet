@@ -17,10 +17,10 @@ type Level = i128 where it >= 0
 const micros_per_minute = 60_000_000
 
 // The rates that fill and empty the catcher. `running` is none if there's no history.
-data Rates { drain: DrainRate, running: Rate? }
+data Flows { drain: DrainRate, running: Rate? }
 
 // There's no backlog before the first span.
-type Spans = Schedule<Span<Rates>>
+type Spans = Schedule<Span<Flows>>
 
 // `levels` has the backlog as each span begins, as far as a launch has needed. With these, a plan
 // takes no longer for more drain changes before it. Without a history, they're those of `planned`.
@@ -78,11 +78,11 @@ fn spans_of(given: Study) -> Spans {
   first = given.catcher.drain_changes.first() else return []
   changes = given.catcher.drain_changes.map(change => change.from.moment)
     + (given.history?.rates.map(entry => entry.from.moment) else [])
-  schedule.spans(first.from.moment, changes, from => rates_at(given, from))
+  schedule.spans(first.from.moment, changes, from => flows_at(given, from))
 }
 
-fn rates_at(given: Study, moment: Moment) -> Rates {
-  Rates { drain: given.catcher.drain_at(moment), running: given.history?.rate_at(moment) }
+fn flows_at(given: Study, moment: Moment) -> Flows {
+  Flows { drain: given.catcher.drain_at(moment), running: given.history?.rate_at(moment) }
 }
 
 pub spec fn BacklogGauge.is_true_of(self, given: Study) -> Bool {
